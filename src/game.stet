@@ -1,0 +1,226 @@
+// A game as it was copied from the paper: who played, and the figures that could be read. Nothing
+// that was deduced is ever stored here.
+
+// Three digits are more than any figure in a box score has.
+pub type Number = Int where 0 <= it <= 999
+
+// The visitors are whoever batted first.
+pub type Side = visitors | home
+
+pub table Side.opponent(self) -> Side {
+  :visitors => :home
+  :home     => :visitors
+}
+
+pub table Stat    | heading: Str | noun: Str {
+  at_bats         | "AB"         | "at-bats"
+  runs            | "R"          | "runs"
+  hits            | "H"          | "hits"
+  putouts         | "PO"         | "putouts"
+  assists         | "A"          | "assists"
+  errors          | "E"          | "errors"
+  runs_batted_in  | "RBI"        | "runs batted in"
+  walks           | "BB"         | "walks"
+  strikeouts      | "SO"         | "strikeouts"
+  outs_pitched    | "IP"         | "innings pitched"
+  earned_runs     | "ER"         | "earned runs"
+  outs            | "Outs"       | "outs made at bat"
+  left_on_base    | "LOB"        | "runners left on base"
+  hit_by_pitch    | "HBP"        | "batters hit by a pitch"
+  sacrifices      | "SAC"        | "sacrifice hits and flies"
+  interference    | "INT"        | "batters given first for interference"
+  uncredited_outs | "NPO"        | "outs with no putout credited"
+}
+
+pub const batting_stats: List<Stat> = [
+  :at_bats,
+  :runs,
+  :hits,
+  :putouts,
+  :assists,
+  :errors,
+  :runs_batted_in,
+  :walks,
+  :strikeouts,
+]
+
+pub const pitching_stats: List<Stat> = [
+  :outs_pitched,
+  :hits,
+  :runs,
+  :earned_runs,
+  :walks,
+  :strikeouts,
+]
+
+pub const line_score_stats: List<Stat> = [:runs, :hits, :errors]
+
+pub const summary_stats: List<Stat> = [
+  :outs,
+  :left_on_base,
+  :hit_by_pitch,
+  :sacrifices,
+  :interference,
+  :uncredited_outs,
+]
+
+pub type Role = batter | pitcher
+
+pub fn Role.stats(self) -> List<Stat> {
+  match self {
+    :batter => batting_stats
+    :pitcher => pitching_stats
+  }
+}
+
+pub type PlayerId = distinct Int
+
+// One line of a batting or a pitching table. Someone who both batted and pitched has two.
+pub data Player { id: PlayerId, side: Side, role: Role, name: Text = "" }
+
+// Where a figure stands on the form.
+pub type Place =
+  | player(PlayerId, Stat)
+  | total(Side, Stat)
+  | inning(Side, Size)
+  | line_score(Side, Stat)
+  | summary(Side, Stat)
+
+// A figure that could be read. A correction stands beside the printed value, and never replaces it.
+pub data Entry { printed: Number, correction: Number? = none }
+
+pub fn Entry.value(self) -> Number { @correction else @printed }
+
+pub type Innings = Size where it >= 1
+
+pub type Game {
+  pub title: Text = "",
+  visitors_name: Text = "",
+  home_name: Text = "",
+  pub readonly innings: Innings,
+  // This is the x at the end of a line score.
+  pub readonly home_skips_last_inning: Bool = false,
+  pub readonly players: List<Player> = [],
+  // A place that has no entry is blank.
+  pub readonly entries: Map<Place, Entry> = Map(),
+  players_added: Int = 0,
+}
+
+pub Game is Equal
+
+pub fn Game.without_players(innings: Innings) -> Game { Game { innings } }
+
+// A blank form for nine innings, with nine batters and a pitcher on each side.
+pub fn Game.new() -> Game {
+  var game = Game.without_players(9)
+  for side in Side.all {
+    for row in 0..9 { _ = game.insert_player(side, :batter, row) }
+    _ = game.insert_player(side, :pitcher, 0)
+  }
+
+  game
+}
+
+pub fn Game.team_name(self, side: Side) -> Str {
+  match side {
+    :visitors => @visitors_name
+    :home => @home_name
+  }
+}
+
+pub fn Game.name_team(edit self, side: Side, name: Str) {
+  match side {
+    :visitors => @visitors_name = name
+    :home => @home_name = name
+  }
+}
+
+pub fn Game.lineup(self, side: Side, role: Role) -> List<Player> {
+  @players.filter(player => player.side == side and player.role == role)
+}
+
+pub fn Game.player(self, id: PlayerId) -> Player {
+  @players.first_where(player => player.id == id) else panic("the player is in this game")
+}
+
+pub fn Game.name_player(edit self, id: PlayerId, name: Str) {
+  for edit player in @players {
+    if player.id == id { player.name = name }
+  }
+}
+
+// Adds a blank line, which becomes row `row` of its table.
+pub fn Game.insert_player(edit self, side: Side, role: Role, row: Size) -> PlayerId {
+  id = PlayerId(@players_added)
+  @players_added += 1
+  next_id = @lineup(side, role).get(row)?.id
+  at = @players.find_where(player => player.id == next_id) else @players.size
+  @players.insert(at, Player { id, side, role })
+  id
+}
+
+// Returns false for a table's only line, since somebody batted and somebody pitched.
+pub fn Game.remove_player(edit self, id: PlayerId) -> Bool {
+  player = @player(id)
+  if @lineup(player.side, player.role).size == 1 { return false }
+  @players.retain(other => other.id != id)
+  for stat in player.role.stats() { @erase(:player(id, stat)) }
+  true
+}
+
+pub fn Game.innings_batted(self, side: Side) -> Size {
+  if side == :home and @home_skips_last_inning { @innings - 1 } else { @innings }
+}
+
+pub fn Game.add_inning(edit self) { @innings += 1 }
+
+// Removes the last inning, unless it's the only one. An x moves back to the inning before.
+pub fn Game.remove_inning(edit self) -> Bool {
+  if @innings == 1 { return false }
+  for side in Side.all { @erase(:inning(side, @innings - 1)) }
+  @innings -= 1
+  @set_home_skips_last_inning(@home_skips_last_inning)
+  true
+}
+
+pub fn Game.set_home_skips_last_inning(edit self, skips: Bool) {
+  @home_skips_last_inning = skips
+  if skips { @erase(:inning(:home, @innings - 1)) }
+}
+
+// Lists every place on the form.
+pub fn Game.places(self) -> List<Place> {
+  var places = List<Place>()
+  for side in Side.all {
+    for inning in 0..@innings_batted(side) { places.push(:inning(side, inning)) }
+    for stat in line_score_stats { places.push(:line_score(side, stat)) }
+    for stat in batting_stats { places.push(:total(side, stat)) }
+    for stat in summary_stats { places.push(:summary(side, stat)) }
+  }
+
+  for player in @players {
+    for stat in player.role.stats() { places.push(:player(player.id, stat)) }
+  }
+
+  places
+}
+
+// Records what the paper says, in place of any earlier reading and its correction.
+pub fn Game.enter(edit self, place: Place, printed: Number) { @entries[place] = Entry { printed } }
+
+pub fn Game.erase(edit self, place: Place) { _ = @entries.swap_remove(place) }
+
+// Makes the checks use `value` for a figure. Its printed value takes the correction back.
+pub fn Game.correct(edit self, place: Place, value: Number) {
+  require @entries.has(place)
+  claim @entries[place].value() == value
+
+  // Nothing that was printed is changed or lost, and no other figure is touched.
+  claim @entries[place].printed == (old @entries)[place].printed
+  claim every other: Place {
+    if other != place { @entries.get(other) == (old @entries).get(other) }
+  }
+
+  printed = @entries[place].printed
+  @entries[place] = Entry { printed, correction: if value == printed { none } else { value } }
+}

@@ -1,0 +1,46 @@
+test "a new form has nine innings, and nine batters and a pitcher on each side" {
+  game = Game.new()
+  side = each(Side.all)
+  expect game.innings_batted(side) == 9 and game.entries.is_empty()
+  expect game.lineup(side, :batter).size == 9 and game.lineup(side, :pitcher).size == 1
+  expect Set.of(game.places()).size == 2 * (9 + 3 + 10 * 9 + 6 + 6)
+}
+
+test "figures stay with their player as lines come and go" {
+  var game = Game.new()
+  [first, second, ..] = game.lineup(:home, :batter) else panic("there are nine")
+  game.enter(:player(first.id, :hits), 1)
+  game.enter(:player(second.id, :hits), 2)
+
+  added = game.insert_player(:home, :batter, 1)
+  expect game.remove_player(first.id)
+  expect game.lineup(:home, :batter)[..2].map(player => player.id) == [added, second.id]
+  expect game.entries.keys() == [:player(second.id, :hits)]
+}
+
+test "a table keeps its only line, and a game its only inning" {
+  var game = Game.new()
+  expect not game.remove_player(game.lineup(:home, :pitcher)[0].id)
+  for _ in 0..8 { expect game.remove_inning() }
+  expect not game.remove_inning() and game.innings == 1
+}
+
+test "an inning that wasn't batted holds no figure" {
+  var game = Game.new()
+  for inning in 6..9 { game.enter(:inning(:home, inning), 1) }
+  game.set_home_skips_last_inning(true)
+  expect game.innings_batted(:home) == 8 and game.entries.size == 2
+  expect game.remove_inning()
+  expect game.entries.keys() == [:inning(:home, 6)]
+}
+
+test "a correction keeps the printed value, and can be taken back" {
+  var game = Game.new()
+  place = Place.total(:home, :runs)
+  game.enter(place, 3)
+  game.correct(place, 8)
+  game.correct(place, 5)
+  expect game.entries[place] == Entry { printed: 3, correction: 5 }
+  game.correct(place, 3)
+  expect game.entries[place] == Entry { printed: 3 }
+}
