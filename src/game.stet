@@ -224,3 +224,26 @@ pub fn Game.correct(edit self, place: Place, value: Number) {
   printed = @entries[place].printed
   @entries[place] = Entry { printed, correction: if value == printed { none } else { value } }
 }
+
+// The value of each figure that could be read, after any correction.
+pub fn Game.known_values(self) -> Map<Place, Int> {
+  var values = Map<Place, Int>()
+  for place, entry in @entries { values[place] = entry.value() }
+  values
+}
+
+// A team's name, or its side until it has one.
+pub fn Game.team_label(self, side: Side) -> Text {
+  if not @team_name(side).is_blank() { return @team_name(side) }
+  match side {
+    :visitors => "Visitors"
+    :home => "Home"
+  }
+}
+
+// A player's name, or something like "Home batter 3" until there is one.
+pub fn Game.player_label(self, player: Player) -> Text {
+  if not player.name.is_blank() { return player.name }
+  row = @lineup(player.side, player.role).find(player) else panic("the player is in this game")
+  "{@team_label(player.side)} {player.role.name} {row + 1}"
+}

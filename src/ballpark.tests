@@ -1,0 +1,121 @@
+// Plays games a batter at a time, and keeps score. This knows nothing of the checks, so its box
+// scores show whether they're true of baseball.
+import random { Rng }
+import ./game { Game, Place, PlayerId, Side, Stat, line_score_stats }
+
+type Ballpark { game: Game, rng: Rng, turns: Map<Side, Int> = Map() }
+
+// Returns a box score in which every figure is printed and right.
+pub fn played_game(seed: u64) -> Game {
+  var rng = random.new(seed), game = Game.without_players(rng.between(1, 12))
+  for side in Side.all {
+    for row in 0..rng.between(1, 12) { _ = game.insert_player(side, :batter, row) }
+    for row in 0..rng.between(1, 3) { _ = game.insert_player(side, :pitcher, row) }
+  }
+
+  game.set_home_skips_last_inning(rng.chance(0.4))
+  for place in game.places() { game.enter(place, 0) }
+
+  var park = Ballpark { game, rng }
+  last_half = game.innings + game.innings_batted(:home) - 1
+  for half in 0..=last_half {
+    is_cut_short = half == last_half and park.rng.chance(0.4)
+    outs = if is_cut_short { park.rng.below(3) } else { 3 }
+    park.play_half(Side.all[half % 2], half / 2, outs)
+  }
+
+  park.game
+}
+
+// Blanks each figure with this chance.
+pub fn smudged(game: Game, seed: u64, chance: F64) -> Game {
+  var rng = random.new(seed), blurry = copy game
+  for place in game.places() {
+    if rng.chance(chance) { blurry.erase(place) }
+  }
+
+  blurry
+}
+
+fn Ballpark.count(edit self, place: Place) { @game.enter(place, @game.entries[place].printed + 1) }
+
+fn Ballpark.credit(edit self, id: PlayerId, stat: Stat) {
+  side = @game.player(id).side
+  @count(:player(id, stat))
+  @count(:total(side, stat))
+  if line_score_stats.has(stat) { @count(:line_score(side, stat)) }
+}
+
+fn Ballpark.any_player(edit self, side: Side, role: game.Role) -> PlayerId {
+  (@rng.choice(@game.lineup(side, role)) else panic("no table is empty")).id
+}
+
+fn Ballpark.play_half(edit self, side: Side, inning: Size, outs_to_make: Int) {
+  var outs = 0, runners = Deque<PlayerId>()
+  while outs < outs_to_make or (outs < 3 and @rng.chance(0.5)) {
+    lineup = @game.lineup(side, :batter)
+    batter = lineup[(@turns.get(side) else 0) % lineup.size].id
+    @turns.increment(side)
+    pitcher = @any_player(side.opponent(), :pitcher)
+    if @reaches_base(side, batter, pitcher) {
+      runners.push_back(batter)
+    } else {
+      @put_out(side, pitcher)
+      outs += 1
+    }
+
+    while outs < 3 and runners.size > @rng.below(4) {
+      runner = runners.pop_front() else break
+      if @rng.chance(0.2) {
+        @put_out(side, pitcher)
+        outs += 1
+      } else {
+        @credit(runner, :runs)
+        @count(:inning(side, inning))
+        @count(:player(pitcher, :runs))
+        if @rng.chance(0.7) { @count(:player(pitcher, :earned_runs)) }
+        if @rng.chance(0.8) { @credit(batter, :runs_batted_in) }
+      }
+    }
+  }
+
+  for _ in runners { @count(:summary(side, :left_on_base)) }
+}
+
+fn Ballpark.reaches_base(edit self, side: Side, batter: PlayerId, pitcher: PlayerId) -> Bool {
+  play = @rng.below(30)
+  if play >= 6 { @credit(batter, :at_bats) }
+  match play {
+    0..=2 => {
+      @credit(batter, :walks)
+      @count(:player(pitcher, :walks))
+    }
+    3 => @count(:summary(side, :hit_by_pitch))
+    4 => @count(:summary(side, :interference))
+    5 => {
+      @count(:summary(side, :sacrifices))
+      return false
+    }
+    6..=11 => {
+      @credit(batter, :hits)
+      @count(:player(pitcher, :hits))
+    }
+    12 => @credit(@any_player(side.opponent(), :batter), :errors)
+    13..=16 => {
+      @credit(batter, :strikeouts)
+      @count(:player(pitcher, :strikeouts))
+      return play == 13  // The catcher dropped the third strike.
+    }
+    else => return false
+  }
+
+  true
+}
+
+fn Ballpark.put_out(edit self, side: Side, pitcher: PlayerId) {
+  @count(:summary(side, :outs))
+  @count(:player(pitcher, :outs_pitched))
+  if @rng.chance(0.03) { return @count(:summary(side, :uncredited_outs)) }
+  @credit(@any_player(side.opponent(), :batter), :putouts)
+  if @rng.chance(0.5) { @credit(@any_player(side.opponent(), :batter), :assists) }
+}

@@ -1,0 +1,183 @@
+// The arithmetic that every box score obeys.
+//
+// The checks link the figures as a network does, apart from totals that several of them share. That
+// makes them totally unimodular, which simplex.stet relies on. A new check that closes a loop, such
+// as one between each batter's runs and hits, could lose that, and the played games in the tests
+// would then panic.
+import ./game { Game, Place, Role, Side, Stat, batting_stats, line_score_stats }
+
+pub type Relation = equals | at_most
+
+// Says that the figures on the `left`, plus `constant`, equal or don't exceed those on the `right`.
+pub data Check {
+  title: Text,
+  left: List<Place>,
+  constant: Int = 0,
+  relation: Relation = :equals,
+  right: List<Place>,
+}
+
+// A number for each place. One that's left out counts as 0.
+pub type Values = Map<Place, Int>
+
+pub fn Check.places(self) -> List<Place> { @left + @right }
+
+pub fn Check.involves(self, place: Place) -> Bool { @left.has(place) or @right.has(place) }
+
+pub fn value_at(values: Values, place: Place) -> Int { values.get(place) else 0 }
+
+pub fn Check.is_met_by(self, values: Values) -> Bool {
+  left = @left.sum(place => value_at(values, place)) + @constant
+  right = @right.sum(place => value_at(values, place))
+  match @relation {
+    :equals => left == right
+    :at_most => left <= right
+  }
+}
+
+pub fn checks_for(game: Game) -> List<Check> {
+  Side.all.flat_map(side => {
+    line_score_checks(game, side)
+      + batting_checks(game, side)
+      + pitching_checks(game, side)
+      + out_checks(game, side)
+  })
+}
+
+fn column(game: Game, side: Side, role: Role, stat: Stat) -> List<Place> {
+  game.lineup(side, role).map(player => Place.player(player.id, stat))
+}
+
+fn line_score_checks(game: Game, side: Side) -> List<Check> {
+  team = game.team_label(side)
+  var checks = List<Check>()
+  checks.push(Check {
+    title: "{team} runs by inning = line score",
+    left: List.filled_by(game.innings_batted(side), inning => Place.inning(side, inning)),
+    right: [:line_score(side, :runs)],
+  })
+
+  for stat in line_score_stats {
+    checks.push(Check {
+      title: "{team} {stat.noun} in the line score = total",
+      left: [:line_score(side, stat)],
+      right: [:total(side, stat)],
+    })
+  }
+
+  checks
+}
+
+fn batting_checks(game: Game, side: Side) -> List<Check> {
+  team = game.team_label(side)
+  var checks = batting_stats.map(stat => Check {
+    title: "{team} {stat.noun} by player = total",
+    left: column(game, side, :batter, stat),
+    right: [:total(side, stat)],
+  })
+
+  checks.push(Check {
+    title: "{team} runs batted in ≤ runs",
+    left: [:total(side, :runs_batted_in)],
+    relation: :at_most,
+    right: [:total(side, :runs)],
+  })
+
+  for batter in game.lineup(side, :batter) {
+    checks.push(Check {
+      title: "{game.player_label(batter)}: hits + strikeouts ≤ at-bats",
+      left: [:player(batter.id, :hits), :player(batter.id, :strikeouts)],
+      relation: :at_most,
+      right: [:player(batter.id, :at_bats)],
+    })
+  }
+
+  checks
+}
+
+const stats_allowed: List<Stat> = [:hits, :runs, :walks, :strikeouts]
+
+fn pitching_checks(game: Game, side: Side) -> List<Check> {
+  team = game.team_label(side)
+  opponent = game.team_label(side.opponent())
+  var checks = stats_allowed.map(stat => Check {
+    title: "{team} {stat.noun} by pitcher = {opponent} total",
+    left: column(game, side, :pitcher, stat),
+    right: [:total(side.opponent(), stat)],
+  })
+
+  for pitcher in game.lineup(side, :pitcher) {
+    checks.push(Check {
+      title: "{game.player_label(pitcher)}: earned runs ≤ runs",
+      left: [:player(pitcher.id, :earned_runs)],
+      relation: :at_most,
+      right: [:player(pitcher.id, :runs)],
+    })
+  }
+
+  checks
+}
+
+// The checks on the outs that `side` made at bat.
+fn out_checks(game: Game, side: Side) -> List<Check> {
+  team = game.team_label(side)
+  fielders = side.opponent()
+  outs = Place.summary(side, :outs)
+  var checks = outs_by_inning_checks(game, side)
+  checks.push(Check {
+    title: "{game.team_label(fielders)} outs pitched = {team} outs",
+    left: column(game, fielders, :pitcher, :outs_pitched),
+    right: [outs],
+  })
+
+  checks.push(Check {
+    title: "{game.team_label(fielders)} putouts + NPO = {team} outs",
+    left: [:total(fielders, :putouts), :summary(side, :uncredited_outs)],
+    right: [outs],
+  })
+
+  // This is the scorer's proof: everyone who came to bat scored, was left on base or was put out.
+  checks.push(Check {
+    title: "{team} AB + BB + HBP + SAC + INT = R + LOB + outs",
+    left: [
+      :total(side, :at_bats),
+      :total(side, :walks),
+      :summary(side, :hit_by_pitch),
+      :summary(side, :sacrifices),
+      :summary(side, :interference),
+    ],
+    right: [:total(side, :runs), :summary(side, :left_on_base), outs],
+  })
+
+  checks
+}
+
+// The game's last half-inning may end early, by a winning run, rain or darkness. No other can.
+fn outs_by_inning_checks(game: Game, side: Side) -> List<Check> {
+  team = game.team_label(side)
+  outs: List<Place> = [:summary(side, :outs)]
+  all_outs = 3 * game.innings_batted(side)
+  batted_last: Side = if game.home_skips_last_inning { :visitors } else { :home }
+  if side != batted_last {
+    return [
+      Check { title: "{team} outs = 3 an inning", left: outs, constant: -all_outs, right: [] },
+    ]
+  }
+
+  [
+    Check {
+      title: "{team} outs ≤ 3 an inning",
+      left: outs,
+      constant: -all_outs,
+      relation: :at_most,
+      right: [],
+    },
+    Check {
+      title: "3 in each inning but the last ≤ {team} outs",
+      left: [],
+      constant: all_outs - 3,
+      relation: :at_most,
+      right: outs,
+    },
+  ]
+}
