@@ -1,0 +1,71 @@
+// Says what the checks allow in each blank. The solver proposes, and its evidence is judged here on
+// every call, so a bug in it can cause a panic but never a wrong figure.
+import ./checks { Check, Values, value_at }
+import ./evidence { is_solution, lower_limit, refutes, solves, upper_limit }
+import ./game { Place }
+import ./simplex { Tableau }
+
+// `reasons` has the positions of the checks that set the limits.
+pub data Range { low: Int, high: Int?, reasons: List<Size> }
+
+pub spec fn Range.allows(self, value: Int) -> Bool {
+  @low <= value and if @high is some(high) { value <= high } else { true }
+}
+
+pub fn Range.only_value(self) -> Int? {
+  if @high == @low { @low } else { none }
+}
+
+// The positions of some checks that can't all be met.
+pub data Contradiction { checks: List<Size> }
+
+// `example` is one way to fill all of the blanks.
+pub data Narrowing { example: Values, ranges: Map<Place, Range> }
+
+// Works out the range of each of these blanks, or fails if no numbers can meet the checks.
+pub fn narrow(checks: [Check], known: Values, blanks: [Place]) -> Narrowing {
+  claim every values: Values {
+    if fails { not solves(values, checks, known) }
+  }
+
+  claim if succeeds { solves(result.example, checks, known) }
+  claim if succeeds {
+    every values: Values {
+      if solves(values, checks, known) {
+        every blank, range in result.ranges { range.allows(value_at(values, blank)) }
+      }
+    }
+  }
+
+  var tableau = match take simplex.solve(checks, known) {
+    :solved(solved) => solved
+    :contradiction(argument) => {
+      if not refutes(checks, known, argument) { panic("the solver's contradiction is real") }
+      fail Contradiction { checks: argument.map(step => step.check) }
+    }
+  }
+
+  example = tableau.example(known)
+  if not is_solution(example, checks, known) { panic("the solver's example meets the checks") }
+
+  var ranges = Map<Place, Range>()
+  for blank in blanks { ranges[blank] = range_of(edit tableau, checks, known, blank) }
+  Narrowing { example, ranges }
+}
+
+fn range_of(edit tableau: Tableau, checks: [Check], known: Values, blank: Place) -> Range {
+  claim every values: Values {
+    if solves(values, checks, known) { result.allows(value_at(values, blank)) }
+  }
+
+  down = tableau.move_to_limit(blank, :down) else panic("no blank goes below 0")
+  low = lower_limit(checks, known, down, blank) else panic("the solver's lower limit is sound")
+  var range = Range { low, high: none, reasons: down.map(step => step.check) }
+  if tableau.move_to_limit(blank, :up) is some(up) {
+    high = upper_limit(checks, known, up, blank) else panic("the solver's upper limit is sound")
+    range.high = high
+    for step in up { range.reasons.push_unique(step.check) }
+  }
+
+  range
+}
