@@ -86,6 +86,15 @@ pub type Place =
   | line_score(Side, Stat)
   | summary(Side, Stat)
 
+// Innings pitched are held as outs, so that they're whole numbers too.
+pub fn Place.is_in_thirds(self) -> Bool { self is :player(_, :outs_pitched) }
+
+// Writes a value as a box score would. 26 outs pitched are 8.2 innings.
+pub fn Place.format(self, value: Int) -> Text {
+  if not @is_in_thirds() { return "{value}" }
+  if value % 3 == 0 { "{value / 3}" } else { "{value / 3}.{value % 3}" }
+}
+
 // A figure that could be read. A correction stands beside the printed value, and never replaces it.
 pub data Entry { printed: Number, correction: Number? = none }
 

@@ -16,8 +16,17 @@ pub fn Range.only_value(self) -> Int? {
   if @high == @low { @low } else { none }
 }
 
-// The positions of some checks that can't all be met.
-pub data Contradiction { checks: List<Size> }
+// Some checks that can't all be met.
+pub data Contradiction { checks: List<Check> }
+
+pub fn Contradiction.involves(self, place: Place) -> Bool {
+  @checks.any(check => check.involves(place))
+}
+
+// Lists the known figures that take part.
+pub fn Contradiction.figures(self, known: Values) -> List<Place> {
+  Set.of(@checks.flat_map(check => check.places())).keys().filter(place => known.has(place))
+}
 
 // `example` is one way to fill all of the blanks.
 pub data Narrowing { example: Values, ranges: Map<Place, Range> }
@@ -41,7 +50,7 @@ pub fn narrow(checks: [Check], known: Values, blanks: [Place]) -> Narrowing {
     :solved(solved) => solved
     :contradiction(argument) => {
       if not refutes(checks, known, argument) { panic("the solver's contradiction is real") }
-      fail Contradiction { checks: argument.map(step => step.check) }
+      fail Contradiction { checks: argument.map(step => checks[step.check]) }
     }
   }
 

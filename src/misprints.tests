@@ -1,0 +1,103 @@
+import random
+import ./ballpark { played_game, smudged }
+import ./checks { checks_for }
+import ./game { Game, Stat }
+
+fn suggestions_for(game: Game) -> List<Suggestion> {
+  checks = checks_for(game)
+  known = game.known_values()
+  suggest(checks, known, find_contradictions(checks, known))
+}
+
+fn changes(game: Game) -> List<(Place, Number)> {
+  suggestions_for(game).map(suggestion => (suggestion.place, suggestion.value))
+}
+
+fn batter(game: Game, row: Size, stat: Stat) -> Place {
+  :player(game.lineup(:home, :batter)[row].id, stat)
+}
+
+fn with_column(stat: Stat, figures: [Number], total: Number) -> Game {
+  var game = Game.new()
+  for row, figure in figures { game.enter(batter(game, row, stat), figure) }
+  game.enter(:total(:home, stat), total)
+  game
+}
+
+test "a game that was printed right has no contradictions" (seed: u64) {
+  game = smudged(played_game(seed), seed, 0.3)
+  expect find_contradictions(checks_for(game), game.known_values()).is_empty()
+}
+
+test "a total that disagrees with everything is the only suggestion" {
+  var game = played_game(1)
+  total = Place.total(:visitors, :runs)
+  runs = game.entries[total].printed
+  game.enter(total, runs + 1)
+  expect changes(game) == [(total, runs)]
+}
+
+test "digits that look alike come first, and no figure goes below 0" {
+  game = with_column(:assists, [0, 7, 1, 8, 0, 2, 0, 0, 1], 14)
+  expect changes(game) == [
+    (batter(game, 3, :assists), 3),
+    (batter(game, 1, :assists), 2),
+    (Place.total(:home, :assists), 19),
+  ]
+}
+
+test "a change that mends one check and breaks another isn't suggested" {
+  var game = with_column(:hits, [1, 1, 0, 0, 0, 0, 0, 0, 0], 3)
+  game.enter(:line_score(:home, :hits), 3)
+  for row in 0..9 {
+    game.enter(batter(game, row, :at_bats), if row == 1 { 4 } else { 0 })
+  }
+
+  game.enter(batter(game, 0, :at_bats), 1)
+  expect changes(game) == [(batter(game, 1, :hits), 2)]
+}
+
+test "two misprints that are linked by blanks each get suggestions" {
+  var game = Game.new()
+  for row in 0..2 {
+    game.enter(batter(game, row, :at_bats), 1)
+    game.enter(batter(game, row, :hits), 4)
+  }
+
+  expect changes(game).size == 4
+  expect suggestions_for(game).all(suggestion => suggestion.range.only_value() is none)
+}
+
+test "nothing is suggested if no single figure mends the checks" {
+  var game = Game.new()
+  game.enter(:inning(:home, 0), 5)
+  game.enter(:inning(:home, 1), 5)
+  game.enter(:line_score(:home, :runs), 2)
+  game.enter(:total(:home, :runs), 2)
+  expect find_contradictions(checks_for(game), game.known_values()).size == 1
+  expect changes(game).is_empty()
+}
+
+test "a value that's too large to print isn't suggested" {
+  game = with_column(:assists, [999, 999, 999], 0)
+  expect changes(game).is_empty()
+}
+
+test "a lone misprint is among the suggestions, and any of them mends the game" (seed: u64) {
+  played = played_game(seed)
+  var rng = random.new(seed), game = smudged(played, seed, 0.4 * rng.float())
+  place = rng.sample(game.places(), 1)[0]
+  game.enter(place, rng.below(10))
+  checks = checks_for(game)
+  if find_contradictions(checks, game.known_values()).is_empty() { return }
+
+  suggestions = suggestions_for(game)
+  found = suggestions.first_where(suggestion => suggestion.place == place) else panic("it's missed")
+  truth = played.entries[place].printed
+  expect found.range.low <= truth <= (found.range.high else truth)
+  for suggestion in suggestions {
+    var mended = copy game
+    mended.correct(suggestion.place, suggestion.value)
+    expect find_contradictions(checks, mended.known_values()).is_empty()
+  }
+}
