@@ -74,6 +74,15 @@ test "the ranges are those found by trying every number" (seed: u64) {
   try_all(checks, edit values, blanks, edit found)
   for blank, range in narrow(checks, known, blanks).ranges {
     expect found.map(way => way[blank]).min() == range.low
-    expect found.map(way => way[blank]).max() == min(range.high else most, most)
+    highest = found.max_by(way => way[blank]) else panic("the game that was played is one way")
+    if range.high is some(high) {
+      expect highest[blank] == high
+    } else {
+      // Only the end of the search stopped it, or stopped a blank that grows with it.
+      expect highest[blank] > range.low
+      expect found.any(
+        way => way[blank] == highest[blank] and blanks.any(other => way[other] == most)
+      )
+    }
   }
 }
