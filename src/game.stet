@@ -234,8 +234,12 @@ pub fn Game.correct(edit self, place: Place, value: Number) {
   @entries[place] = Entry { printed, correction: if value == printed { none } else { value } }
 }
 
-// The value of each figure that could be read, after any correction.
+// The value of a figure that could be read, after any correction.
+pub fn Game.value(self, place: Place) -> Int? { (try @entries.get(place)).value() }
+
 pub fn Game.known_values(self) -> Map<Place, Int> {
+  claim every place: Place { result.get(place) == @value(place) }
+
   var values = Map<Place, Int>()
   for place, entry in @entries { values[place] = entry.value() }
   values

@@ -1,0 +1,131 @@
+// A game together with all that the checks say about it. The screen and the saved file both take
+// their figures from here.
+import ./checks { Check, Values, checks_for, value_at }
+import ./evidence { solves }
+import ./game { Entry, Game, Number, Place }
+import ./misprints { Suggestion, find_contradictions, suggest }
+import ./narrowing { Contradiction, Range, narrow }
+
+// A figure and its origin.
+pub type Figure =
+  | printed(Number)
+  | corrected(printed: Number, value: Number)
+  | deduced(Int)
+  | blank(low: Int, high: Int?)
+
+pub type Review {
+  pub readonly game: Game,
+  pub readonly checks: List<Check>,
+  pub readonly contradictions: List<Contradiction>,
+  pub readonly suggestions: List<Suggestion>,
+  // The figures that may be misprints. Deductions treat them as blanks.
+  pub readonly suspects: Set<Place>,
+  // The values of all the other figures that could be read.
+  trusted: Values,
+  example: Values,
+  ranges: Map<Place, Range>,
+}
+  claim every place: Place {
+    @trusted.get(place) == if @suspects.has(place) { none } else { @game.value(place) }
+  }
+  claim solves(@example, @checks, @trusted)
+  claim every values: Values {
+    if solves(values, @checks, @trusted) {
+      every blank, range in @ranges { range.allows(value_at(values, blank)) }
+    }
+  }
+
+  // Every figure that has a suggestion is set aside.
+  claim every suggestion in @suggestions { @suspects.has(suggestion.place) }
+
+pub fn Review.of(take game: Game) -> Review {
+  claim identical(result.game, old game) and result.checks == checks_for(old game)
+  claim every suggestion in result.suggestions {
+    suggestion.is_sound(result.checks, (old game).known_values())
+  }
+
+  checks = checks_for(game)
+  known = game.known_values()
+  contradictions = find_contradictions(checks, known)
+  suggestions = suggest(checks, known, contradictions)
+  blanks = game.places().filter(place => not known.has(place))
+
+  var suspects = Set.of(suggestions.map(suggestion => suggestion.place))
+  for contradiction in contradictions {
+    if not suggestions.any(suggestion => suggestion.mends.has(contradiction)) {
+      suspects.extend(contradiction.figures(known))
+    }
+  }
+
+  loop {
+    var trusted = copy known
+    trusted.retain((place, _) => not suspects.has(place))
+
+    // Mends that work one at a time may not work together, and then more has to be set aside. This
+    // ends, since a form that's all blank has no contradiction.
+    narrowed = narrow(checks, trusted, blanks) catch contradiction {
+      suspects.extend(contradiction.figures(trusted))
+      continue
+    }
+
+    return Review {
+      game,
+      checks,
+      contradictions,
+      suggestions,
+      suspects,
+      trusted,
+      example: narrowed.example,
+      ranges: narrowed.ranges,
+    }
+  }
+}
+
+pub fn Review.figure(self, place: Place) -> Figure {
+  // What was read from the paper is never shown as deduced, nor the other way round.
+  claim match result {
+    :printed(printed) => @game.entries.get(place) == Entry { printed }
+    :corrected(printed, value) => @game.entries.get(place) == Entry { printed, correction: value }
+    :deduced(_) | :blank(_, _) => not @game.entries.has(place)
+  }
+
+  // A blank is filled with a number that's possible, and only if no other is.
+  claim if result is :deduced(value) {
+    solves(@example, @checks, @trusted) and value_at(@example, place) == value
+  }
+
+  claim every values: Values {
+    if solves(values, @checks, @trusted) {
+      value = value_at(values, place)
+      match result {
+        :deduced(only) => value == only
+        :blank(low, high) => low <= value <= (high else value)
+        :printed(_) | :corrected(_, _) => true
+      }
+    }
+  }
+
+  if @game.entries.get(place) is some(entry) {
+    value = entry.correction else return :printed(entry.printed)
+    return :corrected(entry.printed, value)
+  }
+
+  range = @ranges[place]
+  if range.only_value() is some(value) { :deduced(value) } else { :blank(range.low, range.high) }
+}
+
+// Returns the checks that narrow or fill a blank.
+pub fn Review.reasons(self, blank: Place) -> List<Check> {
+  @ranges[blank].reasons.map(at => @checks[at])
+}
+
+// Returns whether a blank's reasons use a figure that isn't as it was printed.
+pub fn Review.relies_on_correction(self, blank: Place) -> Bool {
+  @reasons(blank).any(check => {
+    check.places().any(place => @trusted.has(place) and @figure(place) is :corrected(_, _))
+  })
+}
+
+pub fn Review.is_broken(self, check: Check) -> Bool {
+  @contradictions.any(contradiction => contradiction.checks.has(check))
+}

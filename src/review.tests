@@ -1,0 +1,90 @@
+import random
+import ./ballpark { played_game, smudged }
+
+const eighth = Place.inning(:visitors, 7)
+const line = Place.line_score(:visitors, :runs)
+
+// The visitors scored one run in each inning, and the eighth can't be read.
+fn with_smudged_inning(runs: Number) -> Game {
+  var game = Game.new()
+  for inning in 0..9 { game.enter(:inning(:visitors, inning), 1) }
+  game.erase(eighth)
+  game.enter(line, runs)
+  game
+}
+
+test "a figure is printed, deduced or blank, and a deduction has its reasons" {
+  review = Review.of(with_smudged_inning(9))
+  expect review.figure(line) == :printed(9)
+  expect review.figure(eighth) == :deduced(1)
+  expect review.figure(:total(:visitors, :runs_batted_in)) == :blank(0, 9)
+  expect review.figure(:total(:home, :runs)) == :blank(0, none)
+  expect review.reasons(eighth).map(check => check.title)
+    == ["Visitors runs by inning = line score"]
+}
+
+test "a blank waits while a figure that it needs is in doubt, and is filled once that's corrected" {
+  var game = with_smudged_inning(14)
+  game.enter(:total(:visitors, :runs), 9)
+  game.enter(:total(:visitors, :hits), 7)
+  doubtful = Review.of(game)
+  expect doubtful.suspects == Set.of([line, Place.total(:visitors, :runs)])
+  expect doubtful.figure(eighth) == :blank(0, none)
+  expect doubtful.figure(:line_score(:visitors, :hits)) == :deduced(7)
+
+  game.correct(line, 9)
+  mended = Review.of(game)
+  expect mended.figure(line) == :corrected(14, 9) and mended.figure(eighth) == :deduced(1)
+  expect mended.relies_on_correction(eighth)
+  expect not mended.relies_on_correction(:line_score(:visitors, :hits))
+}
+
+test "any one figure that a sum holds is recovered" {
+  played = played_game(7)
+  place = each(played.places())
+  var game = copy played
+  game.erase(place)
+  truth = played.entries[place].printed
+  if place is :player(_, :earned_runs) {
+    expect allows(Review.of(game).figure(place), truth)
+  } else {
+    expect Review.of(game).figure(place) == :deduced(truth)
+  }
+}
+
+fn allows(figure: Figure, truth: Int) -> Bool {
+  match figure {
+    :deduced(value) => value == truth
+    :blank(low, high) => low <= truth <= (high else truth)
+    :printed(_) | :corrected(_, _) => true
+  }
+}
+
+test "neither smudges nor a misprint that shows make the form rule out what happened" (seed: u64) {
+  played = played_game(seed)
+  var rng = random.new(seed), game = smudged(played, seed, 0.5 * rng.float())
+  var review = Review.of(game)
+  for place, entry in played.entries { expect allows(review.figure(place), entry.printed) }
+
+  game.enter(rng.sample(game.places(), 1)[0], rng.below(10))
+  review = Review.of(game)
+  if review.contradictions.is_empty() { return }
+  for place, entry in played.entries { expect allows(review.figure(place), entry.printed) }
+}
+
+test "however many misprints there are, each contradiction has a suspect" (seed: u64) {
+  var rng = random.new(seed), game = smudged(played_game(seed), seed, rng.float())
+  for place in rng.sample(game.places(), Size(rng.below(25))) { game.enter(place, rng.below(30)) }
+  review = Review.of(game)
+  expect review.suspects.is_empty() == review.contradictions.is_empty()
+  for contradiction in review.contradictions {
+    expect review.suspects.any(place => contradiction.involves(place))
+  }
+}
+
+test "a form that's all blank has no contradiction" {
+  var game = Game.new()
+  for _ in 0..each(0, 8) { _ = game.remove_inning() }
+  game.set_home_skips_last_inning(each(false, true))
+  expect Review.of(game).contradictions.is_empty()
+}
