@@ -1,0 +1,145 @@
+// Draws the form's tables. Each origin has its own mark as well as its own color, so that they can
+// be told apart on any terminal.
+import extra/tui { Frame, Style }
+import ./app { App }
+import ./game { Place }
+import ./review { Review }
+import ./sheet { Cell, Section, Table }
+
+pub const deduced_style = Style { color: :cyan }
+pub const corrected_style = Style { color: :yellow }
+pub const suspect_style = Style { color: :red, bold: true }
+pub const blank_style = Style { dim: true }
+
+const name_width = 18
+
+// Every text ends in a mark or a space, so that the digits of a column line up.
+pub fn figure_text(review: Review, place: Place) -> tui.Run {
+  run = match review.figure(place) {
+    :printed(value) => tui.Run { text: place.format(value) }
+    :corrected(printed, value) => tui.Run {
+      text: "{place.format(printed)}→{place.format(value)}",
+      style: corrected_style,
+    }
+    :deduced(value) => return tui.Run { text: "[{place.format(value)}]", style: deduced_style }
+    :blank(low, high) => return tui.Run { text: range_text(place, low, high), style: blank_style }
+  }
+
+  if review.suspects.has(place) {
+    tui.Run { text: "{run.text}!", style: suspect_style }
+  } else {
+    tui.Run { ..run, text: "{run.text} " }
+  }
+}
+
+fn range_text(place: Place, low: Int, high: Int?) -> Text {
+  if high is some(most) { return "{place.format(low)}-{place.format(most)} " }
+  if low == 0 { "· " } else { "{place.format(low)}+" }
+}
+
+fn cell_text(review: Review, cell: Cell) -> tui.Run {
+  game = review.game
+  match cell {
+    :name(:title) => tui.Run { text: game.title }
+    :name(:team(side)) => name_text(game.team_name(side), game.team_label(side))
+    :name(:player(id)) => name_text(game.player(id).name, game.player(id).role.name)
+    :totals => tui.Run { text: "Totals", style: Style { bold: true } }
+    :figure(place) => figure_text(review, place)
+    :unbatted => tui.Run { text: "x " }
+  }
+}
+
+fn name_text(name: Str, placeholder: Str) -> tui.Run {
+  if name.is_blank() {
+    tui.Run { text: placeholder, style: blank_style }
+  } else {
+    tui.Run { text: name }
+  }
+}
+
+// Draws as many of the tables as fit. The cursor's table comes to the top, unless the form ends on
+// this screen anyway.
+pub fn draw(edit frame: Frame, app: App) {
+  tables = Section.all.map(section => section.table_for(app.review.game))
+  current = Int(app.cursor.section)
+  form_height = tables.sum(height) - 1
+  var top = -min(tables[..current].sum(height), max(form_height - frame.rows, 0))
+  for index, table in tables {
+    cursor = if index == current { (app.cursor.row, app.cursor.column) } else { none }
+
+    // In a table that's taller than the screen, the rows scroll under the headings.
+    hidden_rows = if cursor is some((row, _)) { max(top + row + 2 - frame.rows, 0) } else { 0 }
+    if top < frame.rows {
+      draw_table(edit frame, top, table_text(app, table), hidden_rows, cursor)
+    }
+
+    top += height(table) - hidden_rows
+  }
+}
+
+// A table has its headings above it and a gap below.
+fn height(table: Table) -> Int { table.rows.size + 2 }
+
+// The first row has the headings.
+fn table_text(app: App, table: Table) -> List<List<tui.Run>> {
+  style = Style { bold: true, underline: true }
+  [table.headings.map(heading => tui.Run { text: "{heading} ", style })]
+    + table.rows.map(cells => cells.map(cell => cell_text(app.review, cell)))
+}
+
+fn draw_table(
+  edit frame: Frame,
+  top: Int,
+  rows: [List<tui.Run>],
+  hidden_rows: Int,
+  cursor: (Size, Size)?,
+) {
+  widths = column_widths(rows)
+
+  // In a table that's wider than the screen, the figures scroll under the names.
+  var first_column = 1
+  if cursor is some((_, column)) {
+    while first_column < column
+        and name_width + widths[first_column..=column].sum() > frame.columns {
+      first_column += 1
+    }
+  }
+
+  for row, runs in rows {
+    if 0 < row <= hidden_rows { continue }
+    y = top + if row == 0 { 0 } else { row - hidden_rows }
+    var x = 0
+    for column, run in runs {
+      if 0 < column < first_column { continue }
+
+      // Part of a figure would read as another figure.
+      if column > 0 and x + widths[column] > frame.columns { break }
+      is_selected =
+        cursor is some((at_row, at_column)) and at_row + 1 == row and at_column == column
+      frame.put(x, y, aligned(run.text, widths[column], column), Style {
+        ..run.style,
+        reverse: is_selected,
+      })
+
+      x += widths[column]
+    }
+  }
+}
+
+// Columns are roomy, so that they seldom shift as figures are typed, but nine innings have to fit
+// in 80 columns.
+fn column_widths(rows: [List<tui.Run>]) -> List<Int> {
+  usual = if rows[0].size > 10 { 5 } else { 6 }
+  List.filled_by(rows[0].size, column => {
+    var width = usual
+    for runs in rows { width = max(width, tui.display_width(runs[column].text) + 1) }
+    if column == 0 { name_width } else { width }
+  })
+}
+
+// Names go to the left, and figures to the right.
+fn aligned(text: Str, width: Int, column: Size) -> Text {
+  shown = tui.truncate(text.trim_end(), Size(width))
+  if column == 0 { return shown + " ".repeat(width - tui.display_width(shown)) }
+  " ".repeat(width - tui.display_width(text)) + text
+}
