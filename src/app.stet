@@ -1,16 +1,108 @@
 // The state of the form, and what the user can do to it. This knows nothing of keys or the screen.
-import ./game { Game }
+import ./game { Game, Place }
 import ./review { Review }
 import ./sheet { Cell, Cursor, Move }
+
+type Snapshot { game: Frozen<Game>, cursor: Cursor }
 
 pub type App {
   // The state is copied for every key, so what's large is frozen.
   pub readonly review: Frozen<Review>,
+  history: List<Snapshot> = [],
   pub readonly cursor: Cursor = Cursor {},
+  // A figure that's being typed. It's no part of the game until the cursor leaves it.
+  pub readonly typed: Text = "",
+  // A message that's shown until the next key.
+  pub notice: Text = "",
 }
 
 pub fn App.new(take game: Game) -> App { App { review: Frozen.of(Review.of(game)) } }
 
 pub fn App.cell(self) -> Cell { @cursor.cell(@review.game) }
 
+// Every edit goes through here, so that it's reviewed and can be undone.
+fn App.change(edit self, edit_game: fn(edit Game)) {
+  var game = copy @review.game
+  edit_game(edit game)
+  if game == @review.game { return }
+  @history.push(Snapshot { game: Frozen.of(@review.game), cursor: @cursor })
+  @cursor = @cursor.kept_inside(game)
+  @review = Frozen.of(Review.of(game))
+}
+
+pub fn App.undo(edit self) {
+  snapshot = @history.pop() else {
+    @notice = "There's nothing to undo."
+    return
+  }
+
+  @review = Frozen.of(Review.of(snapshot.game.value))
+  @cursor = snapshot.cursor
+}
+
 pub fn App.move(edit self, move: Move) { @cursor = @cursor.moved(move, @review.game) }
+
+// The figure under the cursor. An x stands where the home team's last inning would.
+fn App.place(self) -> Place? {
+  match @cell() {
+    :figure(place) => place
+    :unbatted => last_half_inning(@review.game)
+    :name(_) | :totals => none
+  }
+}
+
+fn last_half_inning(game: Game) -> Place { :inning(:home, game.innings - 1) }
+
+pub fn App.type_char(edit self, char: Char) {
+  if @place() is none {
+    @notice = "Figures go to the right. Press Space to get there."
+    return
+  }
+
+  @typed.push_char(char)
+}
+
+pub fn App.cancel_typing(edit self) { @typed.clear() }
+
+// Enters the figure that's being typed, if there is one. Returns false if it's refused.
+pub fn App.finish_typing(edit self) -> Bool {
+  if @typed.is_empty() { return true }
+  place = @place() else panic("only figures are typed")
+  printed = place.parse(@typed) else {
+    expected = if place.is_in_thirds() {
+      "innings and thirds, as in 8.2"
+    } else {
+      "a number from 0 to 999"
+    }
+
+    @notice = "{@typed} isn't {expected}. Press Backspace or Esc."
+    return false
+  }
+
+  @typed.clear()
+  @change(game => {
+    if place == last_half_inning(game) { game.set_home_skips_last_inning(false) }
+    game.enter(place, printed)
+  })
+
+  true
+}
+
+// Takes back a digit, or else leaves the figure blank.
+pub fn App.erase(edit self) {
+  if @typed.pop() is not none { return }
+  match @cell() {
+    :figure(place) => @change(game => game.erase(place))
+    :unbatted => @change(game => game.set_home_skips_last_inning(false))
+    :name(_) | :totals => {}
+  }
+}
+
+pub fn App.mark_unbatted(edit self) {
+  if @place() != last_half_inning(@review.game) {
+    @notice = "An x can only stand in the home team's last inning."
+    return
+  }
+
+  @change(game => game.set_home_skips_last_inning(true))
+}

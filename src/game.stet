@@ -95,6 +95,22 @@ pub fn Place.format(self, value: Int) -> Text {
   if value % 3 == 0 { "{value / 3}" } else { "{value / 3}.{value % 3}" }
 }
 
+// Reads a value as `format` writes it.
+pub fn Place.parse(self, text: Str) -> Number? {
+  (digits, thirds) = text.cut('.')
+  whole = try Number.of(try digits.parse_digits(10))
+  if not @is_in_thirds() {
+    return if thirds is none { whole } else { none }
+  }
+
+  match thirds else "0" {
+    "0" => Number.of(3 * whole)
+    "1" => Number.of(3 * whole + 1)
+    "2" => Number.of(3 * whole + 2)
+    else => none
+  }
+}
+
 // A figure that could be read. A correction stands beside the printed value, and never replaces it.
 pub data Entry { printed: Number, correction: Number? = none }
 

@@ -44,3 +44,15 @@ test "a correction keeps the printed value, and can be taken back" {
   game.correct(place, 3)
   expect game.entries[place] == Entry { printed: 3 }
 }
+
+test "a figure reads back as it's written" (value: Number) {
+  place = each(Place.total(:home, :runs), Place.player(PlayerId(0), :outs_pitched))
+  expect place.parse(place.format(value)) == value
+}
+
+test "only innings pitched have thirds" {
+  innings = Place.player(PlayerId(0), :outs_pitched)
+  expect innings.parse("8.2") == 26 and innings.parse("0.1") == 1 and innings.parse("9.0") == 27
+  expect innings.parse(each("8.3", "8.", ".", "8.1.1", "333.1", "")) is none
+  expect Place.total(:home, :runs).parse(each("1.0", "1000", "-1", "9".repeat(30))) is none
+}

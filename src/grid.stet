@@ -83,8 +83,15 @@ fn height(table: Table) -> Int { table.rows.size + 2 }
 // The first row has the headings.
 fn table_text(app: App, table: Table) -> List<List<tui.Run>> {
   style = Style { bold: true, underline: true }
+  selected = app.cell()
   [table.headings.map(heading => tui.Run { text: "{heading} ", style })]
-    + table.rows.map(cells => cells.map(cell => cell_text(app.review, cell)))
+    + table.rows.map(cells => cells.map(cell => {
+      if cell == selected and not app.typed.is_empty() {
+        tui.Run { text: "{app.typed.last_bytes(5)}_" }
+      } else {
+        cell_text(app.review, cell)
+      }
+    }))
 }
 
 fn draw_table(

@@ -9,6 +9,7 @@ import ./sheet { Move }
 pub fn show(edit app: App) {
   header(app)
   ui.canvas((edit frame) => grid.draw(edit frame, app))
+  status_line(app)
   ui.on_event(event => event is :key(key, mods) and press(edit app, key, mods))
 }
 
@@ -25,6 +26,16 @@ fn header(app: App) {
       ui.label(count, style: grid.suspect_style)
     }
   })
+}
+
+fn status_line(app: App) {
+  if app.notice.is_empty() {
+    ui.label("0-9 figure  Space next  Enter next line  Tab table  u undo  q quit", style: Style {
+      dim: true,
+    })
+  } else {
+    ui.text(app.notice, style: Style { bold: true })
+  }
 }
 
 table move_for(key: tui.Key, mods: tui.Mods) -> Move? {
@@ -45,16 +56,27 @@ table move_for(key: tui.Key, mods: tui.Mods) -> Move? {
 
 // Returns false for a key that the form has no use for.
 fn press(edit app: App, key: tui.Key, mods: tui.Mods) -> Bool {
-  if move_for(key, mods) is some(move) {
-    app.move(move)
-    return true
-  }
-
-  if mods != :plain { return false }
+  move = move_for(key, mods)
+  if move is none and mods != :plain { return false }
+  app.notice.clear()
   match key {
-    :char('q') => ui.quit()
+    :char(char) if char is '0'..='9' | '.' => app.type_char(char)
+    :backspace | :delete => app.erase()
+    :escape => app.cancel_typing()
+    _ if not app.finish_typing() => {}
+    _ if move is some(wanted) => app.move(wanted)
+    :char(char) => run_command(edit app, char)
     else => return false
   }
 
   true
+}
+
+fn run_command(edit app: App, key: Char) {
+  match key {
+    'x' => app.mark_unbatted()
+    'u' => app.undo()
+    'q' => ui.quit()
+    else => {}
+  }
 }

@@ -4,6 +4,8 @@ import ./game { Game }
 
 const up = "\x1b[A"
 const down = "\x1b[B"
+const right = "\x1b[C"
+const left = "\x1b[D"
 const end = "\x1b[F"
 
 type Desk { app: App, session: ui.Session }
@@ -71,4 +73,43 @@ test "a tall screen shows the whole form" {
   var desk = Desk.new(Game.new(), (80, 60))
   desk.type_keys(down.repeat(25))
   expect desk.shows("Line score") and desk.shows("Summary")
+}
+
+test "a line score is typed with spaces, and a figure that's skipped is filled in" {
+  var desk = Desk.new()
+  desk.type_keys(" 0 0 10 0  0 1 0 0 13")
+  expect desk.shows("Visitors 0 0 10 0 · 0 1 0 0 13_")
+  desk.type_keys("\r 0 0 0 0 0 0 0 0 x ")
+  expect desk.shows("Visitors 0 0 10 0 [2] 0 1 0 0 13")
+  expect desk.shows("Home 0 0 0 0 0 0 0 0 x [0]")
+}
+
+test "a deduced figure goes when what forced it does, and can be typed over" {
+  var desk = Desk.new()
+  desk.type_keys(" 0 0 0 0 0 0 0 0 4 ")
+  expect desk.selected() == "[4]"
+  desk.type_keys("{left}\x7f{right}")
+  expect desk.selected() == "·"
+  desk.type_keys("u{right}")
+  expect desk.selected() == "[4]"
+  desk.type_keys("4 {left}")
+  expect desk.selected() == "4"
+}
+
+test "a figure that's refused stays to be mended, and nothing moves" {
+  var desk = Desk.new()
+  desk.type_keys(" 4120 q")
+  expect desk.shows("4120 isn't a number from 0 to 999") and not desk.session.has_quit()
+  desk.type_keys("\x7f\x7f 5\x1b")
+  expect desk.shows("Visitors 41 · ·")
+}
+
+test "an x goes only in the home team's last inning, and a figure replaces it" {
+  var desk = Desk.new()
+  desk.type_keys(" x")
+  expect desk.shows("An x can only stand") and not desk.app.review.game.home_skips_last_inning
+  desk.type_keys("{down}{right.repeat(8)}x")
+  expect desk.selected() == "x"
+  desk.type_keys("2 {left}")
+  expect desk.selected() == "2" and not desk.app.review.game.home_skips_last_inning
 }
