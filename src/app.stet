@@ -1,7 +1,9 @@
 // The state of the form, and what the user can do to it. This knows nothing of keys or the screen.
 import ./game { Game, Place }
 import ./review { Review }
-import ./sheet { Cell, Cursor, Move }
+import ./sheet { Cell, Cursor, Move, Name }
+
+pub type Mode = figures | naming(Name)
 
 type Snapshot { game: Frozen<Game>, cursor: Cursor }
 
@@ -10,8 +12,11 @@ pub type App {
   pub readonly review: Frozen<Review>,
   history: List<Snapshot> = [],
   pub readonly cursor: Cursor = Cursor {},
+  pub readonly mode: Mode = :figures,
   // A figure that's being typed. It's no part of the game until the cursor leaves it.
   pub readonly typed: Text = "",
+  // A name that's being typed.
+  pub draft: Text = "",
   // A message that's shown until the next key.
   pub notice: Text = "",
 }
@@ -105,4 +110,56 @@ pub fn App.mark_unbatted(edit self) {
   }
 
   @change(game => game.set_home_skips_last_inning(true))
+}
+
+pub fn App.back_to_figures(edit self) { @mode = :figures }
+
+pub fn App.start_naming(edit self, name: Name) {
+  @mode = :naming(name)
+  @draft = name.text(@review.game)
+}
+
+pub fn App.finish_naming(edit self) {
+  :naming(name) = @mode else return
+  text: Text = @draft.trim()
+  @change(game => match name {
+    :title => game.title = text
+    :team(side) => game.name_team(side, text)
+    :player(id) => game.name_player(id, text)
+  })
+
+  @mode = :figures
+  if name != :title { @move(:next_cell) }
+}
+
+// Adds a player below the cursor, or an inning at the end of the line score.
+pub fn App.insert(edit self) {
+  if @cursor.section.players() is some((side, role)) {
+    row = min(@cursor.row + 1, @review.game.lineup(side, role).size)
+    @change(game => { _ = game.insert_player(side, role, row) })
+    @cursor = Cursor { ..@cursor, row, column: 0 }
+  } else if @cursor.section == :line_score {
+    @change(game => game.add_inning())
+    @notice = "Added inning {@review.game.innings}."
+  } else {
+    @notice = "Lines can be added to the batting and pitching, and innings to the line score."
+  }
+}
+
+// Removes the player at the cursor, or the line score's last inning.
+pub fn App.delete(edit self) {
+  var game = copy @review.game, removed: Text? = none
+  if Cursor { ..@cursor, column: 0 }.cell(game) is :name(:player(id)) {
+    label = game.player_label(game.player(id))
+    if game.remove_player(id) { removed = label }
+  } else if @cursor.section == :line_score and game.remove_inning() {
+    removed = "inning {game.innings + 1}"
+  }
+
+  @change(changed => changed = copy game)
+  @notice = if removed is some(what) {
+    "Removed {what}. Press u to undo."
+  } else {
+    "Only a player or an inning can be removed, and one has to stay."
+  }
 }

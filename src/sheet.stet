@@ -22,6 +22,14 @@ pub table Section.players(self) -> (Side, Role)? {
 // Something that the user can name.
 pub type Name = title | team(Side) | player(PlayerId)
 
+pub fn Name.text(self, game: Game) -> Text {
+  match self {
+    :title => game.title
+    :team(side) => game.team_name(side)
+    :player(id) => game.player(id).name
+  }
+}
+
 // `unbatted` is the x in a line score, and `totals` is the label of a table's last row.
 pub type Cell = name(Name) | totals | figure(Place) | unbatted
 

@@ -1,16 +1,32 @@
 // What the screen shows, and what each key does.
+import unicode
 import extra/term_ui as ui
 import extra/tui { Style }
 import ./app { App }
 import ./grid
-import ./sheet { Move }
+import ./sheet { Move, Name }
 
 // This runs again after every key, so the state may change only inside a handler.
 pub fn show(edit app: App) {
   header(app)
   ui.canvas((edit frame) => grid.draw(edit frame, app))
-  status_line(app)
-  ui.on_event(event => event is :key(key, mods) and press(edit app, key, mods))
+  match app.mode {
+    :figures => {
+      status_line(app)
+      ui.on_event(event => event is :key(key, mods) and press(edit app, key, mods))
+    }
+    :naming(name) => name_input(edit app, name)
+  }
+}
+
+fn name_input(edit app: App, name: Name) {
+  ui.row(gap: 1, () => {
+    ui.label(if name == :title { "Date and paper:" } else { "Name:" }, style: Style { bold: true })
+    if ui.text_input("name", edit app.draft) { app.finish_naming() }
+  })
+
+  if ui.is_pressed(:tab) { app.finish_naming() }
+  if ui.is_pressed(:escape) { app.back_to_figures() }
 }
 
 fn header(app: App) {
@@ -64,6 +80,12 @@ fn press(edit app: App, key: tui.Key, mods: tui.Mods) -> Bool {
     :backspace | :delete => app.erase()
     :escape => app.cancel_typing()
     _ if not app.finish_typing() => {}
+    :enter if app.cell() is :name(name) => app.start_naming(name)
+    // Names begin with capitals, which leaves the small letters for commands.
+    :char(char) if unicode.is_upper(char) and app.cell() is :name(name) => {
+      app.start_naming(name)
+      app.draft = "{char}"
+    }
     _ if move is some(wanted) => app.move(wanted)
     :char(char) => run_command(edit app, char)
     else => return false
@@ -75,6 +97,9 @@ fn press(edit app: App, key: tui.Key, mods: tui.Mods) -> Bool {
 fn run_command(edit app: App, key: Char) {
   match key {
     'x' => app.mark_unbatted()
+    'i' => app.insert()
+    'd' => app.delete()
+    't' => app.start_naming(:title)
     'u' => app.undo()
     'q' => ui.quit()
     else => {}

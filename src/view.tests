@@ -113,3 +113,33 @@ test "an x goes only in the home team's last inning, and a figure replaces it" {
   desk.type_keys("2 {left}")
   expect desk.selected() == "2" and not desk.app.review.game.home_skips_last_inning
 }
+
+test "a capital letter starts a name, in which commands and digits are only text" {
+  var desk = Desk.new()
+  desk.type_keys("Quincy 9\r\tÉd Duquette\r4 1 2\r\rde Groot\r3 tMay 1, 1912\r")
+  expect desk.shows("Quincy 9 batting") and desk.shows("May 1, 1912")
+  expect desk.shows("Éd Duquette 4 1 2") and desk.shows("de Groot 3")
+  desk.type_keys("\rNobody\x1b")
+  expect not desk.shows("Nobody") and not desk.session.has_quit()
+}
+
+test "a line that's added takes part in the checks" {
+  var desk = Desk.new()
+  desk.type_keys("\t\t\t")
+  desk.type_keys("Wood\r")
+  expect desk.shows("Wood 8-9")
+  desk.type_keys("6.1 iHall\r")
+  expect desk.shows("Wood 6.1") and desk.shows("Hall 1.2-2.2")
+}
+
+test "lines and innings can be removed and brought back, but not the last of them" {
+  var desk = Desk.new()
+  desk.type_keys("i")
+  expect desk.shows("9 10 R")
+  desk.type_keys("{end}{"d".repeat(10)}")
+  expect desk.shows("Line score 1 R H E") and desk.shows("one has to stay")
+  desk.type_keys("\tHooper\r4 d")
+  expect desk.shows("Removed Hooper") and not desk.shows("Hooper 4")
+  desk.type_keys("u")
+  expect desk.shows("Hooper 4")
+}
