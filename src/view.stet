@@ -3,13 +3,18 @@ import unicode
 import extra/term_ui as ui
 import extra/tui { Style }
 import ./app { App }
+import ./details
 import ./grid
 import ./sheet { Move, Name }
+
+const pane_height = 6
 
 // This runs again after every key, so the state may change only inside a handler.
 pub fn show(edit app: App) {
   header(app)
   ui.canvas((edit frame) => grid.draw(edit frame, app))
+  ui.separator()
+  details_pane(app)
   match app.mode {
     :figures => {
       status_line(app)
@@ -17,6 +22,15 @@ pub fn show(edit app: App) {
     }
     :naming(name) => name_input(edit app, name)
   }
+}
+
+fn details_pane(app: App) {
+  lines = details.explain(app.review, app.cell())
+  shown = if lines.size > pane_height { pane_height - 1 } else { lines.size }
+  ui.column(height: :fixed(pane_height), () => {
+    for line in lines[..shown] { ui.label(line.text, style: line.style) }
+    if shown < lines.size { ui.label("  and {lines.size - shown} more checks") }
+  })
 }
 
 fn name_input(edit app: App, name: Name) {
