@@ -1,9 +1,10 @@
 // The state of the form, and what the user can do to it. This knows nothing of keys or the screen.
 import ./game { Game, Place }
 import ./review { Review }
-import ./sheet { Cell, Cursor, Move, Name }
+import ./sheet { Cell, Cursor, Move, Name, figure_cells }
 
-pub type Mode = figures | naming(Name)
+// `choosing` has the position of the suggestion that's selected.
+pub type Mode = figures | naming(Name) | choosing(Size)
 
 type Snapshot { game: Frozen<Game>, cursor: Cursor }
 
@@ -161,5 +162,51 @@ pub fn App.delete(edit self) {
     "Removed {what}. Press u to undo."
   } else {
     "Only a player or an inning can be removed, and one has to stay."
+  }
+}
+
+// Goes to the next figure that may be a misprint, in reading order.
+pub fn App.next_suspect(edit self) {
+  suspects = figure_cells(@review.game).filter(((_, place)) => @review.suspects.has(place))
+  next = suspects.first_where(((cursor, _)) => @cursor.is_before(cursor)) else suspects.first()
+  if next is some((cursor, _)) { @cursor = cursor } else { @notice = "Nothing contradicts." }
+}
+
+// Opens the suggestions, at the one for the figure under the cursor if there is one.
+pub fn App.open_suggestions(edit self) {
+  if not @review.suggestions.is_empty() {
+    return @select_suggestion(@review.suggestions.find_where(each => each.place == @place()) else 0)
+  }
+
+  @notice = if @review.contradictions.is_empty() {
+    "Nothing contradicts, so there's nothing to correct."
+  } else {
+    "No single figure mends this. Press n to check each figure marked ! against the paper."
+  }
+}
+
+pub fn App.select_suggestion(edit self, index: Size) {
+  wanted = @review.suggestions[index].place
+  (cursor, _) = figure_cells(@review.game).first_where(((_, place)) => place == wanted)
+    else panic("every figure has a cell")
+  @cursor = cursor
+  @mode = :choosing(index)
+}
+
+pub fn App.accept_suggestion(edit self) {
+  :choosing(index) = @mode else return
+  suggestion = copy @review.suggestions[index]
+  @change(game => game.correct(suggestion.place, suggestion.value))
+  @mode = :figures
+  @notice = "Corrected. The printed figure is kept, and r restores it."
+}
+
+pub fn App.restore_printed(edit self) {
+  if @place() is some(place)
+      and @review.game.entries.get(place) is some(entry)
+      and entry.correction is not none {
+    @change(game => game.correct(place, entry.printed))
+  } else {
+    @notice = "There's no correction here."
   }
 }

@@ -3,10 +3,11 @@ import extra/tui { Run, Style }
 import ./checks { Check }
 import ./game { Game, Place }
 import ./grid
+import ./misprints { Suggestion }
 import ./review { Review }
 import ./sheet { Cell }
 
-pub fn label(game: Game, place: Place) -> Text {
+fn label(game: Game, place: Place) -> Text {
   match place {
     :player(id, stat) => "{game.player_label(game.player(id))}, {stat.noun}"
     :total(side, stat) => "{game.team_label(side)} total, {stat.noun}"
@@ -16,7 +17,7 @@ pub fn label(game: Game, place: Place) -> Text {
   }
 }
 
-pub fn range_words(place: Place, low: Int, high: Int?) -> Text {
+fn range_words(place: Place, low: Int, high: Int?) -> Text {
   most = high else return "{place.format(low)} or more"
   "{place.format(low)} to {place.format(most)}"
 }
@@ -74,6 +75,22 @@ fn suspicion(review: Review, place: Place) -> Text {
   } else {
     "It's part of a contradiction that no single figure mends. Check it against the paper."
   }
+}
+
+// Describes a suggestion in one line, with the reasons for its place in the list.
+pub fn suggestion_text(review: Review, suggestion: Suggestion) -> Text {
+  place = suggestion.place
+  range = suggestion.range
+  before = review.game.entries[place].value()
+  var text =
+    "{place.format(before)} → {place.format(suggestion.value)}  {label(review.game, place)}"
+  if range.only_value() is none {
+    text += "; {range_words(place, range.low, range.high)} would do"
+  }
+
+  if suggestion.mends.size > 1 { text += "; mends {suggestion.mends.size} contradictions" }
+  if suggestion.looks_like(before) { text += "; the digits look alike" }
+  text
 }
 
 // The figures on one side of a check, added up as far as they're known.

@@ -104,6 +104,10 @@ pub type Move =
 
 pub fn Cursor.cell(self, game: Game) -> Cell { @section.table_for(game).rows[@row][@column] }
 
+pub fn Cursor.is_before(self, other: Cursor) -> Bool {
+  (Int(@section), @row, @column) < (Int(other.section), other.row, other.column)
+}
+
 // Brings the cursor back inside its table, which may be smaller than the one that it came from.
 pub fn Cursor.kept_inside(self, game: Game) -> Cursor {
   table = @section.table_for(game)

@@ -14,14 +14,31 @@ pub fn show(edit app: App) {
   header(app)
   ui.canvas((edit frame) => grid.draw(edit frame, app))
   ui.separator()
-  details_pane(app)
   match app.mode {
     :figures => {
+      details_pane(app)
       status_line(app)
       ui.on_event(event => event is :key(key, mods) and press(edit app, key, mods))
     }
-    :naming(name) => name_input(edit app, name)
+    :naming(name) => {
+      details_pane(app)
+      name_input(edit app, name)
+    }
+    :choosing(selected) => suggestion_list(edit app, selected)
   }
+}
+
+fn suggestion_list(edit app: App, selected: Size) {
+  count = app.review.suggestions.size
+  ui.label("Correction {selected + 1} of {count}, the likeliest first", style: Style { bold: true })
+  chosen = ui.list("suggestions", count, selected, height: :fixed(pane_height - 1), index => {
+    ui.label(details.suggestion_text(app.review, app.review.suggestions[index]))
+  })
+
+  if chosen != selected { app.select_suggestion(chosen) }
+  if ui.is_pressed(:enter, help: "accept") { app.accept_suggestion() }
+  if ui.is_pressed(:escape, help: "leave as printed") { app.back_to_figures() }
+  ui.key_help()
 }
 
 fn details_pane(app: App) {
@@ -60,7 +77,7 @@ fn header(app: App) {
 
 fn status_line(app: App) {
   if app.notice.is_empty() {
-    ui.label("0-9 figure  Space next  Enter next line  Tab table  u undo  q quit", style: Style {
+    ui.label("Space next  Enter next line  Tab table  c corrections  u undo  q quit", style: Style {
       dim: true,
     })
   } else {
@@ -114,6 +131,9 @@ fn run_command(edit app: App, key: Char) {
     'i' => app.insert()
     'd' => app.delete()
     't' => app.start_naming(:title)
+    'n' => app.next_suspect()
+    'c' => app.open_suggestions()
+    'r' => app.restore_printed()
     'u' => app.undo()
     'q' => ui.quit()
     else => {}

@@ -1,5 +1,5 @@
 // A Session runs the view with no terminal.
-import ./ballpark { played_game }
+import ./ballpark { played_game, smudged }
 import ./game { Game }
 
 const up = "\x1b[A"
@@ -142,4 +142,66 @@ test "lines and innings can be removed and brought back, but not the last of the
   expect desk.shows("Removed Hooper") and not desk.shows("Hooper 4")
   desk.type_keys("u")
   expect desk.shows("Hooper 4")
+}
+
+// The visitors' assists add up to 19, and their total says 14. The only 8 may be a 3.
+fn desk_with_misprint() -> Desk {
+  var desk = Desk.new()
+  desk.type_keys("\t")
+  for row, assists in [0, 7, 1, 8, 0, 2, 0, 0, 1] {
+    desk.type_keys("Player {row + 1}\r    {assists}\r")
+  }
+
+  desk.type_keys("     14 ")
+  desk
+}
+
+test "a correction is only made when it's accepted, and the printed figure is kept" {
+  var desk = desk_with_misprint()
+  desk.type_keys("c")
+  expect desk.shows("Correction 1 of 3")
+  expect desk.shows("8 → 3 Player 4, assists; the digits look alike")
+  desk.type_keys("{down}\x1b")
+  expect desk.selected() == "7!" and desk.shows("1 contradiction")
+
+  desk.type_keys("c{up}\r")
+  expect desk.selected() == "8→3" and desk.shows("printed as 8, corrected to 3")
+  expect not desk.shows("contradiction")
+  desk.type_keys("r")
+  expect desk.selected() == "8!" and desk.shows("1 contradiction")
+}
+
+test "n goes round the suspect figures" {
+  var desk = desk_with_misprint()
+  for figure in ["7!", "8!", "14!", "7!"] {
+    desk.type_keys("n")
+    expect desk.selected() == figure
+  }
+}
+
+test "it says so when there's nothing to suggest" {
+  var desk = Desk.new()
+  desk.type_keys("c")
+  expect desk.shows("nothing to correct")
+  desk.type_keys(" 5 5{end}{left}{left}2\t{up}{up}\t{down.repeat(9)}  2 c")
+  expect desk.shows("No single figure mends this")
+}
+
+const any_keys: List<Text> = [
+  "0", "1", "7", "30", ".", " ", " ", "\r", "\t", "\x7f", "\x1b", "\x1b[A", "\x1b[B", "\x1b[C",
+  "\x1b[D", "\x1b[F", "x", "i", "d", "t", "n", "c", "c\r", "r", "u", "Z", "3 ", "12 ",
+]
+
+test "any keys can be pressed on a screen of any size, and then undone" (
+  seed: u64,
+  choices: List<u8>,
+  columns: u8,
+  rows: u8,
+) {
+  game = smudged(played_game(seed), seed, 0.1)
+  var desk = Desk.new(game, (columns % 100, rows % 40))
+  for choice in choices { desk.type_keys(any_keys[choice % any_keys.size]) }
+  desk.type_keys("\x1b")
+  desk.type_keys("u".repeat(2 * choices.size))
+  expect desk.app.review.game == game
 }
