@@ -1,0 +1,69 @@
+import random
+import ./ballpark { played_game, smudged }
+import ./sheet { figure_cells }
+
+// Players get new ids when they're read, so games are compared by what stands in each cell.
+fn contents(game: Game) -> List<(sheet.Cursor, Entry?)> {
+  figure_cells(game).map(((cursor, place)) => (cursor, game.entries.get(place)))
+}
+
+fn compact(game: Game) -> Text { json.encode(json.decode<SavedGame>(encode(Review.of(game)))) }
+
+test "a game comes back as it was saved" (seed: u64, title: Text, team: Text, player: Text) {
+  var rng = random.new(seed), game = smudged(played_game(seed), seed, 0.3)
+  game.title = title
+  game.name_team(:home, team)
+  game.name_player(game.insert_player(:visitors, :batter, 0), player)
+  for place in rng.sample(game.entries.keys(), 2) { game.correct(place, rng.below(9)) }
+
+  text = encode(Review.of(game))
+  loaded = decode(text)
+  expect contents(loaded) == contents(game)
+  expect loaded.title == title and loaded.team_name(:home) == team
+  expect loaded.lineup(:visitors, :batter)[0].name == player
+  expect encode(Review.of(loaded)) == text
+}
+
+fn short_game() -> Game {
+  var game = Game.new()
+  for _ in 0..6 { _ = game.remove_inning() }
+  game.enter(:inning(:visitors, 0), 1)
+  game.enter(:inning(:visitors, 1), 8)
+  game.correct(:inning(:visitors, 1), 3)
+  game.enter(:line_score(:visitors, :runs), 6)
+  game
+}
+
+test "each number is saved with its origin" {
+  text = compact(short_game())
+  expect text.contains(
+    `"innings":[{"origin":"printed","value":1},{"origin":"corrected","value":3,"printed":8},`
+      + `{"origin":"deduced","value":2,"forced_by":["Visitors runs by inning = line score"],`
+      + `"relies_on_correction":true}]`
+  )
+  expect text.contains(`"runs_batted_in":{"origin":"blank","at_least":0,"at_most":6,`)
+}
+
+test "a deduced figure in the file is worked out again, and not believed" {
+  edited = compact(short_game()).replace(`"deduced","value":2`, `"deduced","value":7`)
+  expect Review.of(decode(edited)).figure(:inning(:visitors, 2)) == :deduced(2)
+}
+
+test "a file that the form can't hold is refused" {
+  (before, after) = each(
+    (`"value":1}`, `"value":-1}`),
+    (`"value":1}`, `"value":1000}`),
+    (`"origin":"printed"`, `"origin":"guessed"`),
+    (`"putouts":`, `"earned_runs":`),
+    (`"title":`, `"umpire":"Klem","title":`),
+    (`{"origin":"printed","value":1},`, ""),
+  )
+  expect decode(compact(short_game()).replace(before, after)) fails NotAGame { .. }
+}
+
+test "a game needs innings and players" {
+  empty = `{"name":"","innings":[],"line_score":{},"totals":{},"summary":{},`
+  player = each("", `{"name":"","figures":{}}`)
+  team = "{empty}\"batters\":[{player}],\"pitchers\":[{player}]}"
+  expect decode("\{\"title\":\"\",\"visitors\":{team},\"home\":{team}}") fails NotAGame { .. }
+}
