@@ -6,6 +6,8 @@ import ./sheet { Cell, Cursor, Move, Name, figure_cells }
 // `choosing` has the position of the suggestion that's selected.
 pub type Mode = figures | naming(Name) | choosing(Size)
 
+pub type Saving = saved | pending | failed(Text)
+
 type Snapshot { game: Frozen<Game>, cursor: Cursor }
 
 pub type App {
@@ -18,6 +20,7 @@ pub type App {
   pub readonly typed: Text = "",
   // A name that's being typed.
   pub draft: Text = "",
+  pub saving: Saving = :saved,
   // A message that's shown until the next key.
   pub notice: Text = "",
 }
@@ -33,7 +36,12 @@ fn App.change(edit self, edit_game: fn(edit Game)) {
   if game == @review.game { return }
   @history.push(Snapshot { game: Frozen.of(@review.game), cursor: @cursor })
   @cursor = @cursor.kept_inside(game)
+  @replace_game(game)
+}
+
+fn App.replace_game(edit self, take game: Game) {
   @review = Frozen.of(Review.of(game))
+  if @saving is :saved { @saving = :pending }
 }
 
 pub fn App.undo(edit self) {
@@ -42,7 +50,7 @@ pub fn App.undo(edit self) {
     return
   }
 
-  @review = Frozen.of(Review.of(snapshot.game.value))
+  @replace_game(snapshot.game.value)
   @cursor = snapshot.cursor
 }
 

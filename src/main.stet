@@ -1,26 +1,52 @@
-// boxscore
+// boxscore FILE
 //
-// A full-screen form for copying an old box score.
+// A full-screen form for copying an old box score. The game is saved in FILE as it changes.
 import cli
 import io
 import screen_io { ScreenIo }
+import system
 import terminal
 import extra/term_ui as ui
 import ./app { App }
-import ./game { Game }
+import ./game_file { GameFile }
+import ./saved
 import ./view
 
-// A form for copying an old box score.
-data Options is cli.Cli {}
+// A form for copying an old box score, which fills in smudged figures and points to misprints. The
+// game is kept in FILE, which is created if it's new.
+data Options { file: cli.File }
+
+Options is cli.Cli { file as "FILE" }
 
 // How long the program has to finish after a signal such as SIGTERM.
 const time_to_stop = 5s
+const save_interval = 250ms
+
+// The form has no use for the mouse, and without it the terminal can select text.
+const screen_options = ui.Options { uses_mouse: false, uses_alt: false }
+
+type State { app: App, file: GameFile }
+
+fn save_changes(edit state: State) {
+  if state.app.saving is :saved { return }
+  state.file.save(state.app.review) catch e {
+    state.app.saving = :failed(e.reason)
+    return
+  }
+
+  state.app.saving = :saved
+}
 
 // Takes over the terminal, runs the view until it ends, and then puts the terminal back.
-fn run_on_screen(edit app: App) -> ui.Ending {
+fn run_on_screen(edit state: State) -> ui.Ending {
   (ending, received) = terminal.full_screen(time_to_stop, screen => with ScreenIo = screen.io() {
-    ui.run(edit app, (edit draft, edit provider) => with ui.View = edit provider {
-      view.show(edit draft)
+    ui.run(edit state, screen_options, (edit draft, edit provider) => with ui.View = edit provider {
+      view.show(edit draft.app)
+
+      // A save that fails is tried again, for as long as the form is open.
+      if draft.app.saving is not :saved and ui.every("save", save_interval) {
+        save_changes(edit draft)
+      }
     })
   })
 
@@ -29,14 +55,22 @@ fn run_on_screen(edit app: App) -> ui.Ending {
   ending
 }
 
+fn complain(message: Str) -> u8 { io.report(1, "boxscore: {system.unquoted_line(message)}") }
+
 fn main() -> u8 {
-  _ = cli.read<Options>("boxscore") catch e { return cli.report(e) }
-  var app = App.new(Game.new())
-  ending = run_on_screen(edit app) catch e {
+  options = cli.read<Options>("boxscore") catch e { return cli.report(e) }
+  (file, game) = game_file.open(options.file.path()) catch e { return complain(e.reason) }
+  var state = State { app: App.new(game), file }
+  ending = run_on_screen(edit state) catch e {
     return io.report(1, "boxscore: can't use the terminal: {e}")
   }
 
-  // Save the user's work however it ended, but act on what they chose only after a quit.
+  save_changes(edit state)
+  if state.app.saving is :failed(reason) {
+    Console.print(saved.encode(state.app.review))
+    return complain("can't save the game, so it's printed above: {reason}")
+  }
+
   match ending {
     :quit => 0
     :interrupted => 130  // as a shell reports Ctrl-C

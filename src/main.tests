@@ -1,35 +1,69 @@
 // These tests run the real main on a fake terminal. Time is simulated, so waiting takes no time.
 import sockets { FakeSignals }
-import system { FakeEnv, FakeLog, FakeStdin, FakeStdout }
+import system { FakeDisk, FakeEnv, FakeLog, FakeStdin, FakeStdout }
 import unix { FakeTerminal }
 
-with Env = FakeEnv.new(),
+with Env = FakeEnv { vars: Map(), arguments: ["game.json"] },
+  Fs, Disk = FakeDisk.new(),
   Log = FakeLog.new(),
   Signals = FakeSignals.new(),
   Stdin = FakeStdin { input: [], stays_open: true },
   Stdout, Console = FakeStdout.new(),
   Terminal = FakeTerminal.new()
 
-test "q quits, and the terminal is put back" {
+// The visitors' runs in the first three innings.
+fn first_innings(text: [u8]) -> List<Int?> {
+  game = saved.decode(text)
+  List.filled_by(3, inning => game.value(:inning(:visitors, inning)))
+}
+
+test "q saves and quits, and the next run carries on" {
   // If the q were lost, the program would rightly keep running.
   run_as_written()
-  Stdin.after(1s, " ")
-  Stdin.after(2s, "q")
+  Stdin.after(1s, " 1 2q")
   expect main() == 0 and Terminal.mode is :normal
-  expect Stdout.out.contains("Line score")
+  Stdin.after(1s, "   3q")
+  expect main() == 0
+  expect first_innings(Fs.files["game.json"]) == [1, 2, 3]
 }
 
-test "Ctrl-C isn't a success" {
+test "looking at a form saves nothing" {
   run_as_written()
-  Stdin.after(1s, "\x03")
-  expect main() == 130
+  Stdin.after(1s, "\t q")
+  expect main() == 0 and not Fs.files.has("game.json")
 }
 
-test "the terminal is put back after SIGTERM" {
+test "Ctrl-C isn't a success, and saves all but a figure that's half typed" {
+  run_as_written()
+  Stdin.after(1s, " 4 1\x03")
+  expect main() == 130
+  expect first_innings(Fs.files["game.json"]) == [4, none, none]
+}
+
+test "the game is saved and the terminal is put back after SIGTERM" {
   run_as_written()  // If the signal were lost, the program would rightly keep running.
-  Signals.after(1s, :term)
+  Stdin.after(1s, " 4 ")
+  Signals.after(1100ms, :term)
   _ = main()
   expect Terminal.mode is :normal and Signals.exit_signal == :term
+  expect first_innings(Fs.files["game.json"]) == [4, none, none]
+}
+
+test "a game that can't be saved says so, and is printed at the end" {
+  run_as_written()
+  Fs.free_bytes = 0
+  Stdin.after(1s, " 4 ")
+  Stdin.after(2s, "q")
+  expect main() == 1 and Stdout.out.contains("Not saved")
+  start = Stdout.out.find_bytes(`{"title"`) else panic("it's printed")
+  expect first_innings(Stdout.out[start..]) == [4, none, none]
+}
+
+test "a file that isn't a game is left alone" {
+  run_as_written()
+  Fs.files["game.json"] = copy "shopping list".bytes
+  expect main() == 1 and Fs.files["game.json"] == "shopping list"
+  expect Log.lines.any(line => line.contains("isn't a saved game"))
 }
 
 test "it says so if there's no terminal" {

@@ -75,7 +75,7 @@ pub fn encode(review: Review) -> Text {
     home: saved_team(review, :home),
   }
 
-  json.pretty(json.encode(saved)) + "\n"
+  json.encode(saved)
 }
 
 fn saved_team(review: Review, side: Side) -> SavedTeam {

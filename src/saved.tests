@@ -7,7 +7,7 @@ fn contents(game: Game) -> List<(sheet.Cursor, Entry?)> {
   figure_cells(game).map(((cursor, place)) => (cursor, game.entries.get(place)))
 }
 
-fn compact(game: Game) -> Text { json.encode(json.decode<SavedGame>(encode(Review.of(game)))) }
+fn encoded(game: Game) -> Text { encode(Review.of(game)) }
 
 test "a game comes back as it was saved" (seed: u64, title: Text, team: Text, player: Text) {
   var rng = random.new(seed), game = smudged(played_game(seed), seed, 0.3)
@@ -16,12 +16,12 @@ test "a game comes back as it was saved" (seed: u64, title: Text, team: Text, pl
   game.name_player(game.insert_player(:visitors, :batter, 0), player)
   for place in rng.sample(game.entries.keys(), 2) { game.correct(place, rng.below(9)) }
 
-  text = encode(Review.of(game))
+  text = encoded(game)
   loaded = decode(text)
   expect contents(loaded) == contents(game)
   expect loaded.title == title and loaded.team_name(:home) == team
   expect loaded.lineup(:visitors, :batter)[0].name == player
-  expect encode(Review.of(loaded)) == text
+  expect encoded(loaded) == text
 }
 
 fn short_game() -> Game {
@@ -35,7 +35,7 @@ fn short_game() -> Game {
 }
 
 test "each number is saved with its origin" {
-  text = compact(short_game())
+  text = encoded(short_game())
   expect text.contains(
     `"innings":[{"origin":"printed","value":1},{"origin":"corrected","value":3,"printed":8},`
       + `{"origin":"deduced","value":2,"forced_by":["Visitors runs by inning = line score"],`
@@ -45,7 +45,7 @@ test "each number is saved with its origin" {
 }
 
 test "a deduced figure in the file is worked out again, and not believed" {
-  edited = compact(short_game()).replace(`"deduced","value":2`, `"deduced","value":7`)
+  edited = encoded(short_game()).replace(`"deduced","value":2`, `"deduced","value":7`)
   expect Review.of(decode(edited)).figure(:inning(:visitors, 2)) == :deduced(2)
 }
 
@@ -58,7 +58,7 @@ test "a file that the form can't hold is refused" {
     (`"title":`, `"umpire":"Klem","title":`),
     (`{"origin":"printed","value":1},`, ""),
   )
-  expect decode(compact(short_game()).replace(before, after)) fails NotAGame { .. }
+  expect decode(encoded(short_game()).replace(before, after)) fails NotAGame { .. }
 }
 
 test "a game needs innings and players" {

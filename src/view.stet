@@ -12,6 +12,7 @@ const pane_height = 6
 // This runs again after every key, so the state may change only inside a handler.
 pub fn show(edit app: App) {
   header(app)
+  if app.saving is :failed(reason) { ui.text("Not saved: {reason}", style: grid.suspect_style) }
   ui.canvas((edit frame) => grid.draw(edit frame, app))
   ui.separator()
   match app.mode {
