@@ -4,7 +4,7 @@ import ./review { Review }
 import ./sheet { Cell, Cursor, Move, Name, figure_cells }
 
 // `choosing` has the position of the suggestion that's selected.
-pub type Mode = figures | naming(Name) | choosing(Size)
+pub type Mode = figures | naming(Name) | choosing(Size) | help
 
 pub type Saving = saved | pending | failed(Text)
 
@@ -122,6 +122,8 @@ pub fn App.mark_unbatted(edit self) {
 }
 
 pub fn App.back_to_figures(edit self) { @mode = :figures }
+
+pub fn App.open_help(edit self) { @mode = :help }
 
 pub fn App.start_naming(edit self, name: Name) {
   @mode = :naming(name)

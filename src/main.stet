@@ -13,7 +13,7 @@ import ./saved
 import ./view
 
 // A form for copying an old box score, which fills in smudged figures and points to misprints. The
-// game is kept in FILE, which is created if it's new.
+// game is kept in FILE, which is created if it's new. Press ? in the form for its keys.
 data Options { file: cli.File }
 
 Options is cli.Cli { file as "FILE" }

@@ -5,6 +5,7 @@ import extra/tui { Style }
 import ./app { App }
 import ./details
 import ./grid
+import ./help
 import ./sheet { Move, Name }
 
 const pane_height = 6
@@ -13,20 +14,36 @@ const pane_height = 6
 pub fn show(edit app: App) {
   header(app)
   if app.saving is :failed(reason) { ui.text("Not saved: {reason}", style: grid.suspect_style) }
-  ui.canvas((edit frame) => grid.draw(edit frame, app))
-  ui.separator()
   match app.mode {
     :figures => {
+      tables(app)
       details_pane(app)
       status_line(app)
       ui.on_event(event => event is :key(key, mods) and press(edit app, key, mods))
     }
     :naming(name) => {
+      tables(app)
       details_pane(app)
       name_input(edit app, name)
     }
-    :choosing(selected) => suggestion_list(edit app, selected)
+    :choosing(selected) => {
+      tables(app)
+      suggestion_list(edit app, selected)
+    }
+    :help => {
+      help.show()
+      ui.on_event(event => {
+        if event is not :key(_, :plain) { return false }
+        app.back_to_figures()
+        true
+      })
+    }
   }
+}
+
+fn tables(app: App) {
+  ui.canvas((edit frame) => grid.draw(edit frame, app))
+  ui.separator()
 }
 
 fn suggestion_list(edit app: App, selected: Size) {
@@ -78,9 +95,10 @@ fn header(app: App) {
 
 fn status_line(app: App) {
   if app.notice.is_empty() {
-    ui.label("Space next  Enter next line  Tab table  c corrections  u undo  q quit", style: Style {
-      dim: true,
-    })
+    ui.label(
+      "Space next  Enter next line  Tab table  c corrections  u undo  ? help  q quit",
+      style: Style { dim: true },
+    )
   } else {
     ui.text(app.notice, style: Style { bold: true })
   }
@@ -136,6 +154,7 @@ fn run_command(edit app: App, key: Char) {
     'c' => app.open_suggestions()
     'r' => app.restore_printed()
     'u' => app.undo()
+    '?' => app.open_help()
     'q' => ui.quit()
     else => {}
   }

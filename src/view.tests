@@ -205,3 +205,11 @@ test "any keys can be pressed on a screen of any size, and then undone" (
   desk.type_keys("u".repeat(2 * choices.size))
   expect desk.app.review.game == game
 }
+
+test "the help fits the screen, and the key that closes it does nothing else" {
+  var desk = Desk.new()
+  desk.type_keys("?")
+  expect desk.shows("[3] deduced") and not desk.frame().text().contains("…")
+  desk.type_keys("d")
+  expect desk.shows("8 9 R H E")
+}
