@@ -57,23 +57,22 @@ fn name_text(name: Str, placeholder: Str) -> tui.Run {
   }
 }
 
-// Draws as many of the tables as fit. The cursor's table comes to the top, unless the form ends on
-// this screen anyway.
+// Draws as many of the tables as fit. The cursor's table comes to the top, unless the rest of the
+// form leaves room for earlier ones.
 pub fn draw(edit frame: Frame, app: App) {
   tables = Section.all.map(section => section.table_for(app.review.game))
   current = Int(app.cursor.section)
-  form_height = tables.sum(height) - 1
-  var top = -min(tables[..current].sum(height), max(form_height - frame.rows, 0))
-  for index, table in tables {
+  var first = current, top = 0
+  while first > 0 and tables[first - 1..].sum(height) - 1 <= frame.rows { first -= 1 }
+
+  for index in first..tables.size {
+    if top >= frame.rows { break }
     cursor = if index == current { (app.cursor.row, app.cursor.column) } else { none }
 
     // In a table that's taller than the screen, the rows scroll under the headings.
     hidden_rows = if cursor is some((row, _)) { max(top + row + 2 - frame.rows, 0) } else { 0 }
-    if top < frame.rows {
-      draw_table(edit frame, top, table_text(app, table), hidden_rows, cursor)
-    }
-
-    top += height(table) - hidden_rows
+    draw_table(edit frame, top, table_text(app, tables[index]), hidden_rows, cursor)
+    top += height(tables[index]) - hidden_rows
   }
 }
 

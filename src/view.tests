@@ -213,3 +213,10 @@ test "the help fits the screen, and the key that closes it does nothing else" {
   desk.type_keys("d")
   expect desk.shows("8 9 R H E")
 }
+
+test "the screen always starts with a table's headings" {
+  var desk = Desk.new()
+  desk.type_keys("\t".repeat(each(1..6)))
+  top = desk.frame().text().lines()[1]
+  expect top.contains("batting") or top.contains("pitching")
+}
