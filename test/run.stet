@@ -1,21 +1,14 @@
 // Types into the built program, PROGRAM, on a terminal of its own, and checks what it draws.
-//
-// Keep this to starting, a key or two and quitting. Test whole screens with a ui.Session.
 import exec
-import net
+import io
 import settings
 import tasks
 import extra/tui
 
-// Plays the program's output on `screen`, which is a terminal emulator, until that shows `text`.
-fn wait_for(terminal: net.Conn, edit screen: tui.Pane, text: Str) {
-  while not screen.frame(0).text().contains(text) {
-    output = tasks.limit_waits(10s, () => terminal.next()) catch _ { none }
-    _ = screen.push(output else panic("it didn't show {text}, but {screen.frame(0).text()}"))
-  }
-}
+// `screen` is a terminal emulator, on which the program's output is played.
+type Form { child: exec.Child, screen: tui.Pane }
 
-fn main() {
+fn Form.open() -> Form {
   program = settings.program("PROGRAM") else panic("PROGRAM isn't set")
   options = exec.Start {
     input: :terminal,
@@ -26,14 +19,61 @@ fn main() {
   }
 
   :started(child) = exec.start("{program} game.json", options) else panic("it didn't start")
-  terminal = Exec.stream(child, :input) else panic("it has no terminal")
-  var screen = tui.Pane.new(80, 24, 0)
-  wait_for(terminal, edit screen, "Line score")
-  terminal.add("\t\t\t\t\t".bytes)
-  wait_for(terminal, edit screen, "Summary")
+  var form = Form { child, screen: tui.Pane.new(80, 24, 0) }
+  form.press("", "Line score")
+  form
+}
+
+// Types the keys, and waits for the screen to show the words, however they're spaced.
+fn Form.press(edit self, keys: Str, words: Str) {
+  terminal = Exec.stream(@child, :input) else panic("it has no terminal")
+  terminal.add(keys.bytes)
+  while not @screen.frame(0).text().words().list().join(" ").contains(words) {
+    output = tasks.limit_waits(30s, () => terminal.next()) catch _ { none }
+    _ = @screen.push(output else panic("it didn't show {words}, but {@screen.frame(0).text()}"))
+  }
+}
+
+fn Form.quit(edit self) {
+  terminal = Exec.stream(@child, :input) else panic("it has no terminal")
   terminal.add("q".bytes)
 
   // Read to the end, since it can't end while the terminal's buffer is full.
-  while tasks.limit_waits(10s, () => terminal.next()) is not none {}
-  if not exec.wait_for_end(child) is :exited(0) { panic("it didn't end cleanly") }
+  while tasks.limit_waits(30s, () => terminal.next()) is not none {}
+  if not exec.wait_for_end(@child) is :exited(0) { panic("it didn't end cleanly") }
+}
+
+// This follows the example in README.md.
+fn fill_a_blank_and_correct_a_misprint() {
+  var form = Form.open()
+  form.press("Chicago\r0 0 1 0  0 0 1 0 4\r", "Chicago 0 0 1 0 [2] 0 0 1 0 4")
+  form.press("Boston\r2 0 0 0 0 8 0 0 x 5 ", "Boston 2 0 0 0 0 8! 0 0 x 5!")
+  form.press("c", "8 → 3 Boston, runs in inning 6; the digits look alike")
+  form.press("\r", "Boston 2 0 0 0 0 8→3 0 0 x 5")
+  form.quit()
+  if not io.read_text("game.json").contains(`"printed": 8`) { panic("the printed 8 was lost") }
+
+  form = Form.open()
+  form.press("", "Chicago 0 0 1 0 [2] 0 0 1 0 4 · · Boston 2 0 0 0 0 8→3 0 0 x 5")
+  form.quit()
+}
+
+// The longest game on record had 33 innings. This one also uses 60 batters and 20 pitchers a side.
+fn copy_a_huge_game() {
+  var form = Form.open()
+  form.press("i".repeat(24), "Added inning 33")
+  form.press(
+    "\t{"i".repeat(51)}\t{"i".repeat(51)}\t{"i".repeat(19)}\t{"i".repeat(19)}",
+    "Home pitching",
+  )
+  form.press("\t\t\t{"Z\r4 1 1\r".repeat(60)} 240 59 ", "Totals 240 59! [60]")
+  form.press("c", "Correction 1 of 61")
+  form.press("\r", "Z 4 1→0 1")
+  form.quit()
+}
+
+fn main() {
+  fill_a_blank_and_correct_a_misprint()
+  io.remove("game.json")
+  copy_a_huge_game()
 }
