@@ -119,7 +119,11 @@ fn draw_table(
       if 0 < column < first_column { continue }
 
       // Part of a figure would read as another figure.
-      if column > 0 and x + widths[column] > frame.columns { break }
+      if column > 0 and x + widths[column] > frame.columns {
+        frame.put(frame.columns - 1, top, "›", Style { bold: true })
+        break
+      }
+
       is_selected =
         cursor is some((at_row, at_column)) and at_row + 1 == row and at_column == column
       frame.put(x, y, aligned(run.text, widths[column], column), Style {
@@ -130,6 +134,8 @@ fn draw_table(
       x += widths[column]
     }
   }
+
+  if first_column > 1 { frame.put(name_width, top, "‹", Style { bold: true }) }
 }
 
 // Columns are roomy, so that they seldom shift as figures are typed, but nine innings have to fit

@@ -52,8 +52,9 @@ test "the cursor stays on the screen in a game that's too long and too wide for 
   for _ in 0..20 { _ = game.insert_player(:visitors, :batter, 0) }
   game.enter(:line_score(:visitors, :errors), 7)
   var desk = Desk.new(game, each((80, 24), (40, 14)))
+  expect desk.shows("›") and not desk.shows("‹")
   desk.type_keys(end)
-  expect desk.selected() == "7" and desk.shows("26 R H E")
+  expect desk.selected() == "7" and desk.shows("26 R H E") and desk.shows("‹")
   desk.type_keys("\t\t{up}")
   expect desk.selected() == "Totals" and desk.shows("Visitors batting AB R")
 }
