@@ -21,7 +21,7 @@ pub spec fn Suggestion.is_sound(self, checks: [Check], known: Values) -> Bool {
     and (every _, value in @example { value >= 0 })
     and (every place, value in known { place == @place or @example.get(place) == value })
     and (every check in checks {
-      if check.involves(@place) { holds(check, @example) }
+      if check.left.has(@place) or check.right.has(@place) { holds(check, @example) }
     })
 }
 

@@ -64,7 +64,9 @@ pub fn Review.of(take game: Game) -> Review {
     // Mends that work one at a time may not work together, and then more has to be set aside. This
     // ends, since a form that's all blank has no contradiction.
     narrowed = narrow(checks, trusted, blanks) catch contradiction {
-      suspects.extend(contradiction.figures(trusted))
+      figures = contradiction.figures(trusted)
+      if figures.is_empty() { panic("blanks alone never contradict") }
+      suspects.extend(figures)
       continue
     }
 
@@ -89,7 +91,8 @@ pub fn Review.figure(self, place: Place) -> Figure {
     :deduced(_) | :blank(_, _) => not @game.entries.has(place)
   }
 
-  // A blank is filled with a number that's possible, and only if no other is.
+  // A blank is filled with a number that's possible, and only if no other is, given the figures
+  // that are shown.
   claim if result is :deduced(value) {
     solves(@example, @checks, @trusted) and value_at(@example, place) == value
   }
@@ -100,7 +103,7 @@ pub fn Review.figure(self, place: Place) -> Figure {
       match result {
         :deduced(only) => value == only
         :blank(low, high) => low <= value <= (high else value)
-        :printed(_) | :corrected(_, _) => true
+        :printed(shown) | :corrected(_, shown) => value == shown or @suspects.has(place)
       }
     }
   }

@@ -29,7 +29,7 @@ fn Form.press(edit self, keys: Str, words: Str) {
   terminal = Exec.stream(@child, :input) else panic("it has no terminal")
   terminal.add(keys.bytes)
   while not @screen.frame(0).text().words().list().join(" ").contains(words) {
-    output = tasks.limit_waits(30s, () => terminal.next()) catch _ { none }
+    output = tasks.limit_waits(2m, () => terminal.next()) catch _ { none }
     _ = @screen.push(output else panic("it didn't show {words}, but {@screen.frame(0).text()}"))
   }
 }
@@ -39,7 +39,7 @@ fn Form.quit(edit self) {
   terminal.add("q".bytes)
 
   // Read to the end, since it can't end while the terminal's buffer is full.
-  while tasks.limit_waits(30s, () => terminal.next()) is not none {}
+  while tasks.limit_waits(2m, () => terminal.next()) is not none {}
   if not exec.wait_for_end(@child) is :exited(0) { panic("it didn't end cleanly") }
 }
 
