@@ -16,3 +16,22 @@
 5. Correcting a figure never loses what the paper printed.
 6. No blank is filled on the strength of a figure that is under suspicion.
 7. The game that I saved is the game that I get back, and a file that can't be read is left alone.
+
+## Other rules that a user would notice
+- The top line of the line score is whoever batted first, even if that was the home team.
+- A figure is a whole number from 0 to 999. Innings pitched are typed as 8, 8.1 or 8.2, and are held,
+  checked and saved as outs.
+- Typing over a figure is a new reading of the paper. It replaces the printed value and drops any
+  correction. Only a suggestion can become a correction.
+- If several values would mend a figure, the nearest is suggested, and the range is shown beside it.
+- A figure isn't suggested if another would mend all of the same contradictions and more.
+- Suggestions are ordered by how many contradictions they mend, then by whether just one value would
+  do, whether the digits look alike, and how small the change is.
+- The suspects are the figures that have a suggestion, and every figure in a contradiction that has none.
+- An accepted correction counts as known. What's deduced from it says so, on the screen and in the file.
+- Adding or removing an inning moves an x to the new last inning.
+- Undo goes back as far as the opening of the file.
+- Deduced figures and ranges in a file are worked out again when it's opened, and never believed.
+- A file isn't written until something changes, and never over another program's change. A game that
+  still can't be saved at the end is printed as JSON, and the exit code is 1.
+- Ctrl-C and signals save the game, without a figure or a name that was still being typed.
