@@ -4,7 +4,9 @@
 // makes them totally unimodular, which simplex.stet relies on. A new check that closes a loop, such
 // as one between each batter's runs and hits, could lose that, and the played games in the tests
 // would then panic.
-import ./game { Game, Place, Role, Side, Stat, batting_stats, line_score_stats }
+import ./evidence { all_hold, holds, sum_of }
+import ./game { Game, Place, Player, Role, Side, Stat, batting_stats, line_score_stats }
+import ./scoring
 
 pub type Relation = equals | at_most
 
@@ -36,19 +38,36 @@ pub fn Check.is_met_by(self, values: Values) -> Bool {
 }
 
 pub fn checks_for(game: Game) -> List<Check> {
-  Side.all.flat_map(side => {
-    line_score_checks(game, side)
-      + batting_checks(game, side)
-      + pitching_checks(game, side)
-      + out_checks(game, side)
-  })
+  // These are the checks that README.md lists, and none is weaker or stronger than it says.
+  claim every values: Values { all_hold(result, values) == scoring.adds_up(game, values) }
+
+  team_checks(game, :visitors) + team_checks(game, :home)
+}
+
+fn team_checks(game: Game, side: Side) -> List<Check> {
+  claim every values: Values {
+    all_hold(result, values) == scoring.team_adds_up(game, values, side, side.opponent())
+  }
+
+  line_score_checks(game, side)
+    + batting_checks(game, side)
+    + pitching_checks(game, side)
+    + out_checks(game, side)
 }
 
 fn column(game: Game, side: Side, role: Role, stat: Stat) -> List<Place> {
+  claim every values: Values {
+    sum_of(result, values) == scoring.column_sum(game, values, side, role, stat)
+  }
+
   game.lineup(side, role).map(player => Place.player(player.id, stat))
 }
 
 fn line_score_checks(game: Game, side: Side) -> List<Check> {
+  claim every values: Values {
+    all_hold(result, values) == scoring.line_score_adds_up(game, values, side)
+  }
+
   team = game.team_label(side)
   var checks = List<Check>()
   checks.push(Check {
@@ -69,61 +88,106 @@ fn line_score_checks(game: Game, side: Side) -> List<Check> {
 }
 
 fn batting_checks(game: Game, side: Side) -> List<Check> {
-  team = game.team_label(side)
-  var checks = batting_stats.map(stat => Check {
-    title: "{team} {stat.noun} by player = total",
+  claim every values: Values {
+    all_hold(result, values) == scoring.batting_adds_up(game, values, side)
+  }
+
+  total_checks(game, side)
+    + [runs_batted_in_check(game, side)]
+    + game.lineup(side, :batter).map(batter => at_bats_check(game, batter))
+}
+
+fn total_checks(game: Game, side: Side) -> List<Check> {
+  claim every values: Values {
+    all_hold(result, values) == scoring.totals_add_up(game, values, side)
+  }
+
+  checks = batting_stats.map(stat => Check {
+    title: "{game.team_label(side)} {stat.noun} by player = total",
     left: column(game, side, :batter, stat),
     right: [:total(side, stat)],
   })
 
-  checks.push(Check {
-    title: "{team} runs batted in ≤ runs",
-    left: [:total(side, :runs_batted_in)],
-    relation: :at_most,
-    right: [:total(side, :runs)],
-  })
-
-  for batter in game.lineup(side, :batter) {
-    checks.push(Check {
-      title: "{game.player_label(batter)}: hits + strikeouts ≤ at-bats",
-      left: [:player(batter.id, :hits), :player(batter.id, :strikeouts)],
-      relation: :at_most,
-      right: [:player(batter.id, :at_bats)],
-    })
+  prove every values: Values {
+    every at in 0..checks.size {
+      holds(checks[at], values) == scoring.has_total(game, values, side, batting_stats[at])
+    }
   }
 
   checks
+}
+
+fn runs_batted_in_check(game: Game, side: Side) -> Check {
+  claim every values: Values {
+    holds(result, values) == scoring.runs_batted_in_fit(values, side)
+  }
+
+  Check {
+    title: "{game.team_label(side)} runs batted in ≤ runs",
+    left: [:total(side, :runs_batted_in)],
+    relation: :at_most,
+    right: [:total(side, :runs)],
+  }
+}
+
+fn at_bats_check(game: Game, batter: Player) -> Check {
+  claim every values: Values {
+    holds(result, values) == scoring.hits_fit_at_bats(values, batter)
+  }
+
+  Check {
+    title: "{game.player_label(batter)}: hits + strikeouts ≤ at-bats",
+    left: [:player(batter.id, :hits), :player(batter.id, :strikeouts)],
+    relation: :at_most,
+    right: [:player(batter.id, :at_bats)],
+  }
 }
 
 const stats_allowed: List<Stat> = [:hits, :runs, :walks, :strikeouts]
 
 fn pitching_checks(game: Game, side: Side) -> List<Check> {
+  claim every values: Values {
+    all_hold(result, values) == scoring.pitching_adds_up(game, values, side, side.opponent())
+  }
+
   team = game.team_label(side)
   opponent = game.team_label(side.opponent())
-  var checks = stats_allowed.map(stat => Check {
+  checks = stats_allowed.map(stat => Check {
     title: "{team} {stat.noun} by pitcher = {opponent} total",
     left: column(game, side, :pitcher, stat),
     right: [:total(side.opponent(), stat)],
   })
 
-  for pitcher in game.lineup(side, :pitcher) {
-    checks.push(Check {
-      title: "{game.player_label(pitcher)}: earned runs ≤ runs",
-      left: [:player(pitcher.id, :earned_runs)],
-      relation: :at_most,
-      right: [:player(pitcher.id, :runs)],
-    })
+  prove every values: Values {
+    all_hold(checks, values) == scoring.allowed_add_up(game, values, side, side.opponent())
   }
 
-  checks
+  checks + game.lineup(side, :pitcher).map(pitcher => earned_runs_check(game, pitcher))
+}
+
+fn earned_runs_check(game: Game, pitcher: Player) -> Check {
+  claim every values: Values {
+    holds(result, values) == scoring.earned_runs_fit(values, pitcher)
+  }
+
+  Check {
+    title: "{game.player_label(pitcher)}: earned runs ≤ runs",
+    left: [:player(pitcher.id, :earned_runs)],
+    relation: :at_most,
+    right: [:player(pitcher.id, :runs)],
+  }
 }
 
 // The checks on the outs that `side` made at bat.
 fn out_checks(game: Game, side: Side) -> List<Check> {
+  claim every values: Values {
+    all_hold(result, values) == scoring.outs_add_up(game, values, side, side.opponent())
+  }
+
   team = game.team_label(side)
   fielders = side.opponent()
   outs = Place.summary(side, :outs)
-  var checks = outs_by_inning_checks(game, side)
+  var checks = List<Check>()
   checks.push(Check {
     title: "{game.team_label(fielders)} outs pitched = {team} outs",
     left: column(game, fielders, :pitcher, :outs_pitched),
@@ -149,11 +213,19 @@ fn out_checks(game: Game, side: Side) -> List<Check> {
     right: [:total(side, :runs), :summary(side, :left_on_base), outs],
   })
 
-  checks
+  prove every values: Values {
+    all_hold(checks, values) == scoring.outs_agree(game, values, side, fielders)
+  }
+
+  outs_by_inning_checks(game, side) + checks
 }
 
 // The game's last half-inning may end early, by a winning run, rain or darkness. No other can.
 fn outs_by_inning_checks(game: Game, side: Side) -> List<Check> {
+  claim every values: Values {
+    all_hold(result, values) == scoring.outs_fit_innings(game, values, side)
+  }
+
   team = game.team_label(side)
   outs: List<Place> = [:summary(side, :outs)]
   all_outs = 3 * game.innings_batted(side)

@@ -51,3 +51,95 @@ fn range_of_outs(game: Game, side: Side) -> List<Int> {
     checks.all(check => check.is_met_by(Map.of_pairs([(Place.summary(side, :outs), outs)])))
   })
 }
+
+fn short_name(game: Game, place: Place) -> Text {
+  match place {
+    :player(id, stat) => "{game.player(id).name}.{stat.heading}"
+    :total(side, stat) | :summary(side, stat) => "{game.team_name(side)}.{stat.heading}"
+    :inning(side, inning) => "{game.team_name(side)}.{inning + 1}"
+    :line_score(side, stat) => "{game.team_name(side)}.line.{stat.heading}"
+  }
+}
+
+fn formula(game: Game, check: Check) -> Text {
+  var left = check.left.map(place => short_name(game, place))
+  var right = check.right.map(place => short_name(game, place))
+  if check.constant > 0 { left.push("{check.constant}") }
+  if check.constant < 0 { right.push("{-check.constant}") }
+  "{left.join(" + ")} {if check.relation == :equals { "=" } else { "≤" }} {right.join(" + ")}"
+}
+
+// The proofs say nothing of the titles, which are the reasons that the screen and the file give.
+test "each check is the one that its title says" {
+  var game = Game.without_players(2)
+  for (side, team, batters, pitchers) in [
+    (Side.visitors, "Chi", ["Ab", "Bo"], ["Cy", "Di"]),
+    (Side.home, "Bos", ["Ed", "Flo"], ["Gus", "Hal"]),
+  ] {
+    game.name_team(side, team)
+    for row, name in batters {
+      game.name_player(game.insert_player(side, :batter, row), name)
+    }
+
+    for row, name in pitchers {
+      game.name_player(game.insert_player(side, :pitcher, row), name)
+    }
+  }
+
+  listed = checks_for(game).map(check => "{check.title}  |  {formula(game, check)}")
+  expect listed.join("\n") == """
+    Chi runs by inning = line score  |  Chi.1 + Chi.2 = Chi.line.R
+    Chi runs in the line score = total  |  Chi.line.R = Chi.R
+    Chi hits in the line score = total  |  Chi.line.H = Chi.H
+    Chi errors in the line score = total  |  Chi.line.E = Chi.E
+    Chi at-bats by player = total  |  Ab.AB + Bo.AB = Chi.AB
+    Chi runs by player = total  |  Ab.R + Bo.R = Chi.R
+    Chi hits by player = total  |  Ab.H + Bo.H = Chi.H
+    Chi putouts by player = total  |  Ab.PO + Bo.PO = Chi.PO
+    Chi assists by player = total  |  Ab.A + Bo.A = Chi.A
+    Chi errors by player = total  |  Ab.E + Bo.E = Chi.E
+    Chi runs batted in by player = total  |  Ab.RBI + Bo.RBI = Chi.RBI
+    Chi walks by player = total  |  Ab.BB + Bo.BB = Chi.BB
+    Chi strikeouts by player = total  |  Ab.SO + Bo.SO = Chi.SO
+    Chi runs batted in ≤ runs  |  Chi.RBI ≤ Chi.R
+    Ab: hits + strikeouts ≤ at-bats  |  Ab.H + Ab.SO ≤ Ab.AB
+    Bo: hits + strikeouts ≤ at-bats  |  Bo.H + Bo.SO ≤ Bo.AB
+    Chi hits by pitcher = Bos total  |  Cy.H + Di.H = Bos.H
+    Chi runs by pitcher = Bos total  |  Cy.R + Di.R = Bos.R
+    Chi walks by pitcher = Bos total  |  Cy.BB + Di.BB = Bos.BB
+    Chi strikeouts by pitcher = Bos total  |  Cy.SO + Di.SO = Bos.SO
+    Cy: earned runs ≤ runs  |  Cy.ER ≤ Cy.R
+    Di: earned runs ≤ runs  |  Di.ER ≤ Di.R
+    Chi outs = 3 an inning  |  Chi.Outs = 6
+    Bos outs pitched = Chi outs  |  Gus.IP + Hal.IP = Chi.Outs
+    Bos putouts + NPO = Chi outs  |  Bos.PO + Chi.NPO = Chi.Outs
+    Chi AB + BB + HBP + SAC + INT = R + LOB + outs  |  Chi.AB + Chi.BB + Chi.HBP + Chi.SAC + Chi.INT = Chi.R + Chi.LOB + Chi.Outs
+    Bos runs by inning = line score  |  Bos.1 + Bos.2 = Bos.line.R
+    Bos runs in the line score = total  |  Bos.line.R = Bos.R
+    Bos hits in the line score = total  |  Bos.line.H = Bos.H
+    Bos errors in the line score = total  |  Bos.line.E = Bos.E
+    Bos at-bats by player = total  |  Ed.AB + Flo.AB = Bos.AB
+    Bos runs by player = total  |  Ed.R + Flo.R = Bos.R
+    Bos hits by player = total  |  Ed.H + Flo.H = Bos.H
+    Bos putouts by player = total  |  Ed.PO + Flo.PO = Bos.PO
+    Bos assists by player = total  |  Ed.A + Flo.A = Bos.A
+    Bos errors by player = total  |  Ed.E + Flo.E = Bos.E
+    Bos runs batted in by player = total  |  Ed.RBI + Flo.RBI = Bos.RBI
+    Bos walks by player = total  |  Ed.BB + Flo.BB = Bos.BB
+    Bos strikeouts by player = total  |  Ed.SO + Flo.SO = Bos.SO
+    Bos runs batted in ≤ runs  |  Bos.RBI ≤ Bos.R
+    Ed: hits + strikeouts ≤ at-bats  |  Ed.H + Ed.SO ≤ Ed.AB
+    Flo: hits + strikeouts ≤ at-bats  |  Flo.H + Flo.SO ≤ Flo.AB
+    Bos hits by pitcher = Chi total  |  Gus.H + Hal.H = Chi.H
+    Bos runs by pitcher = Chi total  |  Gus.R + Hal.R = Chi.R
+    Bos walks by pitcher = Chi total  |  Gus.BB + Hal.BB = Chi.BB
+    Bos strikeouts by pitcher = Chi total  |  Gus.SO + Hal.SO = Chi.SO
+    Gus: earned runs ≤ runs  |  Gus.ER ≤ Gus.R
+    Hal: earned runs ≤ runs  |  Hal.ER ≤ Hal.R
+    Bos outs ≤ 3 an inning  |  Bos.Outs ≤ 6
+    3 in each inning but the last ≤ Bos outs  |  3 ≤ Bos.Outs
+    Chi outs pitched = Bos outs  |  Cy.IP + Di.IP = Bos.Outs
+    Chi putouts + NPO = Bos outs  |  Chi.PO + Bos.NPO = Bos.Outs
+    Bos AB + BB + HBP + SAC + INT = R + LOB + outs  |  Bos.AB + Bos.BB + Bos.HBP + Bos.SAC + Bos.INT = Bos.R + Bos.LOB + Bos.Outs
+    """
+}

@@ -19,6 +19,10 @@ pub spec fn holds(check: Check, values: Values) -> Bool {
   }
 }
 
+pub spec fn all_hold(checks: [Check], values: Values) -> Bool {
+  every check in checks { holds(check, values) }
+}
+
 // The values keep every known figure, and put a whole number in each blank.
 pub spec fn completes(values: Values, known: Values) -> Bool {
   (every _, value in values { value >= 0 })
