@@ -28,6 +28,7 @@
 - Suggestions are ordered by how many contradictions they mend, then by whether just one value would
   do, whether the digits look alike, and how small the change is.
 - The suspects are the figures that have a suggestion, and every figure in a contradiction that has none.
+  If the other figures still contradict each other, those that do are suspects too.
 - An accepted correction counts as known. What's deduced from it says so, on the screen and in the file.
 - Adding or removing an inning moves an x to the new last inning.
 - Undo goes back as far as the opening of the file.

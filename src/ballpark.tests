@@ -1,7 +1,7 @@
 // Plays games a batter at a time, and keeps score. This knows nothing of the checks, so its box
 // scores show whether they're true of baseball.
 import random { Rng }
-import ./game { Game, Place, PlayerId, Side, Stat, line_score_stats }
+import ./game { Game, Innings, Place, PlayerId, Side, Stat, line_score_stats }
 
 type Ballpark { game: Game, rng: Rng, turns: Map<Side, Int> = Map() }
 
@@ -118,4 +118,30 @@ fn Ballpark.put_out(edit self, side: Side, pitcher: PlayerId) {
   if @rng.chance(0.03) { return @count(:summary(side, :uncredited_outs)) }
   @credit(@any_player(side.opponent(), :batter), :putouts)
   if @rng.chance(0.5) { @credit(@any_player(side.opponent(), :batter), :assists) }
+}
+
+// A blank form of this shape, with as many lines on one side as on the other.
+pub fn blank_form(innings: Innings, batters: Int, pitchers: Int, has_x: Bool) -> Game {
+  var game = Game.without_players(innings)
+  for side in Side.all {
+    for row in 0..batters { _ = game.insert_player(side, :batter, row) }
+    for row in 0..pitchers { _ = game.insert_player(side, :pitcher, row) }
+  }
+
+  game.set_home_skips_last_inning(has_x)
+  game
+}
+
+// A small form with figures that were typed at random, so that misprints are thick on it.
+pub fn scribbled(seed: u64) -> Game {
+  var rng = random.new(seed)
+  var game = blank_form(rng.between(1, 3), rng.between(1, 3), rng.between(1, 2), rng.chance(0.3))
+  legible = rng.float()
+  most = rng.between(1, 6)
+  for place in game.places() {
+    if not rng.chance(legible) { continue }
+    game.enter(place, if rng.chance(0.02) { 999 } else { rng.between(0, most) })
+  }
+
+  game
 }

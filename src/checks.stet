@@ -2,8 +2,7 @@
 //
 // The checks link the figures as a network does, apart from totals that several of them share. That
 // makes them totally unimodular, which simplex.stet relies on. A new check that closes a loop, such
-// as one between each batter's runs and hits, could lose that, and the played games in the tests
-// would then panic.
+// as one between each batter's runs and hits, could lose that. checks.tests would then say so.
 import ./evidence { all_hold, holds, sum_of }
 import ./game { Game, Place, Player, Role, Side, Stat, batting_stats, line_score_stats }
 import ./scoring

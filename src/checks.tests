@@ -1,4 +1,4 @@
-import ./ballpark { played_game }
+import ./ballpark { blank_form, played_game }
 
 fn broken_by(game: Game, place: Place, change: Int) -> List<Text> {
   var values = game.known_values()
@@ -142,4 +142,63 @@ test "each check is the one that its title says" {
     Chi putouts + NPO = Bos outs  |  Chi.PO + Bos.NPO = Bos.Outs
     Bos AB + BB + HBP + SAC + INT = R + LOB + outs  |  Bos.AB + Bos.BB + Bos.HBP + Bos.SAC + Bos.INT = Bos.R + Bos.LOB + Bos.Outs
     """
+}
+
+// A check as a row of a matrix, with 1 for each figure on its left and -1 for each on its right.
+type Weights = Map<Place, Int>
+
+fn weights_of(check: Check) -> Weights {
+  Map.of_pairs(check.left.map(place => (place, 1)) + check.right.map(place => (place, -1)))
+}
+
+// Drops each figure that's in just one check, and each check that has just one figure, until only
+// loops are left. Neither step changes whether a matrix is totally unimodular.
+fn loops_in(checks: [Check]) -> List<Weights> {
+  var rows = checks.map(weights_of)
+  loop {
+    var uses = Map<Place, Int>()
+    for row in rows {
+      for place, _ in row { uses.increment(place) }
+    }
+
+    if uses.all((_, count) => count > 1) and rows.all(row => row.size > 1) { return rows }
+    for edit row in rows { row.retain((place, _) => uses[place] > 1) }
+    rows.retain(row => row.size > 1)
+  }
+}
+
+// Returns whether the rows can be given signs so that no figure has the same weight in two of them.
+// Each figure is then an arc from one check to another, and such a matrix is totally unimodular.
+fn is_network(take rows: List<Weights>) -> Bool {
+  var ends = Set<(Place, Int)>()
+  while not rows.is_empty() {
+    linked = rows.find_where(row => ends.any(((place, _)) => row.has(place)))
+    row = rows.remove(linked else 0)
+    sign = if row.any((place, weight) => ends.has((place, weight))) { -1 } else { 1 }
+    for place, weight in row {
+      if ends.has((place, sign * weight)) { return false }
+      ends.add((place, sign * weight))
+    }
+  }
+
+  true
+}
+
+// This is enough to show it, though some totally unimodular matrices would fail.
+fn is_unimodular(checks: [Check]) -> Bool {
+  checks.all(check => weights_of(check).size == check.places().size)
+    and is_network(loops_in(checks))
+}
+
+// The solver's panics rest on this. It doesn't depend on which figures are blank or what the others
+// say, since a part of such a matrix is one too.
+test "the checks are totally unimodular, on a form of any shape" {
+  form = blank_form(each(1, 2, 9), each(1, 2, 3, 12), each(1, 2, 4), each(false, true))
+  expect is_unimodular(checks_for(form))
+}
+
+test "checks that could call for half a run aren't taken for totally unimodular" {
+  (a, b, c) = (Place.inning(:home, 0), Place.inning(:home, 1), Place.inning(:home, 2))
+  sums: List<List<Place>> = each([[a, a]], [[a, b], [b, c], [c, a]])
+  expect not is_unimodular(sums.map(left => Check { title: "", left, constant: -1, right: [] }))
 }

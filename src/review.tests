@@ -1,5 +1,5 @@
 import random
-import ./ballpark { played_game, smudged }
+import ./ballpark { blank_form, played_game, scribbled, smudged }
 
 const eighth = Place.inning(:visitors, 7)
 const line = Place.line_score(:visitors, :runs)
@@ -82,9 +82,28 @@ test "however many misprints there are, each contradiction has a suspect" (seed:
   }
 }
 
-test "a form that's all blank has no contradiction" {
+test "a form that's all blank has no contradiction, whatever its shape" {
+  form = blank_form(each(1, 2, 9, 33), each(1, 2, 9), each(1, 4), each(false, true))
+  expect Review.of(form).contradictions.is_empty()
+}
+
+test "any suggestions can be accepted in any order, however many misprints there are" (seed: u64) {
+  var rng = random.new(seed), game = scribbled(seed)
+  for _ in 0..12 {
+    review = Review.of(game)
+    expect review.suspects.is_empty() == review.contradictions.is_empty()
+    chosen = rng.choice(review.suggestions) else return
+    game.correct(chosen.place, chosen.value)
+  }
+}
+
+test "a figure that only agreed with a suspect is set aside too" {
   var game = Game.new()
-  for _ in 0..each(0, 8) { _ = game.remove_inning() }
-  game.set_home_skips_last_inning(each(false, true))
-  expect Review.of(game).contradictions.is_empty()
+  outs = Place.summary(:visitors, :outs)
+  pitched = Place.player(game.lineup(:home, :pitcher)[0].id, :outs_pitched)
+  game.enter(outs, 24)
+  game.enter(pitched, 24)
+  review = Review.of(game)
+  expect review.contradictions.size == 1 and not review.contradictions[0].involves(pitched)
+  expect review.suspects == Set.of([outs, pitched])
 }
