@@ -33,6 +33,42 @@ pub spec fn solves(values: Values, checks: [Check], known: Values) -> Bool {
   completes(values, known) and every check in checks { holds(check, values) }
 }
 
+// The values solve the checks, if they're free to change these figures.
+pub spec fn solves_without(
+  values: Values,
+  checks: [Check],
+  known: Values,
+  free: Set<Place>,
+) -> Bool {
+  (every _, value in values { value >= 0 })
+    and (every place, value in known { free.has(place) or values.get(place) == value })
+    and all_hold(checks, values)
+}
+
+// The place has a whole number, which is its known figure if it has one.
+pub spec fn fits(values: Values, known: Values, place: Place) -> Bool {
+  value = values.get(place) else 0
+  value >= 0 and value == (known.get(place) else value)
+}
+
+pub spec fn all_fit(values: Values, known: Values, places: [Place]) -> Bool {
+  every place in places { fits(values, known, place) }
+}
+
+// The values meet this one check and keep its figures. They're free to change any other figure.
+pub spec fn meets(values: Values, check: Check, known: Values) -> Bool {
+  holds(check, values)
+    and all_fit(values, known, check.left)
+    and all_fit(values, known, check.right)
+}
+
+// The values meet each check that the argument uses.
+pub spec fn follows(values: Values, checks: [Check], known: Values, argument: [Step]) -> Bool {
+  every step in argument {
+    step.check < checks.size and meets(values, checks[step.check], known)
+  }
+}
+
 pub fn is_solution(values: Values, checks: [Check], known: Values) -> Bool {
   claim result == solves(values, checks, known)
 
@@ -48,9 +84,16 @@ spec fn room(sum: Inequality, values: Values) -> Int {
   sum_of(sum.right, values) - sum_of(sum.left, values) - sum.constant
 }
 
+spec fn Inequality.is_met(self, values: Values, known: Values) -> Bool {
+  room(self, values) >= 0 and all_fit(values, known, @left) and all_fit(values, known, @right)
+}
+
 fn add_up(checks: [Check], argument: [Step]) -> Inequality {
+  claim every step in argument { step.check < checks.size }
   claim every values: Values {
-    if checks.all(check => holds(check, values)) { room(result, values) >= 0 }
+    every known: Values {
+      if follows(values, checks, known, argument) { result.is_met(values, known) }
+    }
   }
 
   var sum = Inequality {}
@@ -74,15 +117,32 @@ fn add_up(checks: [Check], argument: [Step]) -> Inequality {
 // Puts in the known figures, and cancels the blanks that are on both sides.
 fn simplified(sum: Inequality, known: Values) -> Inequality {
   claim every values: Values {
-    if completes(values, known) { room(result, values) == room(sum, values) }
+    if sum.is_met(values, known) { result.is_met(values, known) }
   }
 
   var rest = Inequality { constant: sum.constant }
-  for place in sum.left {
+  for done, place in sum.left {
+    invariant rest.right.is_empty()
+    invariant every values: Values {
+      if sum.is_met(values, known) {
+        all_fit(values, known, rest.left)
+          and room(rest, values) == -sum.constant - sum_of(sum.left[..done], values)
+      }
+    }
+
     if known.get(place) is some(value) { rest.constant += value } else { rest.left.push(place) }
   }
 
-  for place in sum.right {
+  for done, place in sum.right {
+    invariant every values: Values {
+      if sum.is_met(values, known) {
+        all_fit(values, known, rest.left)
+          and all_fit(values, known, rest.right)
+          and room(rest, values)
+            == sum_of(sum.right[..done], values) - sum.constant - sum_of(sum.left, values)
+      }
+    }
+
     if known.get(place) is some(value) {
       rest.constant -= value
     } else if rest.left.find(place) is some(at) {
@@ -119,7 +179,9 @@ pub fn upper_limit(checks: [Check], known: Values, argument: [Step], blank: Plac
 // Returns whether the argument shows that no numbers in the blanks can meet the checks.
 pub fn refutes(checks: [Check], known: Values, argument: [Step]) -> Bool {
   claim every values: Values {
-    if result { not solves(values, checks, known) }
+    if result {
+      not solves(values, checks, known) and not follows(values, checks, known, argument)
+    }
   }
 
   rest = simplified(add_up(checks, argument), known)

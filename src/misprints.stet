@@ -1,6 +1,6 @@
 // Finds the contradictions among the figures, and the single figures that would mend them.
 import ./checks { Check, Values }
-import ./evidence { holds }
+import ./evidence { holds, solves }
 import ./game { Number, Place }
 import ./narrowing { Contradiction, Range, narrow }
 
@@ -25,10 +25,20 @@ pub spec fn Suggestion.is_sound(self, checks: [Check], known: Values) -> Bool {
     })
 }
 
+// The suggestion's figure is in one of the contradictions, and it mends just those that it's in.
+pub spec fn Suggestion.mends_some_of(self, contradictions: [Contradiction]) -> Bool {
+  not @mends.is_empty() and @mends == contradictions.filter(each => each.involves(@place))
+}
+
 // Returns contradictions that have no check in common, until the remaining checks can be met.
 pub fn find_contradictions(checks: [Check], known: Values) -> List<Contradiction> {
+  claim every found in result { found.is_real(known) and found.is_among(checks) }
+  claim result.is_empty() == any values: Values { solves(values, checks, known) }
+
   var remaining = copy checks, found = List<Contradiction>()
   loop {
+    invariant if found.is_empty() { identical(remaining, checks) }
+
     _ = narrow(remaining, known, []) catch contradiction {
       remaining.retain(check => not contradiction.checks.has(check))
       found.push(contradiction)
@@ -46,10 +56,13 @@ pub fn suggest(
   contradictions: [Contradiction],
 ) -> List<Suggestion> {
   claim every suggestion in result { suggestion.is_sound(checks, known) }
+  claim every suggestion in result { suggestion.mends_some_of(contradictions) }
 
   var candidates = List<Suggestion>()
   for place in Set.of(contradictions.flat_map(contradiction => contradiction.figures(known))) {
     if correction_of(place, checks, known, contradictions) is some(suggestion) {
+      prove contradictions.any(each => each.involves(place))
+      prove suggestion.mends_some_of(contradictions)
       candidates.push(suggestion)
     }
   }
@@ -70,6 +83,10 @@ fn correction_of(
   contradictions: [Contradiction],
 ) -> Suggestion? {
   claim if result is some(suggestion) { suggestion.is_sound(checks, known) }
+  claim if result is some(suggestion) {
+    suggestion.place == place
+      and suggestion.mends == contradictions.filter(each => each.involves(place))
+  }
 
   // A misprint somewhere else mustn't hide this one, so the checks that it breaks are left out.
   elsewhere = contradictions

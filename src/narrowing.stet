@@ -1,7 +1,7 @@
 // Says what the checks allow in each blank. The solver proposes, and its evidence is judged here on
 // every call, so a bug in it can cause a panic but never a wrong figure.
 import ./checks { Check, Values, value_at }
-import ./evidence { is_solution, lower_limit, refutes, solves, upper_limit }
+import ./evidence { is_solution, lower_limit, meets, refutes, solves, upper_limit }
 import ./game { Place }
 import ./simplex { Tableau }
 
@@ -19,12 +19,25 @@ pub fn Range.only_value(self) -> Int? {
 // Some checks that can't all be met.
 pub data Contradiction { checks: List<Check> }
 
+// No numbers meet these checks and keep their figures, whatever is done to the rest of the game.
+pub spec fn Contradiction.is_real(self, known: Values) -> Bool {
+  every values: Values {
+    any check in @checks { not meets(values, check, known) }
+  }
+}
+
+pub spec fn Contradiction.is_among(self, checks: [Check]) -> Bool {
+  every check in @checks { checks.has(check) }
+}
+
 pub fn Contradiction.involves(self, place: Place) -> Bool {
   @checks.any(check => check.involves(place))
 }
 
 // Lists the known figures that take part.
 pub fn Contradiction.figures(self, known: Values) -> List<Place> {
+  claim every place: Place { result.has(place) == (known.has(place) and @involves(place)) }
+
   Set.of(@checks.flat_map(check => check.places())).keys().filter(place => known.has(place))
 }
 
@@ -37,7 +50,12 @@ pub fn narrow(checks: [Check], known: Values, blanks: [Place]) -> Narrowing {
     if fails { not solves(values, checks, known) }
   }
 
+  claim if fails found { found.is_real(known) and found.is_among(checks) }
   claim if succeeds { solves(result.example, checks, known) }
+  claim if succeeds {
+    every blank in blanks { result.ranges.has(blank) }
+  }
+
   claim if succeeds {
     every values: Values {
       if solves(values, checks, known) {

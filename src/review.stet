@@ -1,10 +1,11 @@
 // A game together with all that the checks say about it. The screen and the saved file both take
 // their figures from here.
 import ./checks { Check, Values, checks_for, value_at }
-import ./evidence { solves }
+import ./evidence { all_hold, solves, solves_without }
 import ./game { Entry, Game, Number, Place }
 import ./misprints { Suggestion, find_contradictions, suggest }
-import ./narrowing { Contradiction, Range, narrow }
+import ./narrowing { Contradiction, Narrowing, Range, narrow }
+import ./scoring
 
 // A figure and its origin.
 pub type Figure =
@@ -35,13 +36,35 @@ pub type Review {
     }
   }
 
+  // The checks are the ones that README.md lists.
+  claim every values: Values { all_hold(@checks, values) == scoring.adds_up(@game, values) }
+
   // Every figure that has a suggestion is set aside.
   claim every suggestion in @suggestions { @suspects.has(suggestion.place) }
 
 pub fn Review.of(take game: Game) -> Review {
+  spec known_figures = (old game).known_values()
   claim identical(result.game, old game) and result.checks == checks_for(old game)
-  claim every suggestion in result.suggestions {
-    suggestion.is_sound(result.checks, (old game).known_values())
+  claim every suggestion in result.suggestions { suggestion.is_sound(result.checks, known_figures) }
+
+  // A contradiction is shown just when the game doesn't add up, and each that's shown is real.
+  claim result.contradictions.is_empty()
+    == any values: Values { solves(values, result.checks, known_figures) }
+  claim every found in result.contradictions {
+    found.is_real(known_figures) and found.is_among(result.checks)
+  }
+
+  // So in a game that adds up, nothing is suggested and every figure is used.
+  claim if result.contradictions.is_empty() { result.suggestions.is_empty() }
+  claim result.contradictions.is_empty() == result.suspects.is_empty()
+
+  // In any other, the figures that are blamed are set aside. If the rest add up, no more are.
+  claim every place in result.suspects { known_figures.has(place) }
+  spec accused = blamed(known_figures, result.contradictions, result.suggestions)
+  claim every place in accused { result.suspects.has(place) }
+
+  claim every values: Values {
+    if solves_without(values, result.checks, known_figures, accused) { result.suspects == accused }
   }
 
   checks = checks_for(game)
@@ -50,16 +73,57 @@ pub fn Review.of(take game: Game) -> Review {
   suggestions = suggest(checks, known, contradictions)
   blanks = game.places().filter(place => not known.has(place))
 
-  var suspects = Set.of(suggestions.map(suggestion => suggestion.place))
-  for contradiction in contradictions {
-    if not suggestions.any(suggestion => suggestion.mends.has(contradiction)) {
-      suspects.extend(contradiction.figures(known))
+  var suspects = blamed(known, contradictions, suggestions)
+  (trusted, narrowed) = narrow_without(edit suspects, checks, known, blanks)
+  prove if suspects.is_empty() { solves(narrowed.example, checks, known) }
+  Review {
+    game,
+    checks,
+    contradictions,
+    suggestions,
+    suspects,
+    trusted,
+    example: narrowed.example,
+    ranges: narrowed.ranges,
+  }
+}
+
+// Narrows the blanks by the figures that aren't suspects, and returns those too.
+fn narrow_without(
+  edit suspects: Set<Place>,
+  checks: [Check],
+  known: Values,
+  blanks: [Place],
+) -> (Values, Narrowing) {
+  claim every place: Place {
+    result.0.get(place) == if suspects.has(place) { none } else { known.get(place) }
+  }
+
+  claim solves(result.1.example, checks, result.0)
+  claim every values: Values {
+    if solves(values, checks, result.0) {
+      every blank, range in result.1.ranges { range.allows(value_at(values, blank)) }
     }
   }
 
+  claim every place in old suspects { suspects.has(place) }
+  claim every place in suspects { known.has(place) or (old suspects).has(place) }
+  claim every values: Values {
+    if solves_without(values, checks, known, old suspects) { identical(suspects, old suspects) }
+  }
+
   loop {
+    invariant every place in old suspects { suspects.has(place) }
+    invariant every place in suspects { known.has(place) or (old suspects).has(place) }
+    invariant every values: Values {
+      if solves_without(values, checks, known, old suspects) { identical(suspects, old suspects) }
+    }
+
     var trusted = copy known
     trusted.retain((place, _) => not suspects.has(place))
+    prove every values: Values {
+      if solves_without(values, checks, known, suspects) { solves(values, checks, trusted) }
+    }
 
     // Mends that work one at a time may not work together, and then more has to be set aside. This
     // ends, since a form that's all blank has no contradiction.
@@ -70,17 +134,29 @@ pub fn Review.of(take game: Game) -> Review {
       continue
     }
 
-    return Review {
-      game,
-      checks,
-      contradictions,
-      suggestions,
-      suspects,
-      trusted,
-      example: narrowed.example,
-      ranges: narrowed.ranges,
+    return (trusted, narrowed)
+  }
+}
+
+// Returns each figure that has a suggestion, or is in a contradiction that has none.
+fn blamed(known: Values, contradictions: [Contradiction], suggestions: [Suggestion]) -> Set<Place> {
+  claim every place: Place {
+    result.has(place)
+      == ((any suggestion in suggestions { suggestion.place == place })
+        or (known.has(place) and any contradiction in contradictions {
+          contradiction.involves(place)
+            and not suggestions.any(suggestion => suggestion.mends.has(contradiction))
+        }))
+  }
+
+  var places = Set.of(suggestions.map(suggestion => suggestion.place))
+  for contradiction in contradictions {
+    if not suggestions.any(suggestion => suggestion.mends.has(contradiction)) {
+      places.extend(contradiction.figures(known))
     }
   }
+
+  places
 }
 
 pub fn Review.figure(self, place: Place) -> Figure {
