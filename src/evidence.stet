@@ -161,6 +161,14 @@ pub fn lower_limit(checks: [Check], known: Values, argument: [Step], blank: Plac
     if result is some(low) and solves(values, checks, known) { low <= value_at(values, blank) }
   }
 
+  claim every values: Values {
+    if result is some(low)
+        and follows(values, checks, known, argument)
+        and value_at(values, blank) >= 0 {
+      low <= value_at(values, blank)
+    }
+  }
+
   if argument.is_empty() { return 0 }
   rest = simplified(add_up(checks, argument), known)
   if rest.right == [blank] { rest.constant } else { none }
@@ -170,6 +178,12 @@ pub fn lower_limit(checks: [Check], known: Values, argument: [Step], blank: Plac
 pub fn upper_limit(checks: [Check], known: Values, argument: [Step], blank: Place) -> Int? {
   claim every values: Values {
     if result is some(high) and solves(values, checks, known) { value_at(values, blank) <= high }
+  }
+
+  claim every values: Values {
+    if result is some(high) and follows(values, checks, known, argument) {
+      value_at(values, blank) <= high
+    }
   }
 
   rest = simplified(add_up(checks, argument), known)

@@ -1,6 +1,6 @@
 // Finds the contradictions among the figures, and the single figures that would mend them.
-import ./checks { Check, Values }
-import ./evidence { holds, solves }
+import ./checks { Check, Values, value_at }
+import ./evidence { all_hold, holds, meets, solves }
 import ./game { Number, Place }
 import ./narrowing { Contradiction, Range, narrow }
 
@@ -30,6 +30,57 @@ pub spec fn Suggestion.mends_some_of(self, contradictions: [Contradiction]) -> B
   not @mends.is_empty() and @mends == contradictions.filter(each => each.involves(@place))
 }
 
+// It meets every other check too, apart from those in a contradiction that it has no part in.
+pub spec fn Suggestion.breaks_nothing(
+  self,
+  checks: [Check],
+  contradictions: [Contradiction],
+) -> Bool {
+  every check in checks {
+    holds(check, @example)
+      or any other in contradictions { other.checks.has(check) and not other.involves(@place) }
+  }
+}
+
+// `truth` meets every check, and agrees with every known figure except perhaps `misprint`.
+pub spec fn is_lone_misprint(
+  misprint: Place,
+  truth: Values,
+  checks: [Check],
+  known: Values,
+) -> Bool {
+  known.has(misprint)
+    and value_at(truth, misprint) <= 999
+    and (every _, value in truth { value >= 0 })
+    and (every place, value in known { place == misprint or truth.get(place) == value })
+    and all_hold(checks, truth)
+}
+
+// The suggestion is for that figure, its range has the true value, and it goes no further than
+// that.
+pub spec fn Suggestion.finds(self, misprint: Place, truth: Values, known: Values) -> Bool {
+  before = value_at(known, misprint)
+  right = value_at(truth, misprint)
+  @place == misprint
+    and @range.allows(right)
+    and (before < @value <= right or right <= @value < before)
+}
+
+// A contradiction that left the misprint out would be met by the truth.
+proof fn is_in_contradiction(
+  misprint: Place,
+  truth: Values,
+  checks: [Check],
+  known: Values,
+  found: Contradiction,
+) {
+  require is_lone_misprint(misprint, truth, checks, known)
+  require found.is_real(known) and found.is_among(checks)
+  claim found.involves(misprint)
+
+  prove every check in found.checks { check.involves(misprint) or meets(truth, check, known) }
+}
+
 // Returns contradictions that have no check in common, until the remaining checks can be met.
 pub fn find_contradictions(checks: [Check], known: Values) -> List<Contradiction> {
   claim every found in result { found.is_real(known) and found.is_among(checks) }
@@ -55,11 +106,48 @@ pub fn suggest(
   known: Values,
   contradictions: [Contradiction],
 ) -> List<Suggestion> {
+  proved require every _, figure in known { 0 <= figure <= 999 }
+  proved require every found in contradictions { found.is_real(known) and found.is_among(checks) }
   claim every suggestion in result { suggestion.is_sound(checks, known) }
+  claim every suggestion in result { suggestion.breaks_nothing(checks, contradictions) }
   claim every suggestion in result { suggestion.mends_some_of(contradictions) }
 
+  claim every misprint: Place {
+    every truth: Values {
+      if not contradictions.is_empty() and is_lone_misprint(misprint, truth, checks, known) {
+        any suggestion in result { suggestion.finds(misprint, truth, known) }
+      }
+    }
+  }
+
+  places = Set.of(contradictions.flat_map(contradiction => contradiction.figures(known))).keys()
+  prove every misprint: Place {
+    every truth: Values {
+      if not contradictions.is_empty() and is_lone_misprint(misprint, truth, checks, known) {
+        places.has(misprint) and every found in contradictions { found.involves(misprint) }
+      }
+    }
+  } by {
+    prove every found in contradictions { found.involves(misprint) } by {
+      is_in_contradiction(misprint, truth, checks, known, found)
+    }
+
+    prove contradictions[0].involves(misprint)
+  }
+
   var candidates = List<Suggestion>()
-  for place in Set.of(contradictions.flat_map(contradiction => contradiction.figures(known))) {
+  for done, place in places {
+    invariant every suggestion in candidates { suggestion.is_sound(checks, known) }
+    invariant every suggestion in candidates { suggestion.breaks_nothing(checks, contradictions) }
+    invariant every suggestion in candidates { suggestion.mends_some_of(contradictions) }
+    invariant every misprint in places[..done] {
+      every truth: Values {
+        if is_lone_misprint(misprint, truth, checks, known) {
+          any suggestion in candidates { suggestion.finds(misprint, truth, known) }
+        }
+      }
+    }
+
     if correction_of(place, checks, known, contradictions) is some(suggestion) {
       prove contradictions.any(each => each.involves(place))
       prove suggestion.mends_some_of(contradictions)
@@ -73,6 +161,13 @@ pub fn suggest(
     not candidates.any(other => explains_more(other, suggestion))
   })
 
+  prove every suggestion in candidates {
+    if every found in contradictions { found.involves(suggestion.place) } { likely.has(suggestion) }
+  } by {
+    prove suggestion.mends.size == contradictions.size
+    prove every other in candidates { other.mends.size <= contradictions.size }
+  }
+
   likely.sorted_by(suggestion => unlikeliness(suggestion, known[suggestion.place]))
 }
 
@@ -82,10 +177,18 @@ fn correction_of(
   known: Values,
   contradictions: [Contradiction],
 ) -> Suggestion? {
+  proved require every _, figure in known { 0 <= figure <= 999 }
   claim if result is some(suggestion) { suggestion.is_sound(checks, known) }
   claim if result is some(suggestion) {
     suggestion.place == place
       and suggestion.mends == contradictions.filter(each => each.involves(place))
+  }
+
+  claim if result is some(suggestion) { suggestion.breaks_nothing(checks, contradictions) }
+  claim every truth: Values {
+    if is_lone_misprint(place, truth, checks, known) {
+      result is some(suggestion) and suggestion.finds(place, truth, known)
+    }
   }
 
   // A misprint somewhere else mustn't hide this one, so the checks that it breaks are left out.
@@ -94,11 +197,25 @@ fn correction_of(
     .flat_map(contradiction => contradiction.checks)
   relevant = checks.filter(check => check.involves(place) or not elsewhere.has(check))
 
+  prove every check in elsewhere {
+    any other in contradictions { other.checks.has(check) and not other.involves(place) }
+  }
+
   var changed = copy known
   before = changed.swap_remove(place) else panic("only a known figure is corrected")
+  prove every truth: Values {
+    if is_lone_misprint(place, truth, checks, known) { solves(truth, relevant, changed) }
+  }
+
   freed = narrow(relevant, changed, [place]) catch _ { return none }
   range = freed.ranges[place]
-  nearest = if before < range.low { range.low } else { range.high else before }
+  prove every truth: Values {
+    if is_lone_misprint(place, truth, checks, known) {
+      range.allows(value_at(truth, place)) and 0 <= value_at(truth, place) <= 999
+    }
+  }
+
+  nearest = if before < range.low { range.low } else { min(range.high else before, before) }
   if nearest == before { panic("the figure as it stands is in a contradiction") }
 
   // A value that's too large to print is no misprint's mend.

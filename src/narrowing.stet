@@ -1,7 +1,7 @@
 // Says what the checks allow in each blank. The solver proposes, and its evidence is judged here on
 // every call, so a bug in it can cause a panic but never a wrong figure.
 import ./checks { Check, Values, value_at }
-import ./evidence { is_solution, lower_limit, meets, refutes, solves, upper_limit }
+import ./evidence { follows, is_solution, lower_limit, meets, refutes, solves, upper_limit }
 import ./game { Place }
 import ./simplex { Tableau }
 
@@ -10,6 +10,16 @@ pub data Range { low: Int, high: Int?, reasons: List<Size> }
 
 pub spec fn Range.allows(self, value: Int) -> Bool {
   @low <= value and if @high is some(high) { value <= high } else { true }
+}
+
+// The reasons alone keep the blank in this range, whatever the other checks and figures are.
+pub spec fn Range.is_explained(self, blank: Place, checks: [Check], known: Values) -> Bool {
+  every values: Values {
+    if value_at(values, blank) >= 0
+        and every at in @reasons { at < checks.size and meets(values, checks[at], known) } {
+      @allows(value_at(values, blank))
+    }
+  }
 }
 
 pub fn Range.only_value(self) -> Int? {
@@ -64,6 +74,10 @@ pub fn narrow(checks: [Check], known: Values, blanks: [Place]) -> Narrowing {
     }
   }
 
+  claim if succeeds {
+    every blank, range in result.ranges { range.is_explained(blank, checks, known) }
+  }
+
   var tableau = match take simplex.solve(checks, known) {
     :solved(solved) => solved
     :contradiction(argument) => {
@@ -85,6 +99,8 @@ fn range_of(edit tableau: Tableau, checks: [Check], known: Values, blank: Place)
     if solves(values, checks, known) { result.allows(value_at(values, blank)) }
   }
 
+  claim result.is_explained(blank, checks, known)
+
   down = tableau.move_to_limit(blank, :down) else panic("no blank goes below 0")
   low = lower_limit(checks, known, down, blank) else panic("the solver's lower limit is sound")
   var range = Range { low, high: none, reasons: down.map(step => step.check) }
@@ -92,6 +108,19 @@ fn range_of(edit tableau: Tableau, checks: [Check], known: Values, blank: Place)
     high = upper_limit(checks, known, up, blank) else panic("the solver's upper limit is sound")
     range.high = high
     for step in up { range.reasons.push_unique(step.check) }
+    prove every step in up { range.reasons.has(step.check) }
+    prove every values: Values {
+      if every at in range.reasons { at < checks.size and meets(values, checks[at], known) } {
+        follows(values, checks, known, up)
+      }
+    }
+  }
+
+  prove every step in down { range.reasons.has(step.check) }
+  prove every values: Values {
+    if every at in range.reasons { at < checks.size and meets(values, checks[at], known) } {
+      follows(values, checks, known, down)
+    }
   }
 
   range

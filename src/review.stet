@@ -1,9 +1,9 @@
 // A game together with all that the checks say about it. The screen and the saved file both take
 // their figures from here.
 import ./checks { Check, Values, checks_for, value_at }
-import ./evidence { all_hold, solves, solves_without }
+import ./evidence { all_hold, meets, solves, solves_without }
 import ./game { Entry, Game, Number, Place }
-import ./misprints { Suggestion, find_contradictions, suggest }
+import ./misprints { Suggestion, find_contradictions, is_lone_misprint, suggest }
 import ./narrowing { Contradiction, Narrowing, Range, narrow }
 import ./scoring
 
@@ -36,6 +36,8 @@ pub type Review {
     }
   }
 
+  claim every blank, range in @ranges { range.is_explained(blank, @checks, @trusted) }
+
   // The checks are the ones that README.md lists.
   claim every values: Values { all_hold(@checks, values) == scoring.adds_up(@game, values) }
 
@@ -46,6 +48,22 @@ pub fn Review.of(take game: Game) -> Review {
   spec known_figures = (old game).known_values()
   claim identical(result.game, old game) and result.checks == checks_for(old game)
   claim every suggestion in result.suggestions { suggestion.is_sound(result.checks, known_figures) }
+
+  claim every suggestion in result.suggestions {
+    suggestion.breaks_nothing(result.checks, result.contradictions)
+  }
+
+  // If one misprint is all that's wrong and it shows, it's among the suggestions. Nothing is
+  // deduced from it, so by the claims of `figure`, no range leaves out what really happened.
+  claim every misprint: Place {
+    every truth: Values {
+      if not result.contradictions.is_empty()
+          and is_lone_misprint(misprint, truth, result.checks, known_figures) {
+        (any suggestion in result.suggestions { suggestion.finds(misprint, truth, known_figures) })
+          and solves(truth, result.checks, result.trusted)
+      }
+    }
+  }
 
   // A contradiction is shown just when the game doesn't add up, and each that's shown is real.
   claim result.contradictions.is_empty()
@@ -106,6 +124,7 @@ fn narrow_without(
     }
   }
 
+  claim every blank, range in result.1.ranges { range.is_explained(blank, checks, result.0) }
   claim every place in old suspects { suspects.has(place) }
   claim every place in suspects { known.has(place) or (old suspects).has(place) }
   claim every values: Values {
@@ -195,11 +214,26 @@ pub fn Review.figure(self, place: Place) -> Figure {
 
 // Returns the checks that narrow or fill a blank.
 pub fn Review.reasons(self, blank: Place) -> List<Check> {
+  // They're all that it takes. So a figure that's in none of them, or is suspect, plays no part.
+  claim every values: Values {
+    if value_at(values, blank) >= 0 and result.all(check => meets(values, check, @trusted)) {
+      @ranges.get(blank) is some(range) and range.allows(value_at(values, blank))
+    }
+  }
+
   @ranges[blank].reasons.map(at => @checks[at])
 }
 
 // Returns whether a blank's reasons use a figure that isn't as it was printed.
 pub fn Review.relies_on_correction(self, blank: Place) -> Bool {
+  claim result == any check in @reasons(blank) {
+    any place in check.left + check.right {
+      not @suspects.has(place)
+        and @game.entries.get(place) is some(entry)
+        and entry.correction is not none
+    }
+  }
+
   @reasons(blank).any(check => {
     check.places().any(place => @trusted.has(place) and @figure(place) is :corrected(_, _))
   })

@@ -107,3 +107,49 @@ test "a figure that only agreed with a suspect is set aside too" {
   expect review.contradictions.size == 1 and not review.contradictions[0].involves(pitched)
   expect review.suspects == Set.of([outs, pitched])
 }
+
+// `narrow` is proved to succeed just when some numbers meet the checks, so it can be the judge.
+fn can_be_met(checks: [Check], known: Values) -> Bool {
+  _ = narrow(checks, known, []) catch _ { return false }
+  true
+}
+
+fn can_be(checks: [Check], take known: Values, place: Place, value: Int) -> Bool {
+  known[place] = value
+  can_be_met(checks, known)
+}
+
+test "both ends of a range are possible, so every blank that's forced is filled" (seed: u64) {
+  review = Review.of(scribbled(seed))
+  var rng = random.new(seed)
+  for place in rng.sample(review.game.places(), 25) {
+    :blank(low, high) = review.figure(place) else continue
+    expect high != low and can_be(review.checks, review.trusted, place, low)
+    expect can_be(review.checks, review.trusted, place, high else low + 1000)
+  }
+}
+
+test "among many misprints, the nearest mend is suggested, unless another explains more" (
+  seed: u64,
+) {
+  var rng = random.new(seed)
+  review = Review.of(scribbled(seed))
+  known = review.game.known_values()
+  found = rng.choice(review.contradictions) else return
+  place = rng.sample(found.figures(known), 1)[0]
+  (its_own, others) = (
+    review.contradictions.filter(each => each.involves(place)),
+    review.contradictions.filter(each => not each.involves(place)),
+  )
+  checks = review.checks.filter(check => others.all(other => not other.checks.has(check)))
+
+  if review.suggestions.first_where(each => each.place == place) is some(suggestion) {
+    nearer = suggestion.value + (known[place] - suggestion.value).sign()
+    expect can_be(checks, known, place, suggestion.value)
+      and not can_be(checks, known, place, nearer)
+  } else if List.filled_by(12, value => can_be(checks, known, place, value)).has(true) {
+    expect review.suggestions.any(other => {
+      other.mends.size > its_own.size and its_own.all(mended => mended.involves(other.place))
+    })
+  }
+}
