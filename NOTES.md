@@ -31,7 +31,8 @@
 - The suspects are the figures that have a suggestion, and every figure in a contradiction that has none.
   If the other figures still contradict each other, those that do are suspects too.
 - An accepted correction counts as known. What's deduced from it says so, on the screen and in the file.
-- Adding or removing an inning moves an x to the new last inning.
+- Adding or removing an inning moves an x to the new last inning. If that has a figure, the figure
+  stays and the x is dropped.
 - Undo goes back as far as the opening of the file.
 - Deduced figures and ranges in a file are worked out again when it's opened, and never believed.
 - A file isn't written until something changes, and never over another program's change. A game that

@@ -199,12 +199,21 @@ pub fn Game.innings_batted(self, side: Side) -> Size {
 
 pub fn Game.add_inning(edit self) { @innings += 1 }
 
-// Removes the last inning, unless it's the only one. An x moves back to the inning before.
+// Removes the last inning, unless it's the only one. An x moves back to the inning before, unless
+// that has a figure.
 pub fn Game.remove_inning(edit self) -> Bool {
+  claim every place: Place {
+    is_removed = result and place is :inning(_, inning) and inning == @innings
+    @entries.get(place) == if is_removed { none } else { (old @entries).get(place) }
+  }
+
+  claim result == (old @innings > 1) and @innings == max(old @innings - 1, 1)
+
   if @innings == 1 { return false }
-  for side in Side.all { @erase(:inning(side, @innings - 1)) }
   @innings -= 1
-  @set_home_skips_last_inning(@home_skips_last_inning)
+  @erase(:inning(:visitors, @innings))
+  @erase(:inning(:home, @innings))
+  if @entries.has(:inning(:home, @innings - 1)) { @home_skips_last_inning = false }
   true
 }
 

@@ -30,8 +30,18 @@ test "an inning that wasn't batted holds no figure" {
   for inning in 6..9 { game.enter(:inning(:home, inning), 1) }
   game.set_home_skips_last_inning(true)
   expect game.innings_batted(:home) == 8 and game.entries.size == 2
-  expect game.remove_inning()
+  game.erase(:inning(:home, 7))
+  expect game.remove_inning() and game.innings_batted(:home) == 7
   expect game.entries.keys() == [:inning(:home, 6)]
+}
+
+test "an x goes with its inning, rather than move back over a figure" {
+  var game = Game.new()
+  game.enter(:inning(:home, 7), 8)
+  game.correct(:inning(:home, 7), 3)
+  game.set_home_skips_last_inning(true)
+  expect game.remove_inning() and game.innings_batted(:home) == 8
+  expect game.entries.get(:inning(:home, 7)) == Entry { printed: 8, correction: 3 }
 }
 
 test "a correction keeps the printed value, and can be taken back" {
