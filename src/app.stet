@@ -1,5 +1,5 @@
 // The state of the form, and what the user can do to it. This knows nothing of keys or the screen.
-import ./game { Game, Place }
+import ./game { Entry, Game, Place }
 import ./review { Review }
 import ./sheet { Cell, Cursor, Move, Name, figure_cells }
 
@@ -20,10 +20,36 @@ pub type App {
   pub readonly typed: Text = "",
   // A name that's being typed.
   pub draft: Text = "",
-  pub saving: Saving = :saved,
+  pub readonly saving: Saving = :saved,
   // A message that's shown until the next key.
   pub notice: Text = "",
 }
+  // No action touches a figure, apart from these, and each of them claims which it may touch.
+  claim every pub method except [
+    finish_typing,
+    erase,
+    mark_unbatted,
+    delete,
+    accept_suggestion,
+    restore_printed,
+    undo,
+  ] { @review.game.has_figures_of((old @review).game) }
+
+  claim every pub method except [mark_saved] {
+    if old @saving is not :saved { @saving is not :saved }
+  }
+
+  // Whatever changes the game puts it in the history first, and leaves it due to be saved.
+  claim every pub method except [undo] {
+    if identical(@review, old @review) and identical(@history, old @history) {
+      true
+    } else {
+      @history.size == (old @history).size + 1
+        and identical(@history[..@history.size - 1], old @history)
+        and identical(@history[@history.size - 1].game.value, (old @review).game)
+        and @saving is not :saved
+    }
+  }
 
 pub fn App.new(take game: Game) -> App { App { review: Frozen.of(Review.of(game)) } }
 
@@ -45,6 +71,14 @@ fn App.replace_game(edit self, take game: Game) {
 }
 
 pub fn App.undo(edit self) {
+  claim if (old @history).last() is some(last) {
+    identical(@review.game, last.game.value)
+      and identical(@history, (old @history)[..(old @history).size - 1])
+      and @saving is not :saved
+  } else {
+    identical(@review, old @review)
+  }
+
   snapshot = @history.pop() else {
     @notice = "There's nothing to undo."
     return
@@ -54,10 +88,14 @@ pub fn App.undo(edit self) {
   @cursor = snapshot.cursor
 }
 
+pub fn App.mark_saved(edit self) { @saving = :saved }
+
+pub fn App.mark_not_saved(edit self, reason: Str) { @saving = :failed(reason) }
+
 pub fn App.move(edit self, move: Move) { @cursor = @cursor.moved(move, @review.game) }
 
 // The figure under the cursor. An x stands where the home team's last inning would.
-fn App.place(self) -> Place? {
+pub fn App.place(self) -> Place? {
   match @cell() {
     :figure(place) => place
     :unbatted => last_half_inning(@review.game)
@@ -65,7 +103,7 @@ fn App.place(self) -> Place? {
   }
 }
 
-fn last_half_inning(game: Game) -> Place { :inning(:home, game.innings - 1) }
+pub fn last_half_inning(game: Game) -> Place { :inning(:home, game.innings - 1) }
 
 pub fn App.type_char(edit self, char: Char) {
   if @place() is none {
@@ -80,6 +118,17 @@ pub fn App.cancel_typing(edit self) { @typed.clear() }
 
 // Enters the figure that's being typed, if there is one. Returns false if it's refused.
 pub fn App.finish_typing(edit self) -> Bool {
+  spec before = old self
+  claim @review.game.innings == before.review.game.innings
+  claim if before.typed.is_empty() or not result {
+    identical(@review, before.review)
+  } else {
+    before.place() is some(place)
+      and place.parse(before.typed) is some(printed)
+      and @review.game.entries.get(place) == Entry { printed }
+      and @review.game.differs_only_at(before.review.game, place)
+  }
+
   if @typed.is_empty() { return true }
   place = @place() else panic("only figures are typed")
   printed = place.parse(@typed) else {
@@ -104,6 +153,8 @@ pub fn App.finish_typing(edit self) -> Bool {
 
 // Takes back a digit, or else leaves the figure blank.
 pub fn App.erase(edit self) {
+  claim @review.game.differs_only_at((old @review).game, (old self).place())
+
   if @typed.pop() is not none { return }
   match @cell() {
     :figure(place) => @change(game => game.erase(place))
@@ -113,6 +164,9 @@ pub fn App.erase(edit self) {
 }
 
 pub fn App.mark_unbatted(edit self) {
+  claim @review.game.differs_only_at((old @review).game, (old self).place())
+  claim @review.game.differs_only_at((old @review).game, last_half_inning((old @review).game))
+
   if @place() != last_half_inning(@review.game) {
     @notice = "An x can only stand in the home team's last inning."
     return
@@ -159,6 +213,15 @@ pub fn App.insert(edit self) {
 
 // Removes the player at the cursor, or the line score's last inning.
 pub fn App.delete(edit self) {
+  spec before = (old @review).game
+  claim every place: Place {
+    @review.game.entries.get(place) == before.entries.get(place) or match place {
+      :player(id, _) => Cursor { ..old @cursor, column: 0 }.cell(before) == :name(:player(id))
+      :inning(_, inning) => (old @cursor).section == :line_score and inning == before.innings - 1
+      :total(_, _) | :line_score(_, _) | :summary(_, _) => false
+    }
+  }
+
   var game = copy @review.game, removed: Text? = none
   if Cursor { ..@cursor, column: 0 }.cell(game) is :name(:player(id)) {
     label = game.player_label(game.player(id))
@@ -204,6 +267,18 @@ pub fn App.select_suggestion(edit self, index: Size) {
 }
 
 pub fn App.accept_suggestion(edit self) {
+  // The selected suggestion's figure takes its value, and keeps what was printed.
+  spec before = old @review
+  claim if old @mode is :choosing(index) {
+    before.suggestions.get(index) is some(chosen)
+      and @review.game.value(chosen.place) == Int(chosen.value)
+      and @review.game.entries.get(chosen.place)?.printed
+        == before.game.entries.get(chosen.place)?.printed
+      and @review.game.differs_only_at(before.game, chosen.place)
+  } else {
+    identical(@review, before)
+  }
+
   :choosing(index) = @mode else return
   suggestion = copy @review.suggestions[index]
   @change(game => game.correct(suggestion.place, suggestion.value))
@@ -212,6 +287,14 @@ pub fn App.accept_suggestion(edit self) {
 }
 
 pub fn App.restore_printed(edit self) {
+  spec before = (old @review).game
+  claim if (old self).place() is some(place) and before.entries.get(place) is some(entry) {
+    @review.game.entries.get(place) == Entry { printed: entry.printed }
+      and @review.game.differs_only_at(before, place)
+  } else {
+    @review.game.has_figures_of(before)
+  }
+
   if @place() is some(place)
       and @review.game.entries.get(place) is some(entry)
       and entry.correction is not none {

@@ -130,6 +130,18 @@ pub type Game {
   pub readonly entries: Map<Place, Entry> = Map(),
   players_added: Int = 0,
 }
+  claim every player in @players { Int(player.id) < @players_added }
+  claim every _, entry in @entries { entry.correction != entry.printed }
+
+  // A method that's added later can't touch a figure, unless it's listed here.
+  claim every method except [
+    enter,
+    erase,
+    correct,
+    remove_player,
+    remove_inning,
+    set_home_skips_last_inning,
+  ] { identical(@entries, old @entries) }
 
 pub Game is Equal
 
@@ -164,6 +176,10 @@ pub fn Game.lineup(self, side: Side, role: Role) -> List<Player> {
   @players.filter(player => player.side == side and player.role == role)
 }
 
+pub spec fn Game.has_player(self, id: PlayerId) -> Bool {
+  any player in @players { player.id == id }
+}
+
 pub fn Game.player(self, id: PlayerId) -> Player {
   @players.first_where(player => player.id == id) else panic("the player is in this game")
 }
@@ -176,6 +192,8 @@ pub fn Game.name_player(edit self, id: PlayerId, name: Str) {
 
 // Adds a blank line, which becomes row `row` of its table.
 pub fn Game.insert_player(edit self, side: Side, role: Role, row: Size) -> PlayerId {
+  claim not (old self).has_player(result)
+
   id = PlayerId(@players_added)
   @players_added += 1
   next_id = @lineup(side, role).get(row)?.id
@@ -186,6 +204,11 @@ pub fn Game.insert_player(edit self, side: Side, role: Role, row: Size) -> Playe
 
 // Returns false for a table's only line, since somebody batted and somebody pitched.
 pub fn Game.remove_player(edit self, id: PlayerId) -> Bool {
+  claim every place: Place {
+    (result and place is :player(owner, _) and owner == id)
+      or @entries.get(place) == (old @entries).get(place)
+  }
+
   player = @player(id)
   if @lineup(player.side, player.role).size == 1 { return false }
   @players.retain(other => other.id != id)
@@ -258,6 +281,15 @@ pub fn Game.correct(edit self, place: Place, value: Number) {
   printed = @entries[place].printed
   @entries[place] = Entry { printed, correction: if value == printed { none } else { value } }
 }
+
+// Every figure but this one is the same in both games, both as printed and as corrected.
+pub spec fn Game.differs_only_at(self, other: Game, place: Place?) -> Bool {
+  every each: Place {
+    each == place or @entries.get(each) == other.entries.get(each)
+  }
+}
+
+pub spec fn Game.has_figures_of(self, other: Game) -> Bool { @differs_only_at(other, none) }
 
 // The value of a figure that could be read, after any correction.
 pub fn Game.value(self, place: Place) -> Int? { (try @entries.get(place)).value() }

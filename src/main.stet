@@ -30,11 +30,11 @@ type State { app: App, file: GameFile }
 fn save_changes(edit state: State) {
   if state.app.saving is :saved { return }
   state.file.save(state.app.review) catch e {
-    state.app.saving = :failed(e.reason)
+    state.app.mark_not_saved(e.reason)
     return
   }
 
-  state.app.saving = :saved
+  state.app.mark_saved()
 }
 
 // Takes over the terminal, runs the view until it ends, and then puts the terminal back.

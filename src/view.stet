@@ -2,8 +2,9 @@
 import unicode
 import extra/term_ui as ui
 import extra/tui { Style }
-import ./app { App }
+import ./app { App, last_half_inning }
 import ./details
+import ./game { Place }
 import ./grid
 import ./help
 import ./sheet { Move, Name }
@@ -122,6 +123,15 @@ table move_for(key: tui.Key, mods: tui.Mods) -> Move? {
 
 // Returns false for a key that the form has no use for.
 fn press(edit app: App, key: tui.Key, mods: tui.Mods) -> Bool {
+  // A printed value only goes if it's typed over or erased, or by x, d or u.
+  spec before = old app
+  claim every place: Place {
+    app.review.game.entries.get(place)?.printed == before.review.game.entries.get(place)?.printed
+      or (before.place() == place and (not before.typed.is_empty() or key is :backspace | :delete))
+      or (key == :char('x') and place == last_half_inning(before.review.game))
+      or key is :char('d' | 'u')
+  }
+
   move = move_for(key, mods)
   if move is none and mods != :plain { return false }
   app.notice.clear()
@@ -145,6 +155,13 @@ fn press(edit app: App, key: tui.Key, mods: tui.Mods) -> Bool {
 }
 
 fn run_command(edit app: App, key: Char) {
+  spec before = (old app).review.game
+  claim every place: Place {
+    app.review.game.entries.get(place)?.printed == before.entries.get(place)?.printed
+      or (key == 'x' and place == last_half_inning(before))
+      or key is 'd' | 'u'
+  }
+
   match key {
     'x' => app.mark_unbatted()
     'i' => app.insert()

@@ -1,6 +1,8 @@
 // A Session runs the view with no terminal.
-import ./ballpark { played_game, smudged }
-import ./game { Game }
+import random
+import ./ballpark { played_game, scribbled, smudged }
+import ./game { Entry, Game, Number }
+import ./sheet { Cursor, figure_cells }
 
 const up = "\x1b[A"
 const down = "\x1b[B"
@@ -220,4 +222,79 @@ test "the screen always starts with a table's headings" {
   desk.type_keys("\t".repeat(each(1..6)))
   top = desk.frame().text().lines()[1]
   expect top.contains("batting") or top.contains("pitching")
+}
+
+fn Desk.go_to(edit self, cursor: Cursor) {
+  tabs = (Int(cursor.section) - Int(@app.cursor.section) - 1).floor_mod(6) + 1
+  @type_keys("\t".repeat(tabs) + down.repeat(cursor.row) + right.repeat(cursor.column))
+}
+
+type Action = retype | erase | accept | restore | insert | delete | undo
+
+// Presses the keys for an action, and does it to a plain copy of the figures too.
+fn Desk.act(edit self, action: Action, edit rng: random.Rng, edit figures: Map<Place, Entry>) {
+  review = copy @app.review
+  game = review.game
+  cells = figure_cells(game)
+  corrected = cells.filter(((_, place)) => figures.get(place)?.correction is not none)
+  (cursor, place) = rng.sample(
+    if action == :restore and not corrected.is_empty() { corrected } else { cells },
+    1,
+  )[0]
+  @go_to(cursor)
+  match action {
+    :retype => {
+      printed = Number(rng.below(7))
+      @type_keys("{place.format(printed)} ")
+      figures[place] = Entry { printed }
+    }
+    :erase => {
+      @type_keys("\x7f")
+      _ = figures.swap_remove(place)
+    }
+    :accept => {
+      chosen = rng.choice(review.suggestions) else return
+      row = review.suggestions.find(chosen) else panic("it came from there")
+      @type_keys("c" + up.repeat(review.suggestions.size) + down.repeat(row))
+      expect @shows("Correction {row + 1} of") and @app.cell() == :figure(chosen.place)
+      expect @shows("→ {chosen.place.format(chosen.value)} ")
+      @type_keys("\r")
+      edit entry = figures[chosen.place]
+      entry.correction = if chosen.value == entry.printed { none } else { chosen.value }
+    }
+    :restore => {
+      @type_keys("r")
+      if edit figures.get(place) is some(entry) { entry.correction = none }
+    }
+    :insert => @type_keys("i")
+    :delete => {
+      @type_keys("d")
+      if place is :player(id, _)
+          and game.lineup(game.player(id).side, game.player(id).role).size > 1 {
+        figures.retain((each, _) => not (each is :player(owner, _) and owner == id))
+      } else if cursor.section == :line_score and game.innings > 1 {
+        figures.retain((each, _) => not (each is :inning(_, inning) and inning == game.innings - 1))
+      }
+    }
+    :undo => @type_keys("u")
+  }
+}
+
+test "the keys do to the figures just what they do to a plain copy" (seed: u64) {
+  var rng = random.new(seed), desk = Desk.new(scribbled(seed)), past = List<Game>()
+  var figures = copy desk.app.review.game.entries
+  for _ in 0..12 {
+    action = rng.sample(Action.all[..] + [Action.accept], 1)[0]
+    before = copy desk.app.review.game
+    desk.act(action, edit rng, edit figures)
+    if action == :undo {
+      earlier = past.pop() else before
+      figures = copy earlier.entries
+      expect desk.app.review.game == earlier
+    } else if desk.app.review.game != before {
+      past.push(before)
+    }
+
+    expect desk.app.review.game.entries == figures
+  }
 }
