@@ -7,9 +7,9 @@ import ./saved
 
 pub type GameFile {
   path: Path,
-  // What the file held when it was last read.
+  // What the file held when it was last read or saved.
   seen: Frozen<List<u8>>? = none,
-  // What was written over that. A save that failed may or may not have got this far.
+  // What a save that failed may or may not have written over that.
   written: Frozen<List<u8>>? = none,
 }
 
@@ -46,6 +46,8 @@ pub fn GameFile.save(edit self, review: Review) {
   }) catch io.Error(e) {
     fail FileProblem { reason: e.unquoted() }
   }
+
+  @seen = @written.take()
 }
 
 fn holds(version: Frozen<List<u8>>?, bytes: [u8]) -> Bool {

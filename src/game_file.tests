@@ -61,3 +61,13 @@ test "a file that was deleted is saved again" {
   file.save(titled("new"))
   expect saved_title() == "new"
 }
+
+test "a change is respected even if it puts back what the file held before" {
+  var file = open("game.json").0
+  file.save(titled("first"))
+  file.save(titled("second"))
+
+  var other = open("game.json").0
+  other.save(titled("first"))
+  expect not try_to_save(edit file, "third") and saved_title() == "first"
+}

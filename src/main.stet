@@ -28,6 +28,11 @@ const screen_options = ui.Options { uses_mouse: false, uses_alt: false }
 type State { app: App, file: GameFile }
 
 fn save_changes(edit state: State) {
+  // The game only counts as saved once the one on the screen has been written.
+  claim if state.app.saving is :saved and old state.app.saving is not :saved {
+    any GameFile.save(_, review) returned _ { identical(review, state.app.review.value) }
+  }
+
   if state.app.saving is :saved { return }
   state.file.save(state.app.review) catch e {
     state.app.mark_not_saved(e.reason)
