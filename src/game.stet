@@ -176,6 +176,10 @@ pub fn Game.lineup(self, side: Side, role: Role) -> List<Player> {
   @players.filter(player => player.side == side and player.role == role)
 }
 
+pub spec fn Game.lineup_of(self, side: Side, role: Role) -> [Player] {
+  @players.filter(player => player.side == side and player.role == role)
+}
+
 pub spec fn Game.has_player(self, id: PlayerId) -> Bool {
   any player in @players { player.id == id }
 }
@@ -199,6 +203,18 @@ pub fn Game.insert_player(edit self, side: Side, role: Role, row: Size) -> Playe
   next_id = @lineup(side, role).get(row)?.id
   at = @players.find_where(player => player.id == next_id) else @players.size
   @players.insert(at, Player { id, side, role })
+  id
+}
+
+// Adds a line at the end of its table.
+pub fn Game.add_player(edit self, side: Side, role: Role, name: Str) -> PlayerId {
+  claim not (old self).has_player(result)
+  claim @players == old @players + [Player { id: result, side, role, name }]
+  claim @has_heading_of(old self)
+
+  id = PlayerId(@players_added)
+  @players_added += 1
+  @players.push(Player { id, side, role, name })
   id
 }
 
@@ -293,6 +309,49 @@ pub spec fn Game.has_figures_of(self, other: Game) -> Bool { @differs_only_at(ot
 
 // The value of a figure that could be read, after any correction.
 pub fn Game.value(self, place: Place) -> Int? { (try @entries.get(place)).value() }
+
+// The games have the same title, teams and innings.
+pub spec fn Game.has_heading_of(self, other: Game) -> Bool {
+  @title == other.title
+    and @visitors_name == other.visitors_name
+    and @home_name == other.home_name
+    and @innings == other.innings
+    and @home_skips_last_inning == other.home_skips_last_inning
+}
+
+// The games are the same, but for their figures.
+pub spec fn Game.has_form_of(self, other: Game) -> Bool {
+  @has_heading_of(other) and @players == other.players
+}
+
+// The games have the same names, and the same in every cell of the form, both as printed and as
+// corrected. Their players' ids may differ.
+pub spec fn Game.is_same_as(self, other: Game) -> Bool {
+  @has_heading_of(other) and @has_same_team(other, :visitors) and @has_same_team(other, :home)
+}
+
+pub spec fn Game.has_same_team(self, other: Game, side: Side) -> Bool {
+  (every inning in 0..@innings_batted(side) { @agrees_at(other, :inning(side, inning)) })
+    and (every stat in line_score_stats { @agrees_at(other, :line_score(side, stat)) })
+    and (every stat in batting_stats { @agrees_at(other, :total(side, stat)) })
+    and (every stat in summary_stats { @agrees_at(other, :summary(side, stat)) })
+    and @has_same_lineup(other, side, :batter)
+    and @has_same_lineup(other, side, :pitcher)
+}
+
+spec fn Game.agrees_at(self, other: Game, place: Place) -> Bool {
+  @entries.get(place) == other.entries.get(place)
+}
+
+pub spec fn Game.has_same_lineup(self, other: Game, side: Side, role: Role) -> Bool {
+  ours = @lineup_of(side, role)
+  theirs = other.lineup_of(side, role)
+  ours.size == theirs.size and every row in 0..ours.size {
+    ours[row].name == theirs[row].name and every stat in role.stats() {
+      @entries.get(:player(ours[row].id, stat)) == other.entries.get(:player(theirs[row].id, stat))
+    }
+  }
+}
 
 pub fn Game.known_values(self) -> Map<Place, Int> {
   claim every place: Place { result.get(place) == @value(place) }

@@ -1,6 +1,5 @@
 // The file that holds a game. It's replaced whole, and never if someone else has changed it.
 import io
-import json
 import ./game { Game }
 import ./review { Review }
 import ./saved
@@ -30,7 +29,7 @@ pub fn open(path: Path) -> (GameFile, Game) {
 }
 
 pub fn GameFile.save(edit self, review: Review) {
-  contents = (json.pretty(saved.encode(review)) + "\n").into_bytes()
+  contents = saved.file_contents(review)
   path = copy @path
   io.update(path, current => {
     if current is some(bytes) {

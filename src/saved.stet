@@ -1,10 +1,12 @@
 // The saved game, which is JSON that gives each number's origin. Only what was printed, and the
 // corrections, are read back. The rest is worked out again, so a deduction can't outlive its
 // reasons.
+part proofs/saved
+
 import json { Json }
 import ./game {
-  Entry, Game, Innings, Number, Place, Role, Side, Stat, batting_stats, line_score_stats,
-  summary_stats,
+  Entry, Game, Innings, Number, Place, Player, PlayerId, Role, Side, Stat, batting_stats,
+  line_score_stats, summary_stats,
 }
 import ./review { Review }
 
@@ -63,52 +65,121 @@ fn SavedFigure.of(review: Review, place: Place) -> SavedFigure {
 fn SavedFigure.entry(self) -> Entry? {
   match self {
     :printed(figure) => Entry { printed: figure.value }
-    :corrected(figure) => Entry { printed: figure.printed, correction: figure.value }
+    :corrected(figure) => Entry {
+      printed: figure.printed,
+      correction: if figure.value == figure.printed { none } else { figure.value },
+    }
     :deduced(_) | :blank(_) => none
   }
 }
 
-pub fn encode(review: Review) -> Text {
-  saved = SavedGame {
+// A row of figures on the form, which is saved as one `Figures`.
+type Row = line_score(Side) | total(Side) | summary(Side) | player(PlayerId)
+
+fn Row.place(self, stat: Stat) -> Place {
+  match self {
+    :line_score(side) => :line_score(side, stat)
+    :total(side) => :total(side, stat)
+    :summary(side) => :summary(side, stat)
+    :player(id) => :player(id, stat)
+  }
+}
+
+pub fn file_contents(review: Review) -> List<u8> {
+  // What's written can be read, and gives the same game.
+  claim decode(result).is_same_as(review.game)
+
+  saved = saved_game(review)
+  contents = (json.pretty(json.encode(saved)) + "\n").into_bytes()
+  prove json.means_as_saved(contents, saved)
+  prove is_utf8(contents) and json.unmarked(contents) == contents
+  prove every loaded: Game {
+    if saved.records(loaded) { loaded.is_same_as(review.game) }
+  } by {
+    copies_agree(saved, loaded, review.game)
+  }
+
+  contents
+}
+
+pub fn encode(review: Review) -> Text { json.encode(saved_game(review)) }
+
+fn saved_game(review: Review) -> SavedGame {
+  claim result.records(review.game) and result.fits_form()
+
+  SavedGame {
     title: review.game.title,
     visitors: saved_team(review, :visitors),
     home: saved_team(review, :home),
   }
-
-  json.encode(saved)
 }
 
 fn saved_team(review: Review, side: Side) -> SavedTeam {
-  game = review.game
+  claim result.records(review.game, side) and result.fits_form()
+
   SavedTeam {
-    name: game.team_name(side),
-    innings: List.filled_by(
-      game.innings_batted(side),
-      inning => SavedFigure.of(review, :inning(side, inning)),
-    ),
-    line_score: saved_figures(review, line_score_stats, stat => :line_score(side, stat)),
+    name: review.game.team_name(side),
+    innings: saved_innings(review, side),
+    line_score: saved_figures(review, :line_score(side), line_score_stats),
     batters: saved_lineup(review, side, :batter),
-    totals: saved_figures(review, batting_stats, stat => :total(side, stat)),
+    totals: saved_figures(review, :total(side), batting_stats),
     pitchers: saved_lineup(review, side, :pitcher),
-    summary: saved_figures(review, summary_stats, stat => :summary(side, stat)),
+    summary: saved_figures(review, :summary(side), summary_stats),
   }
 }
 
+fn saved_innings(review: Review, side: Side) -> List<SavedFigure> {
+  claim result.size == review.game.innings_batted(side) and is_innings_of(result, review.game, side)
+
+  List.filled_by(
+    review.game.innings_batted(side),
+    inning => SavedFigure.of(review, :inning(side, inning)),
+  )
+}
+
 fn saved_lineup(review: Review, side: Side, role: Role) -> List<SavedPlayer> {
+  claim is_lineup_of(result, review.game, review.game.lineup_of(side, role), role)
+  claim every player in result { names_only(player.figures, role.stats()) }
+
   review.game.lineup(side, role).map(player => SavedPlayer {
     name: player.name,
-    figures: saved_figures(review, role.stats(), stat => :player(player.id, stat)),
+    figures: saved_figures(review, :player(player.id), role.stats()),
   })
 }
 
-fn saved_figures(review: Review, stats: [Stat], place_of: fn(Stat) -> Place) -> Figures {
+fn saved_figures(review: Review, row: Row, stats: [Stat]) -> Figures {
+  claim is_row_of(result, review.game, row, stats) and names_only(result, stats)
+
   var figures = Figures()
-  for stat in stats { figures[stat.name] = SavedFigure.of(review, place_of(stat)) }
+  for stat in stats { figures[stat.name] = SavedFigure.of(review, row.place(stat)) }
   figures
 }
 
 pub fn decode(source: [u8]) -> Game {
-  saved = json.decode_saved<SavedGame>(source) catch e { fail NotAGame { reason: "{e}" } }
+  claim every saved: SavedGame {
+    if is_utf8(json.unmarked(source))
+        and json.means_as_saved(json.unmarked(source), saved)
+        and saved.fits_form() {
+      succeeds and saved.records(result)
+    }
+  }
+
+  read = json.decode_saved<SavedGame>(source) catch e { fail NotAGame { reason: "{e}" } }
+  game = load_game(read)
+  prove every saved: SavedGame {
+    if json.is_copy(read, saved) { saved.records(game) }
+  } by {
+    equal_team_records(read.visitors, saved.visitors, game, :visitors)
+    equal_team_records(read.home, saved.home, game, :home)
+  }
+
+  game
+}
+
+fn load_game(saved: SavedGame) -> Game {
+  claim succeeds == saved.fits_form()
+  claim if succeeds { saved.records(result) }
+
   innings = Innings.of(saved.visitors.innings.size)
     else fail NotAGame { reason: "it has no innings" }
   skipped = innings - saved.home.innings.size
@@ -122,41 +193,117 @@ pub fn decode(source: [u8]) -> Game {
   game.title = saved.title
   game.set_home_skips_last_inning(skipped == 1)
   load_team(edit game, :visitors, saved.visitors)
+  spec with_visitors = game
   load_team(edit game, :home, saved.home)
+  proof team_is_kept(saved.visitors, with_visitors, game, :visitors)
   game
 }
 
 fn load_team(edit game: Game, side: Side, team: SavedTeam) {
+  proved require game.lineup_of(side, :batter).is_empty()
+    and game.lineup_of(side, :pitcher).is_empty()
+  proved require team.innings.size == game.innings_batted(side)
+  claim succeeds == team.fits_form()
+  claim if succeeds { team.records(game, side) }
+  claim if succeeds {
+    game.title == old game.title and has_team_of(game, old game, side.opponent())
+  }
+
   game.name_team(side, team.name)
-  for inning, figure in team.innings { load_figure(edit game, :inning(side, inning), figure) }
-  load_figures(edit game, team.line_score, line_score_stats, stat => :line_score(side, stat))
+  load_team_figures(edit game, side, team)
+  spec with_figures = game
   load_lineup(edit game, side, :batter, team.batters)
-  load_figures(edit game, team.totals, batting_stats, stat => :total(side, stat))
+  spec with_batters = game
   load_lineup(edit game, side, :pitcher, team.pitchers)
-  load_figures(edit game, team.summary, summary_stats, stat => :summary(side, stat))
+  proof lineup_is_kept(team.batters, with_batters, game, side, :batter)
+  prove has_team_figures(game, with_figures, side)
+  proof team_figures_are_kept(team, with_figures, game, side)
+}
+
+fn load_team_figures(edit game: Game, side: Side, team: SavedTeam) {
+  claim succeeds
+    == (names_only(team.line_score, line_score_stats)
+      and names_only(team.totals, batting_stats)
+      and names_only(team.summary, summary_stats))
+  claim if succeeds { team.has_team_figures_of(game, side) }
+  claim game.has_form_of(old game)
+  claim every place: Place {
+    team_at(place) == side or game.entries.get(place) == (old game).entries.get(place)
+  }
+
+  load_innings(edit game, side, team.innings)
+  load_figures(edit game, team.line_score, :line_score(side), line_score_stats)
+  load_figures(edit game, team.totals, :total(side), batting_stats)
+  load_figures(edit game, team.summary, :summary(side), summary_stats)
+}
+
+fn load_innings(edit game: Game, side: Side, innings: [SavedFigure]) {
+  claim is_innings_of(innings, game, side) and game.has_form_of(old game)
+  claim every place: Place {
+    (place is :inning(team, _) and team == side)
+      or game.entries.get(place) == (old game).entries.get(place)
+  }
+
+  for inning, figure in innings { load_figure(edit game, :inning(side, inning), figure) }
 }
 
 fn load_lineup(edit game: Game, side: Side, role: Role, lineup: [SavedPlayer]) {
-  for row, player in lineup {
-    id = game.insert_player(side, role, row)
-    game.name_player(id, player.name)
-    load_figures(edit game, player.figures, role.stats(), stat => :player(id, stat))
+  proved require game.lineup_of(side, role).is_empty()
+  claim succeeds == every player in lineup { names_only(player.figures, role.stats()) }
+  claim if succeeds { is_lineup_of(lineup, game, game.lineup_of(side, role), role) }
+  claim if succeeds { only_adds_to(game, old game, side, role) }
+
+  for done, player in lineup {
+    invariant every earlier in lineup[..done] { names_only(earlier.figures, role.stats()) }
+    invariant is_lineup_of(lineup[..done], game, game.lineup_of(side, role), role)
+    invariant only_adds_to(game, old game, side, role)
+
+    spec before = game
+    load_player(edit game, side, role, player)
+    prove every earlier in before.lineup_of(side, role) { before.has_player(earlier.id) }
+    prove is_lineup_of(lineup[..done], game, before.lineup_of(side, role), role)
   }
+}
+
+fn load_player(edit game: Game, side: Side, role: Role, player: SavedPlayer) {
+  claim succeeds == names_only(player.figures, role.stats())
+  claim if succeeds { only_adds_to(game, old game, side, role) }
+  claim if succeeds {
+    game.players.last() is some(added)
+      and game.lineup_of(side, role) == (old game).lineup_of(side, role) + [added]
+      and added.name == player.name
+      and is_row_of(player.figures, game, :player(added.id), role.stats())
+  }
+
+  id = game.add_player(side, role, player.name)
+  load_figures(edit game, player.figures, :player(id), role.stats())
 }
 
 // A figure that has no place on the form is refused, since the next save would lose it.
-fn load_figures(edit game: Game, figures: Figures, stats: [Stat], place_of: fn(Stat) -> Place) {
-  for name, figure in figures {
-    stat = stats.first_where(each => each.name == name) else fail NotAGame {
-      reason: "it has a figure named {json.quote(name)} where the form has none",
-    }
+fn load_figures(edit game: Game, figures: Figures, row: Row, stats: [Stat]) {
+  claim succeeds == names_only(figures, stats)
+  claim if succeeds { is_row_of(figures, game, row, stats) }
+  claim game.has_form_of(old game)
+  claim every place: Place {
+    row_at(place) == row or game.entries.get(place) == (old game).entries.get(place)
+  }
 
-    load_figure(edit game, place_of(stat), figure)
+  for name, _ in figures {
+    if not stats.any(stat => stat.name == name) {
+      fail NotAGame { reason: "it has a figure named {json.quote(name)} where the form has none" }
+    }
+  }
+
+  for stat in stats {
+    load_figure(edit game, row.place(stat), figures.get(stat.name))
   }
 }
 
-fn load_figure(edit game: Game, place: Place, figure: SavedFigure) {
-  entry = figure.entry() else return
+fn load_figure(edit game: Game, place: Place, figure: SavedFigure?) {
+  claim stands_for(figure, game, place)
+  claim game.differs_only_at(old game, place) and game.has_form_of(old game)
+
+  entry = figure?.entry() else return game.erase(place)
   game.enter(place, entry.printed)
   game.correct(place, entry.value())
 }

@@ -1,9 +1,9 @@
 import random
-import ./ballpark { played_game, smudged }
-import ./sheet { figure_cells }
+import ./ballpark { played_game, scribbled, smudged }
+import ./sheet { Cursor, figure_cells }
 
 // Players get new ids when they're read, so games are compared by what stands in each cell.
-fn contents(game: Game) -> List<(sheet.Cursor, Entry?)> {
+fn contents(game: Game) -> List<(Cursor, Entry?)> {
   figure_cells(game).map(((cursor, place)) => (cursor, game.entries.get(place)))
 }
 
@@ -66,4 +66,36 @@ test "a game needs innings and players" {
   player = each("", `{"name":"","figures":{}}`)
   team = "{empty}\"batters\":[{player}],\"pitchers\":[{player}]}"
   expect decode("\{\"title\":\"\",\"visitors\":{team},\"home\":{team}}") fails NotAGame { .. }
+}
+
+// Finds a figure in the file by where its cell is on the screen.
+fn figure_at(saved: SavedGame, cursor: Cursor) -> SavedFigure {
+  (row, at) = (cursor.row, cursor.column - 1)
+  side = cursor.section.players()?.0 else Side.all[row]
+  team = if side == :visitors { saved.visitors } else { saved.home }
+  innings = saved.visitors.innings.size
+  match cursor.section {
+    :line_score if at < innings => team.innings[at]
+    :line_score => team.line_score[line_score_stats[at - innings].name]
+    :visitors_batting | :home_batting =>
+      (team.batters.get(row)?.figures else team.totals)[batting_stats[at].name]
+    :visitors_pitching | :home_pitching => team.pitchers[row].figures[game.pitching_stats[at].name]
+    :summary => team.summary[summary_stats[at].name]
+  }
+}
+
+// Deductions aren't read back, so the round trip can't show that they're in the right places.
+test "each deduction and range is written in its own place" (seed: u64) {
+  review = Review.of(scribbled(seed))
+  saved = json.decode_saved<SavedGame>(file_contents(review))
+  for (cursor, place) in figure_cells(review.game) {
+    expect figure_at(saved, cursor) == SavedFigure.of(review, place)
+  }
+}
+
+test "a figure that's left out is blank, and a correction to the printed value is none" {
+  edited = encoded(short_game())
+    .replace(`"corrected","value":3`, `"corrected","value":8`)
+    .replace(`"runs":{"origin":"printed","value":6},`, "")
+  expect decode(edited).entries.values() == [Entry { printed: 1 }, Entry { printed: 8 }]
 }
