@@ -91,6 +91,11 @@ pub fn Place.is_in_thirds(self) -> Bool { self is :player(_, :outs_pitched) }
 
 // Writes a value as a box score would. 26 outs pitched are 8.2 innings.
 pub fn Place.format(self, value: Int) -> Text {
+  // It has nothing that could be taken for a mark.
+  claim if value >= 0 {
+    not result.is_empty() and result.bytes.all(byte => byte is '0'..='9' | '.')
+  }
+
   if not @is_in_thirds() { return "{value}" }
   if value % 3 == 0 { "{value / 3}" } else { "{value / 3}.{value % 3}" }
 }

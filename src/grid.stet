@@ -15,6 +15,20 @@ const name_width = 18
 
 // Every text ends in a mark or a space, so that the digits of a column line up.
 pub fn figure_text(review: Review, place: Place) -> tui.Run {
+  spec mark = if review.suspects.has(place) { "!" } else { " " }
+  claim match review.figure(place) {
+    :printed(value) => result.text == "{place.format(value)}{mark}"
+    :corrected(printed, value) =>
+      result.text == "{place.format(printed)}→{place.format(value)}{mark}"
+    :deduced(value) => result.text == "[{place.format(value)}]"
+    :blank(low, high) => result.text == range_text(place, low, high)
+  }
+
+  // Whatever the marks are, what came from the paper never looks deduced, and a deduction never
+  // starts as a printed figure does.
+  claim if review.game.entries.has(place) { result.text.get(0) is some('0'..='9' | '.') }
+  claim if review.figure(place) is :deduced(_) { result.text.get(0) is not some('0'..='9' | '.') }
+
   run = match review.figure(place) {
     :printed(value) => tui.Run { text: place.format(value) }
     :corrected(printed, value) => tui.Run {

@@ -1,7 +1,8 @@
 // A Session runs the view with no terminal.
 import random
 import ./ballpark { played_game, scribbled, smudged }
-import ./game { Entry, Game, Number }
+import ./game { Entry, Game, Number, Role, Side, Stat }
+import ./review { Review }
 import ./sheet { Cursor, figure_cells }
 
 const up = "\x1b[A"
@@ -296,5 +297,111 @@ test "the keys do to the figures just what they do to a plain copy" (seed: u64) 
     }
 
     expect desk.app.review.game.entries == figures
+  }
+}
+
+// What README.md's table of marks says that a figure looks like.
+fn marked(review: Review, place: Place) -> Text {
+  if review.game.entries.get(place) is some(entry) {
+    correction = entry.correction.map(value => "→{place.format(value)}") else ""
+    suspicion = if review.suspects.has(place) { "!" } else { "" }
+    return "{place.format(entry.printed)}{correction}{suspicion}"
+  }
+
+  match review.figure(place) {
+    :deduced(value) => "[{place.format(value)}]"
+    :blank(0, none) => "·"
+    :blank(low, none) => "{place.format(low)}+"
+    :blank(low, some(high)) => "{place.format(low)}-{place.format(high)}"
+    :printed(_) | :corrected(_, _) => panic("nothing was entered there")
+  }
+}
+
+// A small game with figures of every origin, in which every name is one word.
+fn marked_up(seed: u64) -> Game {
+  var rng = random.new(seed), game = scribbled(seed)
+  for place in game.entries.keys() {
+    if rng.chance(0.2) { game.correct(place, rng.below(12)) }
+  }
+
+  for player in copy game.players { game.name_player(player.id, "P{Int(player.id)}") }
+  game
+}
+
+// Writes the form out without the help of sheet.stet or grid.stet.
+fn plain_form(game: Game) -> List<Text> {
+  review = Review.of(game)
+  var lines = List<Text>()
+  lines.push("Line score {List.filled_by(game.innings, at => "{at + 1}").join(" ")} R H E")
+  for side in Side.all {
+    innings = List.filled_by(game.innings, at => {
+      if at == game.innings_batted(side) { "x" } else { marked(review, :inning(side, at)) }
+    })
+
+    lines.push(
+      "{game.team_label(side)} {innings.join(" ")} {under(review, "R H E", stat => :line_score(side, stat))}"
+    )
+  }
+
+  for (role, title, headings) in [
+    (Role.batter, "batting", "AB R H PO A E RBI BB SO"),
+    (Role.pitcher, "pitching", "IP H R ER BB SO"),
+  ] {
+    for side in Side.all {
+      lines.push("{game.team_label(side)} {title} {headings}")
+      for player in game.lineup(side, role) {
+        lines.push("{player.name} {under(review, headings, stat => :player(player.id, stat))}")
+      }
+
+      if role == :batter {
+        lines.push("Totals {under(review, headings, stat => :total(side, stat))}")
+      }
+    }
+  }
+
+  summary = "Outs LOB HBP SAC INT NPO"
+  lines.push("Summary, at bat {summary}")
+  lines + Side.all.map(
+    side => "{game.team_label(side)} {under(review, summary, stat => :summary(side, stat))}"
+  )
+}
+
+fn under(review: Review, headings: Str, place_of: fn(Stat) -> Place) -> Text {
+  headings.words()
+    .map(heading => {
+      stat = Stat.all.first_where(each => each.heading == heading) else panic("it's a heading")
+      marked(review, place_of(stat))
+    })
+    .join(" ")
+}
+
+test "every figure is drawn with its mark, in its own row and under its own heading" (seed: u64) {
+  game = marked_up(seed)
+  var desk = Desk.new(game, (160, 50))
+  drawn = desk.frame()
+    .text()
+    .lines()
+    .filter(line => not line.is_blank())
+    .map(line => line.words().list().join(" "))
+  expected = plain_form(game)
+  expect drawn[1..=expected.size] == expected
+}
+
+test "a narrow screen shows a figure with its whole mark, or not at all" (seed: u64, extra: u8) {
+  var rng = random.new(seed), desk = Desk.new(marked_up(seed), (20 + extra % 60, 50))
+  review = copy desk.app.review
+  desk.go_to(rng.sample(figure_cells(review.game), 1)[0].0)
+  whole = plain_form(review.game)
+  drawn = desk.frame().text().lines().filter(line => not line.is_blank())
+  for at, line in whole {
+    if line.contains(" batting ")
+        or line.contains(" pitching ")
+        or line.starts_with("Line")
+        or line.starts_with("Summary") {
+      continue
+    }
+
+    figures = drawn[at + 1].words().list()[1..].join(" ")
+    expect figures.is_empty() or "{line} ".contains(" {figures} ")
   }
 }
