@@ -3,6 +3,7 @@ import random
 import ./ballpark { played_game, scribbled, smudged }
 import ./game { Entry, Game, Number, Role, Side, Stat }
 import ./review { Review }
+import ./saved
 import ./sheet { Cursor, figure_cells }
 
 const up = "\x1b[A"
@@ -404,4 +405,40 @@ test "a narrow screen shows a figure with its whole mark, or not at all" (seed: 
     figures = drawn[at + 1].words().list()[1..].join(" ")
     expect figures.is_empty() or "{line} ".contains(" {figures} ")
   }
+}
+
+// A file can hold names that no key would give.
+const odd_names: List<Text> = [
+  "",
+  " ",
+  "\x1b[2J",
+  "a\nb\t",
+  "e\u{301}\u{200d}",
+  "王貞治王貞治王貞治王貞治",
+]
+
+test "no keys cause a panic among misprints and odd names, and the game can then be reopened" (
+  seed: u64,
+  name: Text,
+) {
+  var rng = random.new(seed), game = scribbled(seed)
+  names = odd_names + [name]
+  game.title = rng.sample(names, 1)[0]
+  for side in Side.all { game.name_team(side, rng.sample(names, 1)[0]) }
+  for player in copy game.players { game.name_player(player.id, rng.sample(names, 1)[0]) }
+
+  var desk = Desk.new(game, (rng.below(100), rng.below(40)))
+  keys = any_keys + ["c\r", "c{down}\r", "nr", "n999 ", "n333 ", "\x1b[H", "\x1b[Z", "?"]
+  for _ in 0..25 { desk.type_keys(rng.sample(keys, 1)[0]) }
+
+  contents = saved.file_contents(desk.app.review)
+  expect saved.file_contents(Review.of(saved.decode(contents))) == contents
+}
+
+test "an x can be erased, and innings pitched are only taken in thirds" {
+  var desk = Desk.new()
+  desk.type_keys("{down}{right.repeat(9)}x\x7f")
+  expect desk.selected() == "·" and not desk.app.review.game.home_skips_last_inning
+  desk.type_keys("\t\t\t 8.3 ")
+  expect desk.shows("8.3 isn't innings and thirds") and desk.app.review.game.entries.is_empty()
 }
