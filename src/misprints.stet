@@ -1,6 +1,6 @@
 // Finds the contradictions among the figures, and the single figures that would mend them.
 import ./checks { Check, Values, value_at }
-import ./evidence { all_hold, holds, meets, solves }
+import ./evidence { all_hold, holds, solves }
 import ./game { Number, Place }
 import ./narrowing { Contradiction, Range, narrow }
 
@@ -77,8 +77,6 @@ proof fn is_in_contradiction(
   require is_lone_misprint(misprint, truth, checks, known)
   require found.is_real(known) and found.is_among(checks)
   claim found.involves(misprint)
-
-  prove every check in found.checks { check.involves(misprint) or meets(truth, check, known) }
 }
 
 // Returns contradictions that have no check in common, until the remaining checks can be met.
@@ -111,6 +109,7 @@ pub fn suggest(
   claim every suggestion in result { suggestion.is_sound(checks, known) }
   claim every suggestion in result { suggestion.breaks_nothing(checks, contradictions) }
   claim every suggestion in result { suggestion.mends_some_of(contradictions) }
+  claim if contradictions.is_empty() { result.is_empty() }
 
   claim every misprint: Place {
     every truth: Values {
@@ -131,8 +130,6 @@ pub fn suggest(
     prove every found in contradictions { found.involves(misprint) } by {
       is_in_contradiction(misprint, truth, checks, known, found)
     }
-
-    prove contradictions[0].involves(misprint)
   }
 
   var candidates = List<Suggestion>()
@@ -203,18 +200,8 @@ fn correction_of(
 
   var changed = copy known
   before = changed.swap_remove(place) else panic("only a known figure is corrected")
-  prove every truth: Values {
-    if is_lone_misprint(place, truth, checks, known) { solves(truth, relevant, changed) }
-  }
-
   freed = narrow(relevant, changed, [place]) catch _ { return none }
   range = freed.ranges[place]
-  prove every truth: Values {
-    if is_lone_misprint(place, truth, checks, known) {
-      range.allows(value_at(truth, place)) and 0 <= value_at(truth, place) <= 999
-    }
-  }
-
   nearest = if before < range.low { range.low } else { min(range.high else before, before) }
   if nearest == before { panic("the figure as it stands is in a contradiction") }
 

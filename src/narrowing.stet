@@ -1,7 +1,7 @@
 // Says what the checks allow in each blank. The solver proposes, and its evidence is judged here on
 // every call, so a bug in it can cause a panic but never a wrong figure.
 import ./checks { Check, Values, value_at }
-import ./evidence { follows, is_solution, lower_limit, meets, refutes, solves, upper_limit }
+import ./evidence { is_solution, lower_limit, meets, refutes, solves, upper_limit }
 import ./game { Place }
 import ./simplex { Tableau }
 
@@ -109,18 +109,6 @@ fn range_of(edit tableau: Tableau, checks: [Check], known: Values, blank: Place)
     range.high = high
     for step in up { range.reasons.push_unique(step.check) }
     prove every step in up { range.reasons.has(step.check) }
-    prove every values: Values {
-      if every at in range.reasons { at < checks.size and meets(values, checks[at], known) } {
-        follows(values, checks, known, up)
-      }
-    }
-  }
-
-  prove every step in down { range.reasons.has(step.check) }
-  prove every values: Values {
-    if every at in range.reasons { at < checks.size and meets(values, checks[at], known) } {
-      follows(values, checks, known, down)
-    }
   }
 
   range

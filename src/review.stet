@@ -89,10 +89,28 @@ pub fn Review.of(take game: Game) -> Review {
   known = game.known_values()
   contradictions = find_contradictions(checks, known)
   suggestions = suggest(checks, known, contradictions)
+
   blanks = game.places().filter(place => not known.has(place))
 
   var suspects = blamed(known, contradictions, suggestions)
+
+  // These steps keep the proof quick. A game that adds up has nothing to set aside.
+  prove if contradictions.is_empty() { suspects.is_empty() }
+  prove every values: Values {
+    if solves(values, checks, known) { solves_without(values, checks, known, suspects) }
+  }
+
   (trusted, narrowed) = narrow_without(edit suspects, checks, known, blanks)
+
+  // A lone misprint is set aside, so all that's trusted is true.
+  prove every misprint: Place {
+    every truth: Values {
+      if not contradictions.is_empty() and is_lone_misprint(misprint, truth, checks, known) {
+        suspects.has(misprint) and solves_without(truth, checks, known, suspects)
+      }
+    }
+  }
+
   prove if suspects.is_empty() { solves(narrowed.example, checks, known) }
   Review {
     game,
@@ -117,6 +135,10 @@ fn narrow_without(
     result.0.get(place) == if suspects.has(place) { none } else { known.get(place) }
   }
 
+  claim every values: Values {
+    solves(values, checks, result.0) == solves_without(values, checks, known, suspects)
+  }
+
   claim solves(result.1.example, checks, result.0)
   claim every values: Values {
     if solves(values, checks, result.0) {
@@ -132,16 +154,10 @@ fn narrow_without(
   }
 
   loop {
-    invariant every place in old suspects { suspects.has(place) }
-    invariant every place in suspects { known.has(place) or (old suspects).has(place) }
-    invariant every values: Values {
-      if solves_without(values, checks, known, old suspects) { identical(suspects, old suspects) }
-    }
-
     var trusted = copy known
     trusted.retain((place, _) => not suspects.has(place))
     prove every values: Values {
-      if solves_without(values, checks, known, suspects) { solves(values, checks, trusted) }
+      solves_without(values, checks, known, suspects) == solves(values, checks, trusted)
     }
 
     // Mends that work one at a time may not work together, and then more has to be set aside. This

@@ -97,8 +97,6 @@ proof fn lineup_is_kept(lineup: [SavedPlayer], earlier: Game, game: Game, side: 
   require is_lineup_of(lineup, earlier, earlier.lineup_of(side, role), role)
   require has_lineup_of(game, earlier, side, role)
   claim is_lineup_of(lineup, game, game.lineup_of(side, role), role)
-
-  prove every player in earlier.lineup_of(side, role) { earlier.has_player(player.id) }
 }
 
 proof fn team_figures_are_kept(team: SavedTeam, earlier: Game, game: Game, side: Side) {
@@ -112,6 +110,8 @@ proof fn team_is_kept(team: SavedTeam, earlier: Game, game: Game, side: Side) {
 
   team_figures_are_kept(team, earlier, game, side)
   lineup_is_kept(team.batters, earlier, game, side, :batter)
+
+  // The same goes for the pitchers.
   lineup_is_kept(team.pitchers, earlier, game, side, :pitcher)
 }
 
@@ -146,17 +146,14 @@ proof fn copies_agree(saved: SavedGame, one: Game, other: Game) {
   claim one.is_same_as(other)
 
   teams_agree(saved.visitors, one, other, :visitors)
+
+  // The same goes for the home team.
   teams_agree(saved.home, one, other, :home)
 }
 
 proof fn teams_agree(team: SavedTeam, one: Game, other: Game, side: Side) {
   require team.records(one, side) and team.records(other, side)
   claim one.has_same_team(other, side)
-
-  prove every inning in 0..team.innings.size {
-    stands_for(team.innings[inning], one, :inning(side, inning))
-      and stands_for(team.innings[inning], other, :inning(side, inning))
-  }
 
   lineups_agree(team.batters, one, other, side, :batter)
   lineups_agree(team.pitchers, one, other, side, :pitcher)
