@@ -7,15 +7,20 @@
 - **What is filled while the figures contradict each other?** Strictly, no number is then possible.
   The form sets the suspect figures aside, and fills what the rest still force.
 - **Is a correction ever applied unasked?** No. The statistician accepts it, and can take it back.
+- **What happens to an x when its inning is removed?** It moves back an inning, but never over a
+  figure, since that would lose what the paper printed. Then the x is dropped.
 
 ## Rules that must always hold
 1. A blank is filled only when the checks leave one whole number possible.
 2. Narrowing a blank never rules out a number that the checks allow.
 3. I can always tell a deduced figure from a printed one, on the screen and in the saved game.
 4. A suggested correction satisfies every check that involves that figure.
-5. Correcting a figure never loses what the paper printed.
+5. Correcting a figure never loses what the paper printed, and nor does adding or removing another
+   line or inning.
 6. No blank is filled on the strength of a figure that is under suspicion.
 7. The game that I saved is the game that I get back, and a file that can't be read is left alone.
+8. In a game that adds up, no figure is under suspicion.
+9. Nothing that I can type ends in a panic.
 
 ## Other rules that a user would notice
 - The top line of the line score is whoever batted first, even if that was the home team.
@@ -31,8 +36,7 @@
 - The suspects are the figures that have a suggestion, and every figure in a contradiction that has none.
   If the other figures still contradict each other, those that do are suspects too.
 - An accepted correction counts as known. What's deduced from it says so, on the screen and in the file.
-- Adding or removing an inning moves an x to the new last inning. If that has a figure, the figure
-  stays and the x is dropped.
+- Adding an inning moves an x to the new last inning.
 - Undo goes back as far as the opening of the file.
 - Deduced figures and ranges in a file are worked out again when it's opened, and never believed.
 - A file isn't written until something changes, and never over another program's change. A game that

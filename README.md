@@ -41,25 +41,57 @@ adds one), even if it can't be read, since the totals are shared among the lines
 - The scorer's proof: AB + BB + HBP + sacrifices + interference = R + LOB + outs.
 
 ## What's proved
-These are about the checks as src/checks.stet lists them, and the figures that aren't marked suspect.
+The proofs are about calls that return. That none panics is only tested.
+
+**The checks** allow just the numbers that the list above does, on a form of any shape.
+src/scoring.stet is that list as the prover reads it.
+
+**Blanks,** given the figures that aren't marked suspect:
 - A blank is filled only with a number that the checks allow, and only if they allow no other.
 - The range given for a blank leaves out no number that the checks allow.
-- No figure that has a suggested correction is used to fill or narrow a blank.
+- The checks that are given as a blank's reasons are enough to keep it in that range.
 
-These hold whether or not figures are suspect.
-- A suggestion changes one figure, and all the checks that involve it can then be met together.
-- Applying a correction keeps the printed value, and changes no other figure.
-- Each figure is handed to the screen and to the file with its true origin. A saved figure stands for
-  just what was entered, so a deduced one stands for a blank.
+**Misprints:**
+- A contradiction is reported just when no numbers in the blanks can meet the checks, and the checks
+  in it really can't all be met. A game that adds up has no suspects and no suggestions.
+- Every figure that has a suggestion is a suspect, and so is every figure in a contradiction that has
+  none. If the other figures add up, there are no more suspects.
+- A suggestion changes one figure, and all the checks that involve it can then be met together. So
+  can the others, apart from those in a contradiction that the figure has no part in.
+- If just one figure is wrong, its true value is at most 999, and a contradiction shows, then that
+  figure is among the suggestions, and no fill or range rules out what really happened.
 
+**Printed values:**
+- Accepting a suggestion gives that suggestion's figure that suggestion's value, keeps what was
+  printed, and changes no other figure. Restoring takes back only the correction under the cursor.
+- Typing, erasing and `x` change only the figure under the cursor. Removing a player or an inning
+  loses only that player's or inning's figures. Adding one, naming and moving change none.
+- Every change to the game is put in the history, and undo brings back the last game there.
+- No key on the form loses a printed value, except by typing over it, erasing it, `x`, `d` or `u`.
+
+**Origins and saving:**
+- Each figure's text has the mark of its true origin. One that came from the paper starts with its
+  number, and a deduced one never does.
+- The JSON that's made for the file reads back as the same game: the same names and innings, and the
+  same printed value and correction in each cell. So a deduced figure comes back as a blank.
+- A change leaves the game due to be saved, and the save that clears that is of the game on the screen.
+
+## What's checked as it runs
 The solver itself isn't proved. Its answers are checked on every call, by code that is, so a fault in
-it would cause a panic and not a wrong fill, range or suggestion.
+it would cause a panic and not a wrong fill, range or suggestion. The proofs about blanks and
+misprints rest on that.
 
 ## What's only tested
-- That the checks are true of baseball, on games that are played out a batter at a time.
-- That every forced blank is filled, that ranges are as narrow as they can be, and that a lone misprint
-  which breaks a check is among the suggestions. So is the order of the suggestions.
-- The keys, the marks on the screen, the JSON text, and saving, including power cuts, a full disk and
-  two forms on one file.
+- That the checks are true of baseball, on games that are played out a batter at a time, and that each
+  has the right title.
+- That nothing you can type causes a panic. The solver needs the checks to be totally unimodular, which
+  a test shows for forms of 72 shapes, whatever their figures. Others accept suggestions and press
+  keys at random, on forms that are thick with misprints.
+- That every forced blank is filled, and that ranges are as narrow as they can be.
+- Which figures are suggested when there are several misprints, and the order of the suggestions.
+- Which action each key asks for, and which cell the cursor is on.
+- That each figure is drawn with the right digits, in its own row and column, and never in part.
+- That each deduction and range is written to its own place in the file.
+- Writing and reading the file, including power cuts, a full disk and two forms on one file.
 
 A misprint that breaks no check can't be noticed, and a blank that's deduced from it will be wrong.
