@@ -89,7 +89,8 @@ misprints rest on that.
   keys at random, on forms that are thick with misprints.
 - That every forced blank is filled, and that ranges are as narrow as they can be.
 - Which figures are suggested when there are several misprints, and the order of the suggestions.
-- Which action each key asks for, and which cell the cursor is on.
+- Which action each key asks for, and which cell the cursor is on. That typing, erasing, adding and
+  removing take effect at all, since their proofs only limit what they may change.
 - That each figure is drawn with the right digits, in its own row and column, and never in part.
 - That each deduction and range is written to its own place in the file.
 - Writing and reading the file, including power cuts, a full disk and two forms on one file.

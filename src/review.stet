@@ -89,13 +89,11 @@ pub fn Review.of(take game: Game) -> Review {
   known = game.known_values()
   contradictions = find_contradictions(checks, known)
   suggestions = suggest(checks, known, contradictions)
-
   blanks = game.places().filter(place => not known.has(place))
 
   var suspects = blamed(known, contradictions, suggestions)
 
-  // These steps keep the proof quick. A game that adds up has nothing to set aside.
-  prove if contradictions.is_empty() { suspects.is_empty() }
+  // A game that adds up has nothing more to set aside.
   prove every values: Values {
     if solves(values, checks, known) { solves_without(values, checks, known, suspects) }
   }
@@ -175,6 +173,7 @@ fn narrow_without(
 
 // Returns each figure that has a suggestion, or is in a contradiction that has none.
 fn blamed(known: Values, contradictions: [Contradiction], suggestions: [Suggestion]) -> Set<Place> {
+  claim if contradictions.is_empty() and suggestions.is_empty() { result.is_empty() }
   claim every place: Place {
     result.has(place)
       == ((any suggestion in suggestions { suggestion.place == place })

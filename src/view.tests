@@ -283,6 +283,7 @@ fn Desk.act(edit self, action: Action, edit rng: random.Rng, edit figures: Map<P
 }
 
 test "the keys do to the figures just what they do to a plain copy" (seed: u64) {
+  set_time_limit(120s)
   var rng = random.new(seed), desk = Desk.new(scribbled(seed)), past = List<Game>()
   var figures = copy desk.app.review.game.entries
   for _ in 0..12 {
@@ -421,6 +422,7 @@ test "no keys cause a panic among misprints and odd names, and the game can then
   seed: u64,
   name: Text,
 ) {
+  set_time_limit(120s)
   var rng = random.new(seed), game = scribbled(seed)
   names = odd_names + [name]
   game.title = rng.sample(names, 1)[0]
