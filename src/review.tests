@@ -153,3 +153,22 @@ test "among many misprints, the nearest mend is suggested, unless another explai
     })
   }
 }
+
+test "a misprint elsewhere doesn't let 28 putouts be suggested for 27 outs" {
+  var game = Game.new()
+  total = Place.total(:home, :putouts)
+  batters = game.lineup(:home, :batter)
+  for row, putouts in [2, 1, 9, 3, 2, 1, 2, 8, 0] {
+    game.enter(:player(batters[row].id, :putouts), putouts)
+  }
+
+  game.enter(total, 27)
+  game.enter(:player(game.lineup(:home, :pitcher)[0].id, :outs_pitched), 24)
+  review = Review.of(game)
+  expect review.contradictions.size == 2
+  expect review.figure(:summary(:visitors, :outs)) == :deduced(27)
+  expect not review.suggestions.any(each => each.place == total) and not review.suspects.has(total)
+
+  // Each of the eight fielders who has a putout may have one too many, and the pitcher went nine.
+  expect review.suggestions.size == 9
+}
