@@ -25,6 +25,17 @@ pub spec fn Suggestion.is_sound(self, checks: [Check], known: Values) -> Bool {
     })
 }
 
+pub spec fn Suggestion.shares_check_with(self, other: Place, checks: [Check]) -> Bool {
+  any check in checks { check.involves(@place) and check.involves(other) }
+}
+
+// It meets those checks without taking any of their blanks out of its range.
+pub spec fn Suggestion.keeps_to(self, ranges: Map<Place, Range>, checks: [Check]) -> Bool {
+  every blank, range in ranges {
+    if @shares_check_with(blank, checks) { range.allows(value_at(@example, blank)) }
+  }
+}
+
 // The suggestion's figure is in one of the contradictions, and it mends just those that it's in.
 pub spec fn Suggestion.mends_some_of(self, contradictions: [Contradiction]) -> Bool {
   not @mends.is_empty() and @mends == contradictions.filter(each => each.involves(@place))

@@ -44,6 +44,9 @@ pub type Review {
   // Every figure that has a suggestion is set aside.
   claim every suggestion in @suggestions { @suspects.has(suggestion.place) }
 
+  // A suggestion meets its checks with the fills and ranges that are shown beside it.
+  claim every suggestion in @suggestions { suggestion.keeps_to(@ranges, @checks) }
+
 pub fn Review.of(take game: Game) -> Review {
   spec known_figures = (old game).known_values()
   claim identical(result.game, old game) and result.checks == checks_for(old game)
@@ -214,6 +217,18 @@ pub fn Review.figure(self, place: Place) -> Figure {
         :deduced(only) => value == only
         :blank(low, high) => low <= value <= (high else value)
         :printed(shown) | :corrected(_, shown) => value == shown or @suspects.has(place)
+      }
+    }
+  }
+
+  // A suggestion that shares a check with a blank meets it with a number that's shown there.
+  claim every suggestion in @suggestions {
+    if suggestion.shares_check_with(place, @checks) {
+      value = value_at(suggestion.example, place)
+      match result {
+        :deduced(only) => value == only
+        :blank(low, high) => low <= value <= (high else value)
+        :printed(_) | :corrected(_, _) => true
       }
     }
   }

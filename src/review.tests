@@ -172,3 +172,37 @@ test "a misprint elsewhere doesn't let 28 putouts be suggested for 27 outs" {
   // Each of the eight fielders who has a putout may have one too many, and the pitcher went nine.
   expect review.suggestions.size == 9
 }
+
+// What the form shows of each blank in these checks, as more checks.
+fn shown_limits(review: Review, checks: [Check]) -> List<Check> {
+  var limits = List<Check>()
+  for place in Set.of(checks.flat_map(check => check.places())) {
+    (low, high) = match review.figure(place) {
+      :deduced(value) => (value, some(value))
+      :blank(least, most) => (least, most)
+      :printed(_) | :corrected(_, _) => continue
+    }
+
+    limits.push(Check { title: "", left: [], constant: low, relation: :at_most, right: [place] })
+    if high is some(most) {
+      limits.push(Check {
+        title: "",
+        left: [place],
+        constant: -most,
+        relation: :at_most,
+        right: [],
+      })
+    }
+  }
+
+  limits
+}
+
+test "every suggestion meets its checks with the figures that are shown" (seed: u64) {
+  review = Review.of(scribbled(seed))
+  for suggestion in review.suggestions {
+    own = review.checks.filter(check => check.involves(suggestion.place))
+    checks = own + shown_limits(review, own)
+    expect can_be(checks, review.game.known_values(), suggestion.place, suggestion.value)
+  }
+}
