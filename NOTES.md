@@ -14,7 +14,8 @@
 1. A blank is filled only when the checks leave one whole number possible.
 2. Narrowing a blank never rules out a number that the checks allow.
 3. I can always tell a deduced figure from a printed one, on the screen and in the saved game.
-4. A suggested correction satisfies every check that involves that figure.
+4. A suggested correction satisfies every check that involves that figure, with the fills and ranges
+   that are shown beside it.
 5. Correcting a figure never loses what the paper printed, and nor does adding or removing another
    line or inning.
 6. No blank is filled on the strength of a figure that is under suspicion.
@@ -30,6 +31,7 @@
   correction. Only a suggestion can become a correction.
 - If several values would mend a figure, the nearest is suggested, and the range is shown beside it.
 - A figure isn't suggested if another would mend all of the same contradictions and more.
+- A figure isn't suggested if blaming it would show a fill or a range that rules out its correction.
 - Suggestions are ordered by how many contradictions they mend, then by whether just one value would
   do, whether the digits look alike, and how small the change is.
 - A contradiction is some checks that can't all be met. It may include one that it could do without.

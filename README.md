@@ -56,8 +56,9 @@ src/scoring.stet is that list as the prover reads it.
   in it really can't all be met. A game that adds up has no suspects and no suggestions.
 - Every figure that has a suggestion is a suspect, and so is every figure in a contradiction that has
   none. If the other figures add up, there are no more suspects.
-- A suggestion changes one figure, and all the checks that involve it can then be met together. So
-  can the others, apart from those in a contradiction that the figure has no part in.
+- A suggestion changes one figure, and all the checks that involve it can then be met together, by
+  the fills and ranges that are shown in their blanks. The other checks can be met too, apart from
+  those in a contradiction that the figure has no part in.
 - If just one figure is wrong, its true value is at most 999, and a contradiction shows, then that
   figure is among the suggestions, and no fill or range rules out what really happened.
 

@@ -2,7 +2,7 @@
 import ./checks { Check, Values, value_at }
 import ./evidence { all_hold, holds, solves }
 import ./game { Number, Place }
-import ./narrowing { Contradiction, Range, narrow }
+import ./narrowing { Contradiction, Range, Ranges, all_allow, narrow }
 
 pub data Suggestion {
   place: Place,
@@ -25,14 +25,14 @@ pub spec fn Suggestion.is_sound(self, checks: [Check], known: Values) -> Bool {
     })
 }
 
-pub spec fn Suggestion.shares_check_with(self, other: Place, checks: [Check]) -> Bool {
-  any check in checks { check.involves(@place) and check.involves(other) }
+pub spec fn share_a_check(one: Place, other: Place, checks: [Check]) -> Bool {
+  any check in checks { check.involves(one) and check.involves(other) }
 }
 
-// It meets those checks without taking any of their blanks out of its range.
-pub spec fn Suggestion.keeps_to(self, ranges: Map<Place, Range>, checks: [Check]) -> Bool {
+// The suggestion meets its figure's checks without taking any of their blanks out of its range.
+pub spec fn Suggestion.keeps_to(self, ranges: Ranges, checks: [Check]) -> Bool {
   every blank, range in ranges {
-    if @shares_check_with(blank, checks) { range.allows(value_at(@example, blank)) }
+    if share_a_check(@place, blank, checks) { range.allows(value_at(@example, blank)) }
   }
 }
 
@@ -78,7 +78,7 @@ pub spec fn Suggestion.finds(self, misprint: Place, truth: Values, known: Values
 }
 
 // A contradiction that left the misprint out would be met by the truth.
-proof fn is_in_contradiction(
+pub proof fn is_in_contradiction(
   misprint: Place,
   truth: Values,
   checks: [Check],
@@ -109,32 +109,47 @@ pub fn find_contradictions(checks: [Check], known: Values) -> List<Contradiction
   }
 }
 
-// Returns the likeliest misprints first, and those that tie in the order of the checks.
+// Lists the known figures that take part in these contradictions, in the order of their checks.
+pub fn figures_in(contradictions: [Contradiction], known: Values) -> List<Place> {
+  claim every place: Place {
+    result.has(place) == (known.has(place) and any each in contradictions { each.involves(place) })
+  }
+
+  Set.of(contradictions.flat_map(contradiction => contradiction.figures(known))).keys()
+}
+
+// Suggests corrections of these figures, which keep the blanks in their checks to these ranges. The
+// likeliest misprints come first, and those that tie stay in the order that they were given.
 pub fn suggest(
+  places: [Place],
+  ranges: Ranges,
   checks: [Check],
   known: Values,
   contradictions: [Contradiction],
 ) -> List<Suggestion> {
+  proved require every place in places { contradictions.any(each => each.involves(place)) }
   proved require every _, figure in known { 0 <= figure <= 999 }
   proved require every found in contradictions { found.is_real(known) and found.is_among(checks) }
   claim every suggestion in result { suggestion.is_sound(checks, known) }
+  claim every suggestion in result { suggestion.keeps_to(ranges, checks) }
   claim every suggestion in result { suggestion.breaks_nothing(checks, contradictions) }
   claim every suggestion in result { suggestion.mends_some_of(contradictions) }
   claim if contradictions.is_empty() { result.is_empty() }
 
   claim every misprint: Place {
     every truth: Values {
-      if not contradictions.is_empty() and is_lone_misprint(misprint, truth, checks, known) {
+      if places.has(misprint)
+          and is_lone_misprint(misprint, truth, checks, known)
+          and all_allow(ranges, truth) {
         any suggestion in result { suggestion.finds(misprint, truth, known) }
       }
     }
   }
 
-  places = Set.of(contradictions.flat_map(contradiction => contradiction.figures(known))).keys()
   prove every misprint: Place {
     every truth: Values {
-      if not contradictions.is_empty() and is_lone_misprint(misprint, truth, checks, known) {
-        places.has(misprint) and every found in contradictions { found.involves(misprint) }
+      if is_lone_misprint(misprint, truth, checks, known) {
+        every found in contradictions { found.involves(misprint) }
       }
     }
   } by {
@@ -146,17 +161,18 @@ pub fn suggest(
   var candidates = List<Suggestion>()
   for done, place in places {
     invariant every suggestion in candidates { suggestion.is_sound(checks, known) }
+    invariant every suggestion in candidates { suggestion.keeps_to(ranges, checks) }
     invariant every suggestion in candidates { suggestion.breaks_nothing(checks, contradictions) }
     invariant every suggestion in candidates { suggestion.mends_some_of(contradictions) }
     invariant every misprint in places[..done] {
       every truth: Values {
-        if is_lone_misprint(misprint, truth, checks, known) {
+        if is_lone_misprint(misprint, truth, checks, known) and all_allow(ranges, truth) {
           any suggestion in candidates { suggestion.finds(misprint, truth, known) }
         }
       }
     }
 
-    if correction_of(place, checks, known, contradictions) is some(suggestion) {
+    if correction_of(place, ranges, checks, known, contradictions) is some(suggestion) {
       prove contradictions.any(each => each.involves(place))
       prove suggestion.mends_some_of(contradictions)
       candidates.push(suggestion)
@@ -181,12 +197,14 @@ pub fn suggest(
 
 fn correction_of(
   place: Place,
+  ranges: Ranges,
   checks: [Check],
   known: Values,
   contradictions: [Contradiction],
 ) -> Suggestion? {
   proved require every _, figure in known { 0 <= figure <= 999 }
   claim if result is some(suggestion) { suggestion.is_sound(checks, known) }
+  claim if result is some(suggestion) { suggestion.keeps_to(ranges, checks) }
   claim if result is some(suggestion) {
     suggestion.place == place
       and suggestion.mends == contradictions.filter(each => each.involves(place))
@@ -194,16 +212,18 @@ fn correction_of(
 
   claim if result is some(suggestion) { suggestion.breaks_nothing(checks, contradictions) }
   claim every truth: Values {
-    if is_lone_misprint(place, truth, checks, known) {
+    if is_lone_misprint(place, truth, checks, known) and all_allow(ranges, truth) {
       result is some(suggestion) and suggestion.finds(place, truth, known)
     }
   }
 
   // A misprint somewhere else mustn't hide this one, so the checks that it breaks are left out.
+  // What they've shown about the blanks still stands.
   elsewhere = contradictions
     .filter(contradiction => not contradiction.involves(place))
     .flat_map(contradiction => contradiction.checks)
   relevant = checks.filter(check => check.involves(place) or not elsewhere.has(check))
+    + limits_near(place, ranges, checks)
 
   prove every check in elsewhere {
     any other in contradictions { other.checks.has(check) and not other.involves(place) }
@@ -227,6 +247,23 @@ fn correction_of(
     mends: contradictions.filter(contradiction => contradiction.involves(place)),
     example: mended.example,
   }
+}
+
+// Turns the range of each blank that shares a check with this figure into checks.
+fn limits_near(place: Place, ranges: Ranges, checks: [Check]) -> List<Check> {
+  claim every values: Values {
+    all_hold(result, values) == every blank, range in ranges {
+      if share_a_check(place, blank, checks) { range.allows(value_at(values, blank)) }
+    }
+  }
+
+  own = checks.filter(check => check.involves(place))
+  var limits = List<Check>()
+  for blank, range in ranges {
+    if own.any(check => check.involves(blank)) { limits.append(range.as_checks(blank)) }
+  }
+
+  limits
 }
 
 fn explains_more(one: Suggestion, other: Suggestion) -> Bool {

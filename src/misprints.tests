@@ -2,12 +2,9 @@ import random
 import ./ballpark { played_game, smudged }
 import ./checks { checks_for }
 import ./game { Game, Stat }
+import ./review { Review }
 
-fn suggestions_for(game: Game) -> List<Suggestion> {
-  checks = checks_for(game)
-  known = game.known_values()
-  suggest(checks, known, find_contradictions(checks, known))
-}
+fn suggestions_for(game: Game) -> List<Suggestion> { Review.of(game).suggestions }
 
 fn changes(game: Game) -> List<(Place, Number)> {
   suggestions_for(game).map(suggestion => (suggestion.place, suggestion.value))

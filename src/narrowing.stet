@@ -1,7 +1,7 @@
 // Says what the checks allow in each blank. The solver proposes, and its evidence is judged here on
 // every call, so a bug in it can cause a panic but never a wrong figure.
 import ./checks { Check, Values, value_at }
-import ./evidence { is_solution, lower_limit, meets, refutes, solves, upper_limit }
+import ./evidence { all_hold, is_solution, lower_limit, meets, refutes, solves, upper_limit }
 import ./game { Place }
 import ./simplex { Tableau }
 
@@ -24,6 +24,22 @@ pub spec fn Range.is_explained(self, blank: Place, checks: [Check], known: Value
 
 pub fn Range.only_value(self) -> Int? {
   if @high == @low { @low } else { none }
+}
+
+// Says the same of a blank as the range does. Each has just one figure, so adding them to other
+// checks leaves those totally unimodular.
+pub fn Range.as_checks(self, blank: Place) -> List<Check> {
+  claim every values: Values { all_hold(result, values) == @allows(value_at(values, blank)) }
+
+  floor = Check { title: "at least", left: [], constant: @low, relation: :at_most, right: [blank] }
+  high = @high else return [floor]
+  [floor, Check { title: "at most", left: [blank], constant: -high, relation: :at_most, right: [] }]
+}
+
+pub type Ranges = Map<Place, Range>
+
+pub spec fn all_allow(ranges: Ranges, values: Values) -> Bool {
+  every blank, range in ranges { range.allows(value_at(values, blank)) }
 }
 
 // Some checks that can't all be met.
@@ -52,7 +68,7 @@ pub fn Contradiction.figures(self, known: Values) -> List<Place> {
 }
 
 // `example` is one way to fill all of the blanks.
-pub data Narrowing { example: Values, ranges: Map<Place, Range> }
+pub data Narrowing { example: Values, ranges: Ranges }
 
 // Works out the range of each of these blanks, or fails if no numbers can meet the checks.
 pub fn narrow(checks: [Check], known: Values, blanks: [Place]) -> Narrowing {
@@ -89,7 +105,7 @@ pub fn narrow(checks: [Check], known: Values, blanks: [Place]) -> Narrowing {
   example = tableau.example(known)
   if not is_solution(example, checks, known) { panic("the solver's example meets the checks") }
 
-  var ranges = Map<Place, Range>()
+  var ranges = Ranges()
   for blank in blanks { ranges[blank] = range_of(edit tableau, checks, known, blank) }
   Narrowing { example, ranges }
 }

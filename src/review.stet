@@ -3,8 +3,11 @@
 import ./checks { Check, Values, checks_for, value_at }
 import ./evidence { all_hold, meets, solves, solves_without }
 import ./game { Entry, Game, Number, Place }
-import ./misprints { Suggestion, find_contradictions, is_lone_misprint, suggest }
-import ./narrowing { Contradiction, Narrowing, Range, narrow }
+import ./misprints {
+  Suggestion, figures_in, find_contradictions, is_in_contradiction, is_lone_misprint, share_a_check,
+  suggest,
+}
+import ./narrowing { Contradiction, Narrowing, Ranges, all_allow, narrow }
 import ./scoring
 
 // A figure and its origin.
@@ -24,7 +27,7 @@ pub type Review {
   // The values of all the other figures that could be read.
   trusted: Values,
   example: Values,
-  ranges: Map<Place, Range>,
+  ranges: Ranges,
 }
   claim every place: Place {
     @trusted.get(place) == if @suspects.has(place) { none } else { @game.value(place) }
@@ -91,37 +94,81 @@ pub fn Review.of(take game: Game) -> Review {
   checks = checks_for(game)
   known = game.known_values()
   contradictions = find_contradictions(checks, known)
-  suggestions = suggest(checks, known, contradictions)
   blanks = game.places().filter(place => not known.has(place))
 
-  var suspects = blamed(known, contradictions, suggestions)
-
-  // A game that adds up has nothing more to set aside.
-  prove every values: Values {
-    if solves(values, checks, known) { solves_without(values, checks, known, suspects) }
-  }
-
-  (trusted, narrowed) = narrow_without(edit suspects, checks, known, blanks)
-
-  // A lone misprint is set aside, so all that's trusted is true.
+  // A suggestion has to keep to the blanks' ranges, but those depend on which figures are blamed,
+  // and so on the suggestions. This ends, since each round but the last rules out a figure.
+  var figures = figures_in(contradictions, known)
   prove every misprint: Place {
     every truth: Values {
       if not contradictions.is_empty() and is_lone_misprint(misprint, truth, checks, known) {
-        suspects.has(misprint) and solves_without(truth, checks, known, suspects)
+        figures.has(misprint)
       }
     }
+  } by {
+    is_in_contradiction(misprint, truth, checks, known, contradictions[0])
   }
 
-  prove if suspects.is_empty() { solves(narrowed.example, checks, known) }
-  Review {
-    game,
-    checks,
-    contradictions,
-    suggestions,
-    suspects,
-    trusted,
-    example: narrowed.example,
-    ranges: narrowed.ranges,
+  loop {
+    invariant every place in figures { contradictions.any(each => each.involves(place)) }
+    invariant every misprint: Place {
+      every truth: Values {
+        if not contradictions.is_empty() and is_lone_misprint(misprint, truth, checks, known) {
+          figures.has(misprint)
+        }
+      }
+    }
+
+    proposed = suggest(figures, Ranges(), checks, known, contradictions)
+    set_aside = blamed(known, contradictions, proposed)
+    var suspects = copy set_aside
+    (trusted, narrowed) = narrow_without(edit suspects, checks, known, blanks)
+
+    tried = figures.filter(place => proposed.any(each => each.place == place))
+    suggestions = suggest(tried, narrowed.ranges, checks, known, contradictions)
+
+    // A lone misprint is set aside, so all that's trusted is true, and the ranges allow its mend.
+    prove every misprint: Place {
+      every truth: Values {
+        if not contradictions.is_empty() and is_lone_misprint(misprint, truth, checks, known) {
+          solves(truth, checks, trusted)
+            and any suggestion in suggestions { suggestion.finds(misprint, truth, known) }
+        }
+      }
+    } by {
+      prove any suggestion in proposed { suggestion.finds(misprint, truth, known) }
+      prove suspects.has(misprint) and tried.has(misprint)
+      prove solves_without(truth, checks, known, suspects)
+      prove all_allow(narrowed.ranges, truth)
+    }
+
+    still_blamed = blamed(known, contradictions, suggestions)
+    if still_blamed == set_aside {
+      prove every values: Values {
+        if solves_without(values, checks, known, still_blamed) {
+          solves_without(values, checks, known, set_aside)
+        }
+      }
+
+      // A game that adds up has nothing more to set aside.
+      prove every values: Values {
+        if solves(values, checks, known) { solves_without(values, checks, known, set_aside) }
+      }
+
+      prove if suspects.is_empty() { solves(narrowed.example, checks, known) }
+      return Review {
+        game,
+        checks,
+        contradictions,
+        suggestions,
+        suspects,
+        trusted,
+        example: narrowed.example,
+        ranges: narrowed.ranges,
+      }
+    }
+
+    figures.retain(place => not tried.has(place) or suggestions.any(each => each.place == place))
   }
 }
 
@@ -223,7 +270,7 @@ pub fn Review.figure(self, place: Place) -> Figure {
 
   // A suggestion that shares a check with a blank meets it with a number that's shown there.
   claim every suggestion in @suggestions {
-    if suggestion.shares_check_with(place, @checks) {
+    if share_a_check(suggestion.place, place, @checks) {
       value = value_at(suggestion.example, place)
       match result {
         :deduced(only) => value == only

@@ -129,31 +129,6 @@ test "both ends of a range are possible, so every blank that's forced is filled"
   }
 }
 
-test "among many misprints, the nearest mend is suggested, unless another explains more" (
-  seed: u64,
-) {
-  var rng = random.new(seed)
-  review = Review.of(scribbled(seed))
-  known = review.game.known_values()
-  found = rng.choice(review.contradictions) else return
-  place = rng.sample(found.figures(known), 1)[0]
-  (its_own, others) = (
-    review.contradictions.filter(each => each.involves(place)),
-    review.contradictions.filter(each => not each.involves(place)),
-  )
-  checks = review.checks.filter(check => others.all(other => not other.checks.has(check)))
-
-  if review.suggestions.first_where(each => each.place == place) is some(suggestion) {
-    nearer = suggestion.value + (known[place] - suggestion.value).sign()
-    expect can_be(checks, known, place, suggestion.value)
-      and not can_be(checks, known, place, nearer)
-  } else if List.filled_by(12, value => can_be(checks, known, place, value)).has(true) {
-    expect review.suggestions.any(other => {
-      other.mends.size > its_own.size and its_own.all(mended => mended.involves(other.place))
-    })
-  }
-}
-
 test "a misprint elsewhere doesn't let 28 putouts be suggested for 27 outs" {
   var game = Game.new()
   total = Place.total(:home, :putouts)
@@ -205,4 +180,48 @@ test "every suggestion meets its checks with the figures that are shown" (seed: 
     checks = own + shown_limits(review, own)
     expect can_be(checks, review.game.known_values(), suggestion.place, suggestion.value)
   }
+}
+
+test "among many misprints, the nearest mend is suggested, unless another explains more" (
+  seed: u64,
+) {
+  var rng = random.new(seed)
+  review = Review.of(scribbled(seed))
+  known = review.game.known_values()
+  found = rng.choice(review.contradictions) else return
+  place = rng.sample(found.figures(known), 1)[0]
+  (its_own, others) = (
+    review.contradictions.filter(each => each.involves(place)),
+    review.contradictions.filter(each => not each.involves(place)),
+  )
+  var checks = review.checks.filter(check => others.all(other => not other.checks.has(check)))
+  var ranges = Ranges()
+  if each(false, true) {
+    ranges = copy review.ranges
+    checks += shown_limits(review, review.checks.filter(check => check.involves(place)))
+  }
+
+  figures = figures_in(review.contradictions, known)
+  suggestions = suggest(figures, ranges, review.checks, known, review.contradictions)
+  if suggestions.first_where(each => each.place == place) is some(suggestion) {
+    nearer = suggestion.value + (known[place] - suggestion.value).sign()
+    expect can_be(checks, known, place, suggestion.value)
+      and not can_be(checks, known, place, nearer)
+  } else if List.filled_by(12, value => can_be(checks, known, place, value)).has(true) {
+    expect suggestions.any(other => {
+      other.mends.size > its_own.size and its_own.all(mended => mended.involves(other.place))
+    })
+  }
+}
+
+test "no suggestion is withheld if they all keep to the ranges that they leave" (seed: u64) {
+  review = Review.of(scribbled(seed))
+  (checks, known, found) = (review.checks, review.game.known_values(), review.contradictions)
+  figures = figures_in(found, known)
+  proposed = suggest(figures, Ranges(), checks, known, found)
+  var suspects = blamed(known, found, proposed)
+  ranges = narrow_without(edit suspects, checks, known, review.ranges.keys()).1.ranges
+  places = figures.filter(place => proposed.any(each => each.place == place))
+  fitted = suggest(places, ranges, checks, known, found)
+  if fitted.size == proposed.size { expect review.suggestions == fitted }
 }
