@@ -444,3 +444,9 @@ test "an x can be erased, and innings pitched are only taken in thirds" {
   desk.type_keys("\t\t\t 8.3 ")
   expect desk.shows("8.3 isn't innings and thirds") and desk.app.review.game.entries.is_empty()
 }
+
+test "two thirds of an inning, typed as 2/3, isn't taken for three innings" {
+  var desk = Desk.new()
+  desk.type_keys("\t\t\t 2/3 ")
+  expect desk.app.review.game.entries.is_empty() and desk.shows("2/3 isn't innings and thirds")
+}
