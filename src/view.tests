@@ -450,3 +450,36 @@ test "two thirds of an inning, typed as 2/3, isn't taken for three innings" {
   desk.type_keys("\t\t\t 2/3 ")
   expect desk.app.review.game.entries.is_empty() and desk.shows("2/3 isn't innings and thirds")
 }
+
+// Insert and F5, which stand for no character.
+const idle_keys: List<Text> = ["\x1b[2~", "\x1b[15~"]
+
+test "a figure is entered just as it was typed, or else refused, whatever strays into it" (
+  seed: u64,
+) {
+  var rng = random.new(seed), desk = Desk.new(scribbled(seed))
+  before = copy desk.app.review.game
+  (cursor, place) = rng.sample(figure_cells(before), 1)[0]
+  desk.go_to(cursor)
+
+  // These are the characters that the help doesn't list, on a keyboard and in an old paper.
+  strays = (List.filled_by(94, at => Char(u8(33 + at))) + "⅓⅔½–·é".char_list()).filter(
+    char => not "0123456789.xidtncru?q".char_list().has(char)
+  )
+  var text = ""
+  for _ in 0..rng.between(1, 4) {
+    key = if rng.chance(0.25) { "{rng.sample(strays, 1)[0]}" } else { "{rng.below(10)}" }
+    desk.type_keys(key)
+    text += key
+    if rng.chance(0.2) { desk.type_keys(rng.sample(idle_keys, 1)[0]) }
+  }
+
+  desk.type_keys(" ")
+  if place.parse(text) is some(printed) {
+    expect desk.app.review.game.entries[place] == Entry { printed }
+  } else {
+    expect desk.app.review.game == before and desk.shows("{text} isn't")
+    desk.type_keys("\x7f".repeat(text.char_count()))
+    expect desk.app.review.game == before and desk.app.typed.is_empty()
+  }
+}
