@@ -121,6 +121,32 @@ table move_for(key: tui.Key, mods: tui.Mods) -> Move? {
   _          | _      => none
 }
 
+type Command =
+  | mark_unbatted
+  | insert
+  | delete
+  | name_game
+  | next_suspect
+  | correct
+  | restore
+  | undo
+  | help
+  | quit
+
+table command_for(key: tui.Key) -> Command? {
+  :char('x') => :mark_unbatted
+  :char('i') => :insert
+  :char('d') => :delete
+  :char('t') => :name_game
+  :char('n') => :next_suspect
+  :char('c') => :correct
+  :char('r') => :restore
+  :char('u') => :undo
+  :char('?') => :help
+  :char('q') => :quit
+  _          => none
+}
+
 // Returns false for a key that the form has no use for.
 fn press(edit app: App, key: tui.Key, mods: tui.Mods) -> Bool {
   // A printed value only goes if it's typed over or erased, or by x, d or u.
@@ -133,46 +159,47 @@ fn press(edit app: App, key: tui.Key, mods: tui.Mods) -> Bool {
   }
 
   move = move_for(key, mods)
+  command = command_for(key)
   if move is none and mods != :plain { return false }
   app.notice.clear()
   match key {
     :char(char) if char is '0'..='9' | '.' => app.type_char(char)
     :backspace | :delete => app.erase()
     :escape => app.cancel_typing()
-    _ if not app.finish_typing() => {}
     :enter if app.cell() is :name(name) => app.start_naming(name)
     // Names begin with capitals, which leaves the small letters for commands.
     :char(char) if unicode.is_upper(char) and app.cell() is :name(name) => {
       app.start_naming(name)
       app.draft = "{char}"
     }
-    _ if move is some(wanted) => app.move(wanted)
-    :char(char) => run_command(edit app, char)
+    _ if move is some(wanted) => if app.finish_typing() { app.move(wanted) }
+    _ if command is some(wanted) => if app.finish_typing() { run(edit app, wanted) }
+    // Any other character is part of the figure, so that 2/3 is refused rather than read as 3.
+    :char(char) if app.place() is not none => app.type_char(char)
     else => return false
   }
 
   true
 }
 
-fn run_command(edit app: App, key: Char) {
+fn run(edit app: App, command: Command) {
   spec before = (old app).review.game
   claim every place: Place {
     app.review.game.entries.get(place)?.printed == before.entries.get(place)?.printed
-      or (key == 'x' and place == last_half_inning(before))
-      or key is 'd' | 'u'
+      or (command == :mark_unbatted and place == last_half_inning(before))
+      or command is :delete | :undo
   }
 
-  match key {
-    'x' => app.mark_unbatted()
-    'i' => app.insert()
-    'd' => app.delete()
-    't' => app.start_naming(:title)
-    'n' => app.next_suspect()
-    'c' => app.open_suggestions()
-    'r' => app.restore_printed()
-    'u' => app.undo()
-    '?' => app.open_help()
-    'q' => ui.quit()
-    else => {}
+  match command {
+    :mark_unbatted => app.mark_unbatted()
+    :insert => app.insert()
+    :delete => app.delete()
+    :name_game => app.start_naming(:title)
+    :next_suspect => app.next_suspect()
+    :correct => app.open_suggestions()
+    :restore => app.restore_printed()
+    :undo => app.undo()
+    :help => app.open_help()
+    :quit => ui.quit()
   }
 }
