@@ -225,3 +225,19 @@ test "no suggestion is withheld if they all keep to the ranges that they leave" 
   fitted = suggest(places, ranges, checks, known, found)
   if fitted.size == proposed.size { expect review.suggestions == fitted }
 }
+
+test "a batter with more hits than at-bats doesn't hide a misprint in the strikeouts" {
+  var game = Game.new()
+  batters = game.lineup(:home, :batter)
+  game.enter(:player(batters[0].id, :at_bats), 2)
+  game.enter(:player(batters[0].id, :hits), 3)
+  for batter in batters[1..] { game.enter(:player(batter.id, :strikeouts), 0) }
+  total = Place.total(:home, :strikeouts)
+  game.enter(total, 3)
+  game.enter(:player(game.lineup(:visitors, :pitcher)[0].id, :strikeouts), 0)
+
+  // The total is as likely to be wrong as the pitcher's figure, so nothing is filled from it.
+  review = Review.of(game)
+  expect review.figure(:player(batters[0].id, :strikeouts)) is :blank(0, _)
+  expect review.suggestions.any(each => each.place == total and each.value == 0)
+}
