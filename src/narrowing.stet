@@ -52,6 +52,15 @@ pub spec fn Contradiction.is_real(self, known: Values) -> Bool {
   }
 }
 
+// Without any one of its checks, the rest could be met.
+pub spec fn Contradiction.needs_every_check(self, known: Values) -> Bool {
+  every spared in @checks {
+    any values: Values {
+      solves(values, @checks.filter(check => check != spared), known)
+    }
+  }
+}
+
 pub spec fn Contradiction.is_among(self, checks: [Check]) -> Bool {
   every check in @checks { checks.has(check) }
 }

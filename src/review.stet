@@ -78,6 +78,9 @@ pub fn Review.of(take game: Game) -> Review {
     found.is_real(known_figures) and found.is_among(result.checks)
   }
 
+  // No check is shown as broken, or left out of a suggestion's working, without cause.
+  claim every found in result.contradictions { found.needs_every_check(known_figures) }
+
   // So in a game that adds up, nothing is suggested and every figure is used.
   claim if result.contradictions.is_empty() { result.suggestions.is_empty() }
   claim result.contradictions.is_empty() == result.suspects.is_empty()
