@@ -35,7 +35,6 @@
 - A figure isn't suggested if blaming it would show a fill or a range that rules out its correction.
 - Suggestions are ordered by how many contradictions they mend, then by whether just one value would
   do, whether the digits look alike, and how small the change is.
-- A contradiction is some checks that can't all be met. It may include one that it could do without.
 - The suspects are the figures that have a suggestion, and every figure in a contradiction that has none.
   If the other figures still contradict each other, those that do are suspects too.
 - An accepted correction counts as known. What's deduced from it says so, on the screen and in the file.

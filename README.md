@@ -52,8 +52,9 @@ src/scoring.stet is that list as the prover reads it.
 - The checks that are given as a blank's reasons are enough to keep it in that range.
 
 **Misprints:**
-- A contradiction is reported just when no numbers in the blanks can meet the checks, and the checks
-  in it really can't all be met. A game that adds up has no suspects and no suggestions.
+- A contradiction is reported just when no numbers in the blanks can meet the checks. The checks
+  in it really can't all be met, and without any one of them the rest could be.
+- A game that adds up has no suspects and no suggestions.
 - Every figure that has a suggestion is a suspect, and so is every figure in a contradiction that has
   none. If the other figures add up, there are no more suspects.
 - A suggestion changes one figure, and all the checks that involve it can then be met together, by

@@ -93,13 +93,15 @@ pub proof fn is_in_contradiction(
 // Returns contradictions that have no check in common, until the remaining checks can be met.
 pub fn find_contradictions(checks: [Check], known: Values) -> List<Contradiction> {
   claim every found in result { found.is_real(known) and found.is_among(checks) }
+  claim every found in result { found.needs_every_check(known) }
   claim result.is_empty() == any values: Values { solves(values, checks, known) }
 
   var remaining = copy checks, found = List<Contradiction>()
   loop {
     invariant if found.is_empty() { identical(remaining, checks) }
 
-    _ = narrow(remaining, known, []) catch contradiction {
+    _ = narrow(remaining, known, []) catch first {
+      contradiction = first.trimmed(known)
       remaining.retain(check => not contradiction.checks.has(check))
       found.push(contradiction)
       continue

@@ -76,6 +76,20 @@ pub fn Contradiction.figures(self, known: Values) -> List<Place> {
   Set.of(@checks.flat_map(check => check.places())).keys().filter(place => known.has(place))
 }
 
+// Drops the checks that the solver's argument happened to use, but could have done without.
+pub fn Contradiction.trimmed(self, known: Values) -> Contradiction {
+  proved require @is_real(known)
+  claim result.is_real(known) and result.is_among(@checks) and result.needs_every_check(known)
+
+  for spared in @checks {
+    _ = narrow(@checks.filter(check => check != spared), known, []) catch smaller {
+      return smaller.trimmed(known)
+    }
+  }
+
+  self
+}
+
 // `example` is one way to fill all of the blanks.
 pub data Narrowing { example: Values, ranges: Ranges }
 

@@ -214,7 +214,7 @@ fn narrow_without(
     // Mends that work one at a time may not work together, and then more has to be set aside. This
     // ends, since a form that's all blank has no contradiction.
     narrowed = narrow(checks, trusted, blanks) catch contradiction {
-      figures = contradiction.figures(trusted)
+      figures = contradiction.trimmed(trusted).figures(trusted)
       if figures.is_empty() { panic("blanks alone never contradict") }
       suspects.extend(figures)
       continue
