@@ -155,6 +155,7 @@ pub fn suggest(
       }
     }
   } by {
+    // A lone misprint is in every contradiction, so no other figure can explain more than it does.
     prove every found in contradictions { found.involves(misprint) } by {
       is_in_contradiction(misprint, truth, checks, known, found)
     }
@@ -175,8 +176,6 @@ pub fn suggest(
     }
 
     if correction_of(place, ranges, checks, known, contradictions) is some(suggestion) {
-      prove contradictions.any(each => each.involves(place))
-      prove suggestion.mends_some_of(contradictions)
       candidates.push(suggestion)
     }
   }
@@ -191,7 +190,6 @@ pub fn suggest(
     if every found in contradictions { found.involves(suggestion.place) } { likely.has(suggestion) }
   } by {
     prove suggestion.mends.size == contradictions.size
-    prove every other in candidates { other.mends.size <= contradictions.size }
   }
 
   likely.sorted_by(suggestion => unlikeliness(suggestion, known[suggestion.place]))

@@ -99,9 +99,9 @@ pub fn Review.of(take game: Game) -> Review {
   contradictions = find_contradictions(checks, known)
   blanks = game.places().filter(place => not known.has(place))
 
-  // A suggestion has to keep to the blanks' ranges, but those depend on which figures are blamed,
-  // and so on the suggestions. This ends, since each round but the last rules out a figure.
   var figures = figures_in(contradictions, known)
+
+  // A lone misprint starts among these figures, and the loop never rules it out.
   prove every misprint: Place {
     every truth: Values {
       if not contradictions.is_empty() and is_lone_misprint(misprint, truth, checks, known) {
@@ -112,6 +112,8 @@ pub fn Review.of(take game: Game) -> Review {
     is_in_contradiction(misprint, truth, checks, known, contradictions[0])
   }
 
+  // A suggestion has to keep to the blanks' ranges, but those depend on which figures are blamed,
+  // and so on the suggestions. This ends, since each round but the last rules out a figure.
   loop {
     invariant every place in figures { contradictions.any(each => each.involves(place)) }
     invariant every misprint: Place {
