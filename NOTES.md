@@ -6,6 +6,12 @@
   assumes that the last half-inning had three outs, or that a fielder was credited with every out.
 - **What is filled while the figures contradict each other?** Strictly, no number is then possible.
   The form sets the suspect figures aside, and fills what the rest still force.
+- **How much should be set aside when there may be several misprints?** Today it's only the figures
+  that would mend a contradiction alone. If two misprints share a check, one of them can stay trusted,
+  and a fill can be wrong. Setting aside every figure in a contradiction would be safer, and fill less.
+- **Must a correction still meet its checks after it's accepted?** It meets them with the fills and
+  ranges on show when it's offered. Accepting it can fill more blanks, and then a second misprint can
+  break one of those checks again. Withholding such suggestions could also withhold some right ones.
 - **Is a correction ever applied unasked?** No. The statistician accepts it, and can take it back.
 - **What happens to an x when its inning is removed?** It moves back an inning, but never over a
   figure, since that would lose what the paper printed. Then the x is dropped.

@@ -98,3 +98,5 @@ misprints rest on that.
 - Writing and reading the file, including power cuts, a full disk and two forms on one file.
 
 A misprint that breaks no check can't be noticed, and a blank that's deduced from it will be wrong.
+With two or more misprints, one of them may escape suspicion even though a contradiction shows, so
+check the fills against the paper until the game adds up.
