@@ -483,3 +483,29 @@ test "a figure is entered just as it was typed, or else refused, whatever strays
     expect desk.app.review.game == before and desk.app.typed.is_empty()
   }
 }
+
+test "a player's name in small letters keeps his line and its figures" {
+  var desk = Desk.new()
+  desk.type_keys("\tLange\r4 1 2\r{up}")
+  figures = copy desk.app.review.game.entries
+  desk.type_keys("dahlen\r")
+  expect desk.app.review.game.lineup(:visitors, :batter).size == 9 and desk.shows("dahlen 4 1 2")
+  desk.type_keys("\rde Montreville\r")
+  game = desk.app.review.game
+  expect game.lineup(:visitors, :batter)[..2].map(each => each.name) == ["dahlen", "de Montreville"]
+  expect game.entries == figures
+}
+
+test "teams can be named in small letters, and u undoes one name after another" {
+  var desk = Desk.new()
+  desk.type_keys("cleveland\r1\rquincy\r2\r")
+  expect not desk.session.has_quit() and desk.app.review.game.innings == 9
+  expect desk.app.review.game.team_name(:visitors) == "cleveland"
+  expect desk.app.review.game.team_name(:home) == "quincy"
+  expect Side.all.map(side => desk.app.review.game.value(:inning(side, 0))) == [1, 2]
+  desk.type_keys(" uuuu")
+  expect desk.app.review.game == Game.new() and desk.app.mode == :figures
+  expect desk.app.cell() == :figure(:inning(:visitors, 0))
+  desk.type_keys("q")
+  expect desk.session.has_quit()
+}
