@@ -185,6 +185,8 @@ pub fn App.start_naming(edit self, name: Name) {
 }
 
 pub fn App.finish_naming(edit self) {
+  claim @review.game.has_lines_of((old @review).game)
+
   :naming(name) = @mode else return
   text: Text = @draft.trim()
   @change(game => match name {

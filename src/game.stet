@@ -324,6 +324,14 @@ pub spec fn Game.has_heading_of(self, other: Game) -> Bool {
     and @home_skips_last_inning == other.home_skips_last_inning
 }
 
+// The games have the same innings and the same players' lines, whatever those are named.
+pub spec fn Game.has_lines_of(self, other: Game) -> Bool {
+  @innings == other.innings
+    and @home_skips_last_inning == other.home_skips_last_inning
+    and @players.size == other.players.size
+    and every at, player in @players { player == Player { ..other.players[at], name: player.name } }
+}
+
 // The games are the same, but for their figures.
 pub spec fn Game.has_form_of(self, other: Game) -> Bool {
   @has_heading_of(other) and @players == other.players

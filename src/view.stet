@@ -158,6 +158,14 @@ fn press(edit app: App, key: tui.Key, mods: tui.Mods) -> Bool {
       or key is :char('d' | 'u')
   }
 
+  // On a name, every letter begins that name, and leaves the game alone.
+  claim if before.cell() is :name(name)
+      and key is :char(char)
+      and unicode.is_letter(char)
+      and mods == :plain {
+    identical(app.review, before.review) and app.mode == :naming(name) and app.draft == "{char}"
+  }
+
   move = move_for(key, mods)
   command = command_for(key)
   if move is none and mods != :plain { return false }

@@ -509,3 +509,46 @@ test "teams can be named in small letters, and u undoes one name after another" 
   desk.type_keys("q")
   expect desk.session.has_quit()
 }
+
+// Goes to one of the form's names, and returns it.
+fn Desk.go_to_a_name(edit self, edit rng: random.Rng) -> Name {
+  loop {
+    @go_to(Cursor { ..rng.sample(figure_cells(@app.review.game), 1)[0].0, column: 0 })
+    if @app.cell() is :name(name) { return name }
+  }
+}
+
+test "a name that begins with any letter changes only that name, and can be undone" (seed: u64) {
+  var rng = random.new(seed), desk = Desk.new(scribbled(seed))
+  name = desk.go_to_a_name(edit rng)
+  cursor = desk.app.cursor
+  letters = "abcdefghijklmnopqrstuvwxyzDQUXéÉßж王".char_list()
+  text = rng.sample(letters, 6).map(letter => "{letter}").join("")
+  desk.type_keys("{text}\r")
+
+  var expected = scribbled(seed)
+  match name {
+    :team(side) => expected.name_team(side, text)
+    :player(id) => expected.name_player(id, text)
+    :title => panic("the title has no cell")
+  }
+
+  expect desk.app.review.game == expected and not desk.session.has_quit()
+  desk.type_keys("u")
+  expect desk.app.review.game == scribbled(seed)
+  expect desk.app.cursor == Cursor { ..cursor, column: 1 }
+}
+
+test "a name offers the way to the letter commands, and never one of them" (seed: u64) {
+  var rng = random.new(seed), desk = Desk.new(scribbled(seed))
+  keys = any_keys + ["\x1b[H", " d", " i", " u"]
+  for _ in 0..15 {
+    if desk.app.cell() is :name(_) {
+      hints = desk.frame().text().lines().last_items(pane_height + 1).join(" ")
+      expect hints.contains("commands")
+      expect not hints.words().any(word => word.size == 1 and "xidtncruq".contains(word))
+    }
+
+    desk.type_keys(rng.sample(keys, 1)[0])
+  }
+}
