@@ -28,6 +28,7 @@
 7. The game that I saved is the game that I get back, and a file that can't be read is left alone.
 8. In a game that adds up, no figure is under suspicion.
 9. Nothing that I can type ends in a panic.
+10. Typing a name that begins with a letter never changes a figure, a line or an inning.
 
 ## Other rules that a user would notice
 - The top line of the line score is whoever batted first, even if that was the home team.
@@ -45,7 +46,11 @@
   If the other figures still contradict each other, those that do are suspects too.
 - An accepted correction counts as known. What's deduced from it says so, on the screen and in the file.
 - Adding an inning moves an x to the new last inning.
-- Undo goes back as far as the opening of the file.
+- A name keeps the capitals and small letters that were typed.
+- On a name, `?` is the only command. The screen offers no other there, and says how to reach them.
+  The Totals label isn't a name, so they all work on it.
+- Undo goes back as far as the opening of the file. Where it would leave the cursor on a name, it goes
+  to that line's first figure.
 - Deduced figures and ranges in a file are worked out again when it's opened, and never believed.
 - A file isn't written until something changes, and never over another program's change. A game that
   still can't be saved at the end is printed as JSON, and the exit code is 1.

@@ -7,7 +7,8 @@ that you can't read, fills those that the arithmetic forces, and points to likel
     out/boxscore game.json
 
 The game is saved in that file as you go, as JSON that gives each number's origin. Press `?` for the
-keys, and `q` to quit.
+keys. On a team's or player's name every letter begins the name, so press Space there to reach the
+letter commands, such as `q` to quit.
 
 ## Try it
 Type these two lines. `⏎` is Enter, and Space moves to the next cell, so two spaces leave a blank.
@@ -70,6 +71,8 @@ src/scoring.stet is that list as the prover reads it.
   loses only that player's or inning's figures. Adding one, naming and moving change none.
 - Every change to the game is put in the history, and undo brings back the last game there.
 - No key on the form loses a printed value, except by typing over it, erasing it, `x`, `d` or `u`.
+- On a team's or player's name, any letter begins that name and leaves the game alone. Entering a name
+  changes no figure, and adds, removes or moves no line or inning.
 
 **Origins and saving:**
 - Each figure's text has the mark of its true origin. One that came from the paper starts with its

@@ -86,6 +86,9 @@ pub fn App.undo(edit self) {
 
   @replace_game(snapshot.game.value)
   @cursor = snapshot.cursor
+
+  // On a name, another u would begin that name.
+  if @cell() is :name(_) { @cursor.column = 1 }
 }
 
 pub fn App.mark_saved(edit self) { @saving = :saved }

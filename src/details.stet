@@ -26,7 +26,10 @@ fn range_words(place: Place, low: Int, high: Int?) -> Text {
 pub fn explain(review: Review, cell: Cell) -> List<Run> {
   match cell {
     :figure(place) => explain_figure(review, place)
-    :name(_) => [Run { text: "Type the name, starting with a capital, or press Enter to edit it." }]
+    :name(_) => [
+      Run { text: "Type the name, or press Enter to edit it." },
+      Run { text: "Every letter here is part of the name. For the commands, move to a figure." },
+    ]
     :totals => [Run { text: "Copy the totals as they're printed, even if they look wrong." }]
     :unbatted => [Run { text: "The home team didn't bat in the last inning." }]
   }

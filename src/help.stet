@@ -8,8 +8,12 @@ const keys: List<(Text, Text)> = [
   ("0-9 .", "type a figure; innings pitched are 8, 8.1 or 8.2"),
   ("Space Enter", "next cell, next line; skip what you can't read"),
   ("arrows Tab", "move about, next table (also Shift-Tab, Home and End)"),
-  ("A-Z  t", "type a name (Enter edits it), the game's date and paper"),
-  ("Delete  x", "leave a figure blank, mark the last inning as not batted"),
+  ("A-Z a-z", "on a name, type it (Enter edits it)"),
+  ("Delete", "leave a figure blank"),
+]
+
+const commands: List<(Text, Text)> = [
+  ("t  x", "the game's date and paper, mark the last inning as not batted"),
   ("i  d", "insert or delete a player, or in the line score an inning"),
   ("n  c  r", "next suspect, choose a correction, restore the printed figure"),
   ("u  q", "undo, quit; the game is saved as you go"),
@@ -19,10 +23,12 @@ pub fn show() {
   heading = Style { bold: true }
   ui.column(height: :fill, () => {
     ui.label("Keys", style: heading)
-    for (key, action) in keys { ui.label("  {key.pad_end(13)}{action}") }
-    ui.label("Marks", style: heading)
+    for (key, action) in keys { define(key, action) }
+    ui.label("Commands, on any cell but a name (from a name, press Space first)", style: heading)
+    for (key, action) in commands { define(key, action) }
     ui.row(gap: 3, () => {
-      ui.label("  3 printed")
+      ui.label("Marks", style: heading)
+      ui.label("3 printed")
       ui.label("[3] deduced", style: grid.deduced_style)
       ui.label("3! suspect", style: grid.suspect_style)
       ui.label("3→8 corrected", style: grid.corrected_style)
@@ -30,11 +36,12 @@ pub fn show() {
     })
 
     ui.label("Summary", style: heading)
-    for stat in summary_stats { ui.label("  {stat.heading.pad_end(13)}{stat.noun}") }
-    ui.label("")
+    for stat in summary_stats { define(stat.heading, stat.noun) }
     ui.label("A blank is unknown, not 0. Type 0 for what didn't happen, and give every player")
     ui.label("a line, even one that can't be read, or the totals will force wrong figures.")
   })
 
   ui.label("Press any key to go back.", style: Style { dim: true })
 }
+
+fn define(term: Str, meaning: Str) { ui.label("  {term.pad_end(13)}{meaning}") }

@@ -96,10 +96,13 @@ fn header(app: App) {
 
 fn status_line(app: App) {
   if app.notice.is_empty() {
-    ui.label(
-      "Space next  Enter next line  Tab table  c corrections  u undo  ? help  q quit",
-      style: Style { dim: true },
-    )
+    keys = if app.cell() is :name(_) {
+      "Space to the figures and commands  Enter edit name  Tab table  ? help"
+    } else {
+      "Space next  Enter next line  Tab table  c corrections  u undo  ? help  q quit"
+    }
+
+    ui.label(keys, style: Style { dim: true })
   } else {
     ui.text(app.notice, style: Style { bold: true })
   }
@@ -147,6 +150,9 @@ table command_for(key: tui.Key) -> Command? {
   _          => none
 }
 
+// Unicode doesn't count some capitals, such as Ⅷ, as letters.
+fn can_begin_name(char: Char) -> Bool { unicode.is_letter(char) or unicode.is_upper(char) }
+
 // Returns false for a key that the form has no use for.
 fn press(edit app: App, key: tui.Key, mods: tui.Mods) -> Bool {
   // A printed value only goes if it's typed over or erased, or by x, d or u.
@@ -171,15 +177,14 @@ fn press(edit app: App, key: tui.Key, mods: tui.Mods) -> Bool {
   if move is none and mods != :plain { return false }
   app.notice.clear()
   match key {
+    :char(char) if can_begin_name(char) and app.cell() is :name(name) => {
+      app.start_naming(name)
+      app.draft = "{char}"
+    }
     :char(char) if char is '0'..='9' | '.' => app.type_char(char)
     :backspace | :delete => app.erase()
     :escape => app.cancel_typing()
     :enter if app.cell() is :name(name) => app.start_naming(name)
-    // Names begin with capitals, which leaves the small letters for commands.
-    :char(char) if unicode.is_upper(char) and app.cell() is :name(name) => {
-      app.start_naming(name)
-      app.draft = "{char}"
-    }
     _ if move is some(wanted) => if app.finish_typing() { app.move(wanted) }
     _ if command is some(wanted) => if app.finish_typing() { run(edit app, wanted) }
     // Any other character is part of the figure, so that 2/3 is refused rather than read as 3.

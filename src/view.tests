@@ -139,7 +139,7 @@ test "a line that's added takes part in the checks" {
 
 test "lines and innings can be removed and brought back, but not the last of them" {
   var desk = Desk.new()
-  desk.type_keys("i")
+  desk.type_keys(" i")
   expect desk.shows("9 10 R")
   desk.type_keys("{end}{"d".repeat(10)}")
   expect desk.shows("Line score 1 R H E") and desk.shows("one has to stay")
@@ -186,9 +186,9 @@ test "n goes round the suspect figures" {
 
 test "it says so when there's nothing to suggest" {
   var desk = Desk.new()
-  desk.type_keys("c")
+  desk.type_keys(" c")
   expect desk.shows("nothing to correct")
-  desk.type_keys(" 5 5{end}{left}{left}2\t{up}{up}\t{down.repeat(9)}  2 c")
+  desk.type_keys("5 5{end}{left}{left}2\t{up}{up}\t{down.repeat(9)}  2 c")
   expect desk.shows("No single figure mends this")
 }
 
@@ -207,16 +207,17 @@ test "any keys can be pressed on a screen of any size, and then undone" (
   var desk = Desk.new(game, (columns % 100, rows % 40))
   for choice in choices { desk.type_keys(any_keys[choice % any_keys.size]) }
   desk.type_keys("\x1b")
-  desk.type_keys("u".repeat(2 * choices.size))
+  desk.type_keys(end + "u".repeat(2 * choices.size))
   expect desk.app.review.game == game
 }
 
 test "the help fits the screen, and the key that closes it does nothing else" {
   var desk = Desk.new()
-  desk.type_keys("?")
+  desk.type_keys(each("?", " ?"))
   expect desk.shows("[3] deduced") and not desk.frame().text().contains("…")
+  expect desk.shows("Commands, on any cell but a name")
   desk.type_keys("d")
-  expect desk.shows("8 9 R H E")
+  expect desk.shows("8 9 R H E") and desk.app.mode == :figures
 }
 
 test "the screen always starts with a table's headings" {
@@ -544,9 +545,10 @@ test "a name offers the way to the letter commands, and never one of them" (seed
   keys = any_keys + ["\x1b[H", " d", " i", " u"]
   for _ in 0..15 {
     if desk.app.cell() is :name(_) {
-      hints = desk.frame().text().lines().last_items(pane_height + 1).join(" ")
+      bottom = desk.frame().text().lines().last_items(pane_height + 1).join(" ")
+      (hints, _) = bottom.cut_text("Name:")
       expect hints.contains("commands")
-      expect not hints.words().any(word => word.size == 1 and "xidtncruq".contains(word))
+      expect hints.words().filter(word => word.size == 1 and "xidtncruq".contains(word)) == []
     }
 
     desk.type_keys(rng.sample(keys, 1)[0])

@@ -55,15 +55,16 @@ fn fill_a_blank_and_correct_a_misprint() {
 
   form = Form.open()
   form.press("", "Chicago 0 0 1 0 [2] 0 0 1 0 4 · · Boston 2 0 0 0 0 8→3 0 0 x 5")
+  form.press(" ", "q quit")
   form.quit()
 }
 
 // The longest game on record had 33 innings. This one also uses 60 batters and 20 pitchers a side.
 fn copy_a_huge_game() {
   var form = Form.open()
-  form.press("i".repeat(24), "Added inning 33")
+  form.press(" " + "i".repeat(24), "Added inning 33")
   form.press(
-    "\t{"i".repeat(51)}\t{"i".repeat(51)}\t{"i".repeat(19)}\t{"i".repeat(19)}",
+    "\t{" i".repeat(51)}\t{" i".repeat(51)}\t{" i".repeat(19)}\t{" i".repeat(19)}",
     "Home pitching",
   )
   form.press("\t\t\t{"Z\r4 1 1\r".repeat(60)} 240 59 ", "Totals 240 59! [60]")
