@@ -554,3 +554,32 @@ test "a name offers the way to the letter commands, and never one of them" (seed
     desk.type_keys(rng.sample(keys, 1)[0])
   }
 }
+
+// A form on which the teams and all of the players have these names.
+fn named(take game: Game, visitors: Str, home: Str, player: Str) -> Game {
+  game.name_team(:visitors, visitors)
+  game.name_team(:home, home)
+  for each in copy game.players { game.name_player(each.id, player) }
+  game
+}
+
+test "long names don't push a check's numbers or a blank's range off the screen" {
+  var game = each(
+    named(Game.new(), "Philadelphia Athletics", "Pittsburgh Alleghenys", ""),
+    named(Game.new(), "V".repeat(100), "H".repeat(100), "P".repeat(100)),
+  )
+  game.enter(:total(:visitors, :strikeouts), 5)
+  game.enter(:player(game.lineup(:home, :pitcher)[0].id, :strikeouts), 6)
+  var desk = Desk.new(game)
+  desk.go_to(Cursor { section: :home_pitching, column: 6 })
+  expect desk.shows("strikeouts by pitcher") and desk.shows("total: 6 = 5")
+  desk.go_to(Cursor { section: :summary, column: 6 })
+  expect desk.shows("outs with no putout credited: blank, and could be 0 to 27")
+}
+
+test "the advice for a contradiction that no single figure mends fits the screen" {
+  var desk = Desk.new()
+  desk.type_keys("{end}{left}1\t   3\r   3{down.repeat(8)}1 n")
+  expect desk.selected().ends_with("!")
+  expect desk.shows("no single figure mends. Check it against the paper.")
+}
