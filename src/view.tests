@@ -583,3 +583,60 @@ test "the advice for a contradiction that no single figure mends fits the screen
   expect desk.selected().ends_with("!")
   expect desk.shows("no single figure mends. Check it against the paper.")
 }
+
+// The rows of the details, or of the corrections, on a screen of this width.
+fn Desk.pane(edit self, columns: Int) -> List<Text> {
+  @session.resize((columns, 24))
+  @frame().text().lines()[23 - pane_height..23].map(line => "{line}")
+}
+
+fn numbers_in(line: Str) -> List<Str> {
+  unicode
+    .split_where(line, char => char is not '0'..='9' | '.' | '+' | '?')
+    .filter(number => not number.is_empty())
+}
+
+const vital_words: List<Text> = [
+  "given a correction",
+  "the digits look alike",
+  "Check it against the paper",
+  " total",
+  " line score",
+  " batter ",
+  " pitcher ",
+]
+
+// A screen that's wide enough for any line says what a narrower one has to show.
+fn Desk.expect_whole_pane(edit self, columns: Int) {
+  shown = @pane(columns)
+  for row, whole in @pane(400) {
+    line = shown[row]
+    expect numbers_in(line) == numbers_in(whole)
+    for words in vital_words { expect line.contains(words) == whole.contains(words) }
+    stats = Stat.all.filter(stat => whole.contains(stat.noun))
+    if stats.max_by(stat => stat.noun.size) is some(stat) {
+      expect line.contains(stat.noun) or line.contains(", {stat.heading}")
+    }
+  }
+}
+
+test "from 80 columns up, no line of the details or the corrections loses a number" (seed: u64) {
+  set_time_limit(120s)
+  var rng = random.new(seed)
+  pieces = odd_names + ["Ab", "Cd ", "\t", "\u{600}", "\u{fe0f}"]
+  names = List
+    .filled_by(3, _ => rng.sample(pieces, 1)[0].repeat(50))
+    .map(name => tui.truncate(name, Size(rng.between(1, 100))))
+  var desk = Desk.new(named(marked_up(seed), names[0], names[1], names[2]))
+  columns = if rng.chance(0.7) { 80 } else { rng.between(81, 130) }
+  for (cursor, _) in rng.sample(figure_cells(desk.app.review.game), 6) {
+    desk.go_to(cursor)
+    desk.expect_whole_pane(columns)
+  }
+
+  count = desk.app.review.suggestions.size
+  for index in rng.sample(List.filled_by(count, index => index), min(count, 3)) {
+    desk.app.select_suggestion(index)
+    desk.expect_whole_pane(columns)
+  }
+}
