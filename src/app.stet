@@ -1,5 +1,6 @@
 // The state of the form, and what the user can do to it. This knows nothing of keys or the screen.
 import ./game { Entry, Game, Place }
+import ./phrase { in_full }
 import ./review { Review }
 import ./sheet { Cell, Cursor, Move, Name, figure_cells }
 
@@ -229,7 +230,7 @@ pub fn App.delete(edit self) {
 
   var game = copy @review.game, removed: Text? = none
   if Cursor { ..@cursor, column: 0 }.cell(game) is :name(:player(id)) {
-    label = game.player_label(game.player(id))
+    label = in_full(game.player_label(game.player(id)))
     if game.remove_player(id) { removed = label }
   } else if @cursor.section == :line_score and game.remove_inning() {
     removed = "inning {game.innings + 1}"

@@ -5,13 +5,14 @@
 // as one between each batter's runs and hits, could lose that. checks.tests would then say so.
 import ./evidence { all_hold, holds, sum_of }
 import ./game { Game, Place, Player, Role, Side, Stat, batting_stats, line_score_stats }
+import ./phrase { Phrase }
 import ./scoring
 
 pub type Relation = equals | at_most
 
 // Says that the figures on the `left`, plus `constant`, equal or don't exceed those on the `right`.
 pub data Check {
-  title: Text,
+  title: Phrase,
   left: List<Place>,
   constant: Int = 0,
   relation: Relation = :equals,
@@ -70,14 +71,14 @@ fn line_score_checks(game: Game, side: Side) -> List<Check> {
   team = game.team_label(side)
   var checks = List<Check>()
   checks.push(Check {
-    title: "{team} runs by inning = line score",
+    title: [:name(team), :words(" runs by inning = line score")],
     left: List.filled_by(game.innings_batted(side), inning => Place.inning(side, inning)),
     right: [:line_score(side, :runs)],
   })
 
   for stat in line_score_stats {
     checks.push(Check {
-      title: "{team} {stat.noun} in the line score = total",
+      title: [:name(team), :words(" {stat.noun} in the line score = total")],
       left: [:line_score(side, stat)],
       right: [:total(side, stat)],
     })
@@ -102,7 +103,7 @@ fn total_checks(game: Game, side: Side) -> List<Check> {
   }
 
   checks = batting_stats.map(stat => Check {
-    title: "{game.team_label(side)} {stat.noun} by player = total",
+    title: [:name(game.team_label(side)), :words(" {stat.noun} by player = total")],
     left: column(game, side, :batter, stat),
     right: [:total(side, stat)],
   })
@@ -122,7 +123,7 @@ fn runs_batted_in_check(game: Game, side: Side) -> Check {
   }
 
   Check {
-    title: "{game.team_label(side)} runs batted in ≤ runs",
+    title: [:name(game.team_label(side)), :words(" runs batted in ≤ runs")],
     left: [:total(side, :runs_batted_in)],
     relation: :at_most,
     right: [:total(side, :runs)],
@@ -135,7 +136,7 @@ fn at_bats_check(game: Game, batter: Player) -> Check {
   }
 
   Check {
-    title: "{game.player_label(batter)}: hits + strikeouts ≤ at-bats",
+    title: game.player_label(batter) + [:words(": hits + strikeouts ≤ at-bats")],
     left: [:player(batter.id, :hits), :player(batter.id, :strikeouts)],
     relation: :at_most,
     right: [:player(batter.id, :at_bats)],
@@ -152,7 +153,7 @@ fn pitching_checks(game: Game, side: Side) -> List<Check> {
   team = game.team_label(side)
   opponent = game.team_label(side.opponent())
   checks = stats_allowed.map(stat => Check {
-    title: "{team} {stat.noun} by pitcher = {opponent} total",
+    title: [:name(team), :words(" {stat.noun} by pitcher = "), :name(opponent), :words(" total")],
     left: column(game, side, :pitcher, stat),
     right: [:total(side.opponent(), stat)],
   })
@@ -170,7 +171,7 @@ fn earned_runs_check(game: Game, pitcher: Player) -> Check {
   }
 
   Check {
-    title: "{game.player_label(pitcher)}: earned runs ≤ runs",
+    title: game.player_label(pitcher) + [:words(": earned runs ≤ runs")],
     left: [:player(pitcher.id, :earned_runs)],
     relation: :at_most,
     right: [:player(pitcher.id, :runs)],
@@ -185,23 +186,24 @@ fn out_checks(game: Game, side: Side) -> List<Check> {
 
   team = game.team_label(side)
   fielders = side.opponent()
+  opponent = game.team_label(fielders)
   outs = Place.summary(side, :outs)
   var checks = List<Check>()
   checks.push(Check {
-    title: "{game.team_label(fielders)} outs pitched = {team} outs",
+    title: [:name(opponent), :words(" outs pitched = "), :name(team), :words(" outs")],
     left: column(game, fielders, :pitcher, :outs_pitched),
     right: [outs],
   })
 
   checks.push(Check {
-    title: "{game.team_label(fielders)} putouts + NPO = {team} outs",
+    title: [:name(opponent), :words(" putouts + NPO = "), :name(team), :words(" outs")],
     left: [:total(fielders, :putouts), :summary(side, :uncredited_outs)],
     right: [outs],
   })
 
   // This is the scorer's proof: everyone who came to bat scored, was left on base or was put out.
   checks.push(Check {
-    title: "{team} AB + BB + HBP + SAC + INT = R + LOB + outs",
+    title: [:name(team), :words(" AB + BB + HBP + SAC + INT = R + LOB + outs")],
     left: [
       :total(side, :at_bats),
       :total(side, :walks),
@@ -231,20 +233,25 @@ fn outs_by_inning_checks(game: Game, side: Side) -> List<Check> {
   batted_last: Side = if game.home_skips_last_inning { :visitors } else { :home }
   if side != batted_last {
     return [
-      Check { title: "{team} outs = 3 an inning", left: outs, constant: -all_outs, right: [] },
+      Check {
+        title: [:name(team), :words(" outs = 3 an inning")],
+        left: outs,
+        constant: -all_outs,
+        right: [],
+      },
     ]
   }
 
   [
     Check {
-      title: "{team} outs ≤ 3 an inning",
+      title: [:name(team), :words(" outs ≤ 3 an inning")],
       left: outs,
       constant: -all_outs,
       relation: :at_most,
       right: [],
     },
     Check {
-      title: "3 in each inning but the last ≤ {team} outs",
+      title: [:words("3 in each inning but the last ≤ "), :name(team), :words(" outs")],
       left: [],
       constant: all_outs - 3,
       relation: :at_most,

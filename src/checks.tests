@@ -1,9 +1,10 @@
 import ./ballpark { blank_form, played_game }
+import ./phrase { in_full }
 
 fn broken_by(game: Game, place: Place, change: Int) -> List<Text> {
   var values = game.known_values()
   values[place] += change
-  checks_for(game).filter(check => not check.is_met_by(values)).map(check => check.title)
+  checks_for(game).filter(check => not check.is_met_by(values)).map(check => in_full(check.title))
 }
 
 test "every game that's played meets every check" (seed: u64) {
@@ -86,7 +87,7 @@ test "each check is the one that its title says" {
     }
   }
 
-  listed = checks_for(game).map(check => "{check.title}  |  {formula(game, check)}")
+  listed = checks_for(game).map(check => "{in_full(check.title)}  |  {formula(game, check)}")
   expect listed.join("\n") == """
     Chi runs by inning = line score  |  Chi.1 + Chi.2 = Chi.line.R
     Chi runs in the line score = total  |  Chi.line.R = Chi.R
@@ -200,5 +201,5 @@ test "the checks are totally unimodular, on a form of any shape" {
 test "checks that could call for half a run aren't taken for totally unimodular" {
   (a, b, c) = (Place.inning(:home, 0), Place.inning(:home, 1), Place.inning(:home, 2))
   sums: List<List<Place>> = each([[a, a]], [[a, b], [b, c], [c, a]])
-  expect not is_unimodular(sums.map(left => Check { title: "", left, constant: -1, right: [] }))
+  expect not is_unimodular(sums.map(left => Check { title: [], left, constant: -1, right: [] }))
 }

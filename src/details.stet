@@ -4,12 +4,13 @@ import ./checks { Check }
 import ./game { Game, Place }
 import ./grid
 import ./misprints { Suggestion }
+import ./phrase { in_full }
 import ./review { Review }
 import ./sheet { Cell }
 
 fn label(game: Game, place: Place) -> Text {
   match place {
-    :player(id, stat) => "{game.player_label(game.player(id))}, {stat.noun}"
+    :player(id, stat) => "{in_full(game.player_label(game.player(id)))}, {stat.noun}"
     :total(side, stat) => "{game.team_label(side)} total, {stat.noun}"
     :inning(side, inning) => "{game.team_label(side)}, runs in inning {inning + 1}"
     :line_score(side, stat) => "{game.team_label(side)} line score, {stat.noun}"
@@ -124,7 +125,7 @@ fn check_line(review: Review, check: Check) -> Run {
     :at_most => ("≤", left.known <= right.known)
   }
 
-  text = "{check.title}:  {left.text()} {sign} {right.text()}"
+  text = "{in_full(check.title)}:  {left.text()} {sign} {right.text()}"
   is_open = left.has_blank or right.has_blank
   if review.is_broken(check) or not (is_open or is_met) {
     Run { text: "✗ {text}", style: Style { color: :red } }

@@ -4,8 +4,8 @@ const line = Place.line_score(:home, :runs)
 const total = Place.total(:home, :runs)
 
 const runs: List<Check> = [
-  Check { title: "innings", left: [first, second], right: [line] },
-  Check { title: "line score", left: [line], right: [total] },
+  Check { title: [:words("innings")], left: [first, second], right: [line] },
+  Check { title: [:words("line score")], left: [line], right: [total] },
 ]
 
 const both: List<Step> = [Step { check: 0 }, Step { check: 1 }]

@@ -1,5 +1,6 @@
 // A game as it was copied from the paper: who played, and the figures that could be read. Nothing
 // that was deduced is ever stored here.
+import ./phrase { Phrase }
 
 // Three digits are more than any figure in a box score has.
 pub type Number = Int where 0 <= it <= 999
@@ -384,8 +385,8 @@ pub fn Game.team_label(self, side: Side) -> Text {
 }
 
 // A player's name, or something like "Home batter 3" until there is one.
-pub fn Game.player_label(self, player: Player) -> Text {
-  if not player.name.is_blank() { return player.name }
+pub fn Game.player_label(self, player: Player) -> Phrase {
+  if not player.name.is_blank() { return [:name(player.name)] }
   row = @lineup(player.side, player.role).find(player) else panic("the player is in this game")
-  "{@team_label(player.side)} {player.role.name} {row + 1}"
+  [:name(@team_label(player.side)), :words(" {player.role.name} {row + 1}")]
 }

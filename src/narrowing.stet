@@ -31,9 +31,9 @@ pub fn Range.only_value(self) -> Int? {
 pub fn Range.as_checks(self, blank: Place) -> List<Check> {
   claim every values: Values { all_hold(result, values) == @allows(value_at(values, blank)) }
 
-  floor = Check { title: "at least", left: [], constant: @low, relation: :at_most, right: [blank] }
+  floor = Check { title: [], left: [], constant: @low, relation: :at_most, right: [blank] }
   high = @high else return [floor]
-  [floor, Check { title: "at most", left: [blank], constant: -high, relation: :at_most, right: [] }]
+  [floor, Check { title: [], left: [blank], constant: -high, relation: :at_most, right: [] }]
 }
 
 pub type Ranges = Map<Place, Range>

@@ -1,5 +1,6 @@
 import random
 import ./ballpark { blank_form, played_game, scribbled, smudged }
+import ./phrase { in_full }
 
 const eighth = Place.inning(:visitors, 7)
 const line = Place.line_score(:visitors, :runs)
@@ -19,7 +20,7 @@ test "a figure is printed, deduced or blank, and a deduction has its reasons" {
   expect review.figure(eighth) == :deduced(1)
   expect review.figure(:total(:visitors, :runs_batted_in)) == :blank(0, 9)
   expect review.figure(:total(:home, :runs)) == :blank(0, none)
-  expect review.reasons(eighth).map(check => check.title)
+  expect review.reasons(eighth).map(check => in_full(check.title))
     == ["Visitors runs by inning = line score"]
 }
 
@@ -158,10 +159,10 @@ fn shown_limits(review: Review, checks: [Check]) -> List<Check> {
       :printed(_) | :corrected(_, _) => continue
     }
 
-    limits.push(Check { title: "", left: [], constant: low, relation: :at_most, right: [place] })
+    limits.push(Check { title: [], left: [], constant: low, relation: :at_most, right: [place] })
     if high is some(most) {
       limits.push(Check {
-        title: "",
+        title: [],
         left: [place],
         constant: -most,
         relation: :at_most,

@@ -8,6 +8,7 @@ import ./game {
   Entry, Game, Innings, Number, Place, Player, PlayerId, Role, Side, Stat, batting_stats,
   line_score_stats, summary_stats,
 }
+import ./phrase { in_full }
 import ./review { Review }
 
 type SavedFigure = printed(Printed) | corrected(Corrected) | deduced(Deduced) | blank(Blank)
@@ -54,7 +55,7 @@ fn SavedFigure.of(review: Review, place: Place) -> SavedFigure {
     :corrected(printed, value) => :corrected(Corrected { value, printed })
     :deduced(value) => :deduced(Deduced {
       value,
-      forced_by: review.reasons(place).map(check => check.title),
+      forced_by: review.reasons(place).map(check => in_full(check.title)),
       relies_on_correction: review.relies_on_correction(place),
     })
     :blank(at_least, at_most) =>
