@@ -29,6 +29,7 @@
 8. In a game that adds up, no figure is under suspicion.
 9. Nothing that I can type ends in a panic.
 10. Typing a name that begins with a letter never changes a figure, a line or an inning.
+11. At 80 columns or more, no line of the details or the corrections loses a number, or part of one.
 
 ## Other rules that a user would notice
 - The top line of the line score is whoever batted first, even if that was the home team.
@@ -45,6 +46,9 @@
 - The suspects are the figures that have a suggestion, and every figure in a contradiction that has none.
   If the other figures still contradict each other, those that do are suspects too.
 - An accepted correction counts as known. What's deduced from it says so, on the screen and in the file.
+- In a line of the details or the corrections that's too long, the longest names are cut first, to as
+  few as four columns. If that isn't enough, it's worded more briefly ("could be", "0 to 3 fits",
+  "mends 2"), and then the figure goes by its column's heading. "Given a correction" and the advice stay whole.
 - Adding an inning moves an x to the new last inning.
 - A name keeps the capitals and small letters that were typed.
 - On a name, `?` is the only command. The screen offers no other there, and says how to reach them.

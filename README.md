@@ -97,6 +97,8 @@ misprints rest on that.
 - Which action each key asks for, and which cell the cursor is on. That typing, erasing, adding and
   removing take effect at all, since their proofs only limit what they may change.
 - That each figure is drawn with the right digits, in its own row and column, and never in part.
+- That from 80 columns up, each line of the details and the corrections shows all of its numbers,
+  however long the names are.
 - That each deduction and range is written to its own place in the file.
 - Writing and reading the file, including power cuts, a full disk and two forms on one file.
 

@@ -1,21 +1,43 @@
 // Explains the cell under the cursor: where its figure came from, and how its checks stand.
 import extra/tui { Run, Style }
 import ./checks { Check }
-import ./game { Game, Place }
+import ./game { Game, Place, Stat }
 import ./grid
 import ./misprints { Suggestion }
-import ./phrase { in_full }
+import ./phrase { Part, Phrase, with_names_cut }
 import ./review { Review }
 import ./sheet { Cell }
 
-fn label(game: Game, place: Place) -> Text {
-  match place {
-    :player(id, stat) => "{in_full(game.player_label(game.player(id)))}, {stat.noun}"
-    :total(side, stat) => "{game.team_label(side)} total, {stat.noun}"
-    :inning(side, inning) => "{game.team_label(side)}, runs in inning {inning + 1}"
-    :line_score(side, stat) => "{game.team_label(side)} line score, {stat.noun}"
-    :summary(side, stat) => "{game.team_label(side)}, {stat.noun}"
+// The ways to word a line, the longest first. `brief` drops the words that can be spared, and
+// `headings` also calls a figure by its column's heading.
+type Wording = full | brief | headings
+
+// Names give way first, and then the wording. Numbers never do.
+fn fitted(columns: Size, line: fn(Wording) -> Phrase) -> Text {
+  var text = ""
+  for wording in Wording.all {
+    text = with_names_cut(line(wording), columns)
+    if tui.display_width(text) <= columns { break }
   }
+
+  text
+}
+
+fn label(game: Game, place: Place, wording: Wording) -> Phrase {
+  match place {
+    :player(id, stat) => game.player_label(game.player(id)) + [:words(", {noun(stat, wording)}")]
+    :total(side, stat) => [:name(game.team_label(side)), :words(" total, {noun(stat, wording)}")]
+    :inning(side, inning) => [:name(game.team_label(side)), :words(", runs in inning {inning + 1}")]
+    :line_score(side, stat) => [
+      :name(game.team_label(side)),
+      :words(" line score, {noun(stat, wording)}"),
+    ]
+    :summary(side, stat) => [:name(game.team_label(side)), :words(", {noun(stat, wording)}")]
+  }
+}
+
+fn noun(stat: Stat, wording: Wording) -> Str {
+  if wording == :headings { stat.heading } else { stat.noun }
 }
 
 fn range_words(place: Place, low: Int, high: Int?) -> Text {
@@ -24,9 +46,9 @@ fn range_words(place: Place, low: Int, high: Int?) -> Text {
 }
 
 // Returns lines of text, the most useful first.
-pub fn explain(review: Review, cell: Cell) -> List<Run> {
+pub fn explain(review: Review, cell: Cell, columns: Size) -> List<Run> {
   match cell {
-    :figure(place) => explain_figure(review, place)
+    :figure(place) => explain_figure(review, place, columns)
     :name(_) => [
       Run { text: "Type the name, or press Enter to edit it." },
       Run { text: "Every letter here is part of the name. For the commands, move to a figure." },
@@ -36,13 +58,12 @@ pub fn explain(review: Review, cell: Cell) -> List<Run> {
   }
 }
 
-fn explain_figure(review: Review, place: Place) -> List<Run> {
-  var lines: List<Run> = [
-    Run {
-      text: "{label(review.game, place)}: {origin(review, place)}",
-      style: Style { bold: true },
-    },
-  ]
+fn explain_figure(review: Review, place: Place, columns: Size) -> List<Run> {
+  headline = fitted(columns, wording => {
+    label(review.game, place, wording) + [:words(": {origin(review, place, wording)}")]
+  })
+
+  var lines: List<Run> = [Run { text: headline, style: Style { bold: true } }]
   if review.suspects.has(place) {
     lines.push(Run { text: suspicion(review, place), style: grid.suspect_style })
   }
@@ -54,18 +75,20 @@ fn explain_figure(review: Review, place: Place) -> List<Run> {
     :printed(_) | :corrected(_, _) => {}
   }
 
-  lines
-    + checks.sorted_by(check => not review.is_broken(check)).map(check => check_line(review, check))
+  checks.sort_by(check => not review.is_broken(check))
+  lines + checks.map(check => check_line(review, check, columns))
 }
 
-fn origin(review: Review, place: Place) -> Text {
+fn origin(review: Review, place: Place, wording: Wording) -> Text {
   match review.figure(place) {
     :printed(value) => "printed as {place.format(value)}"
     :corrected(printed, value) =>
       "printed as {place.format(printed)}, corrected to {place.format(value)}"
     :deduced(value) => "deduced as {place.format(value)}{correction_note(review, place)}, because"
-    :blank(low, high) =>
-      "blank, and could be {range_words(place, low, high)}{correction_note(review, place)}"
+    :blank(low, high) => {
+      lead = if wording == :full { "blank, and could be" } else { "could be" }
+      "{lead} {range_words(place, low, high)}{correction_note(review, place)}"
+    }
   }
 }
 
@@ -77,22 +100,34 @@ fn suspicion(review: Review, place: Place) -> Text {
   if review.suggestions.first_where(suggestion => suggestion.place == place) is some(suggestion) {
     "It may be a misprint for {place.format(suggestion.value)}."
   } else {
-    "It's part of a contradiction that no single figure mends. Check it against the paper."
+    "It's in a contradiction that no single figure mends. Check it against the paper."
   }
 }
 
 // Describes a suggestion in one line, with the reasons for its place in the list.
-pub fn suggestion_text(review: Review, suggestion: Suggestion) -> Text {
+pub fn suggestion_text(review: Review, suggestion: Suggestion, columns: Size) -> Text {
   place = suggestion.place
-  range = suggestion.range
   before = review.game.entries[place].value()
-  var text =
-    "{place.format(before)} → {place.format(suggestion.value)}  {label(review.game, place)}"
+  fitted(columns, wording => {
+    [Part.words("{place.format(before)} → {place.format(suggestion.value)}  ")]
+      + label(review.game, place, wording)
+      + [:words(merits(suggestion, before, wording))]
+  })
+}
+
+fn merits(suggestion: Suggestion, before: Int, wording: Wording) -> Text {
+  range = suggestion.range
+  var text = ""
   if range.only_value() is none {
-    text += "; {range_words(place, range.low, range.high)} would do"
+    text += "; {range_words(suggestion.place, range.low, range.high)}"
+    text += if wording == :full { " would do" } else { " fits" }
   }
 
-  if suggestion.mends.size > 1 { text += "; mends {suggestion.mends.size} contradictions" }
+  if suggestion.mends.size > 1 {
+    text += "; mends {suggestion.mends.size}"
+    if wording == :full { text += " contradictions" }
+  }
+
   if suggestion.looks_like(before) { text += "; the digits look alike" }
   text
 }
@@ -117,7 +152,7 @@ fn Tally.text(self) -> Text {
   if not @has_blank { "{@known}" } else if @known == 0 { "?" } else { "{@known}+?" }
 }
 
-fn check_line(review: Review, check: Check) -> Run {
+fn check_line(review: Review, check: Check, columns: Size) -> Run {
   left = tally(review, check.left, max(check.constant, 0))
   right = tally(review, check.right, max(-check.constant, 0))
   (sign, is_met) = match check.relation {
@@ -125,13 +160,15 @@ fn check_line(review: Review, check: Check) -> Run {
     :at_most => ("≤", left.known <= right.known)
   }
 
-  text = "{in_full(check.title)}:  {left.text()} {sign} {right.text()}"
   is_open = left.has_blank or right.has_blank
-  if review.is_broken(check) or not (is_open or is_met) {
-    Run { text: "✗ {text}", style: Style { color: :red } }
+  (mark, style) = if review.is_broken(check) or not (is_open or is_met) {
+    ("✗", Style { color: :red })
   } else if is_open {
-    Run { text: "· {text}" }
+    ("·", Style {})
   } else {
-    Run { text: "✓ {text}", style: Style { color: :green } }
+    ("✓", Style { color: :green })
   }
+
+  line = [Part.words("{mark} ")] + check.title + [:words(":  {left.text()} {sign} {right.text()}")]
+  Run { text: with_names_cut(line, columns), style }
 }

@@ -1,5 +1,9 @@
+import ./ballpark { blank_form }
+import ./game { Number, Side }
+import ./narrowing { Contradiction, Range }
+
 fn explanation(game: Game, place: Place) -> List<Text> {
-  explain(Review.of(game), :figure(place)).map(line => line.text)
+  explain(Review.of(game), :figure(place), 80).map(line => line.text)
 }
 
 // Boston scored a run in each of the first seven innings, and nine in all.
@@ -39,4 +43,46 @@ test "a suspect figure shows its correction, and then the checks that it breaks"
     "✗ Boston runs in the line score = total:  8 = 9",
     "· Boston runs by inning = line score:  7+? = 8",
   ]
+}
+
+test "the longest name gives way first, and an unnamed player keeps his number" {
+  var game = boston_game()
+  game.name_team(:visitors, "Philadelphia Athletics of the American Association")
+  pitcher = game.lineup(:visitors, :pitcher)[0]
+  expect explanation(game, :player(pitcher.id, :runs)) == [
+    "Philadelphia Athletics of the American A… pitcher 1, runs: deduced as 9, because",
+    "✓ Philadelphia Athletics of the American… runs by pitcher = Boston total:  9 = 9",
+  ]
+}
+
+test "a line that's too long for any name is reworded, and keeps its range and its correction" {
+  var game = boston_game()
+  game.enter(:summary(:home, :left_on_base), 3)
+  game.correct(:summary(:home, :left_on_base), 8)
+  game.enter(:total(:home, :at_bats), 30)
+  expect explanation(game, :summary(:home, :sacrifices))[0]
+    == "Boston, sacrifice hits and flies: blank, and could be 0 to 14 given a correction"
+  expect explanation(game, :summary(:home, :interference))[0]
+    == "Bost…, batters given first for interference: could be 0 to 14 given a correction"
+
+  game.correct(:summary(:home, :left_on_base), 999)
+  expect explanation(game, :summary(:home, :interference))[0]
+    == "Boston, INT: could be 0 to 1005 given a correction"
+}
+
+test "the longest that a correction could be fits in 80 columns, for any figure of a huge game" {
+  var game = blank_form(33, 10, 10, false)
+  for side in Side.all { game.name_team(side, "W".repeat(100)) }
+  for place in game.places() { game.enter(place, 904) }
+  review = Review.of(game)
+  for place in game.places() {
+    // Contradictions have no check in common, so a figure can mend one for each of its checks.
+    mends = review.checks
+      .filter(check => check.involves(place))
+      .map(check => Contradiction { checks: [check] })
+    value = Number(if place.is_in_thirds() { 913 } else { 984 })
+    range = Range { low: value, high: 2999, reasons: [] }
+    text = suggestion_text(review, Suggestion { place, value, range, mends, example: Map() }, 80)
+    expect tui.truncate(text, 80) == text and text.ends_with("the digits look alike")
+  }
 }

@@ -51,7 +51,10 @@ fn suggestion_list(edit app: App, selected: Size) {
   count = app.review.suggestions.size
   ui.label("Correction {selected + 1} of {count}, the likeliest first", style: Style { bold: true })
   chosen = ui.list("suggestions", count, selected, height: :fixed(pane_height - 1), index => {
-    ui.label(details.suggestion_text(app.review, app.review.suggestions[index]))
+    suggestion = app.review.suggestions[index]
+    ui.with_size(height: :fixed(1), (columns, _) => {
+      ui.label(details.suggestion_text(app.review, suggestion, columns))
+    })
   })
 
   if chosen != selected { app.select_suggestion(chosen) }
@@ -61,9 +64,9 @@ fn suggestion_list(edit app: App, selected: Size) {
 }
 
 fn details_pane(app: App) {
-  lines = details.explain(app.review, app.cell())
-  shown = if lines.size > pane_height { pane_height - 1 } else { lines.size }
-  ui.column(height: :fixed(pane_height), () => {
+  ui.with_size(height: :fixed(pane_height), (columns, _) => {
+    lines = details.explain(app.review, app.cell(), columns)
+    shown = if lines.size > pane_height { pane_height - 1 } else { lines.size }
     for line in lines[..shown] { ui.label(line.text, style: line.style) }
     if shown < lines.size { ui.label("  and {lines.size - shown} more checks") }
   })

@@ -590,10 +590,13 @@ fn Desk.pane(edit self, columns: Int) -> List<Text> {
   @frame().text().lines()[23 - pane_height..23].map(line => "{line}")
 }
 
-fn numbers_in(line: Str) -> List<Str> {
+// The 2 in one of `odd_names` is part of that name, and can be cut with it.
+fn numbers_in(line: Str) -> Text {
+  text = line.replace("[2", "")
   unicode
-    .split_where(line, char => char is not '0'..='9' | '.' | '+' | '?')
+    .split_where(text, char => char is not '0'..='9' | '.' | '+')
     .filter(number => not number.is_empty())
+    .join(" ")
 }
 
 const vital_words: List<Text> = [
@@ -611,7 +614,7 @@ fn Desk.expect_whole_pane(edit self, columns: Int) {
   shown = @pane(columns)
   for row, whole in @pane(400) {
     line = shown[row]
-    expect numbers_in(line) == numbers_in(whole)
+    expect numbers_in(line) == numbers_in(whole) and not line.ends_with("…")
     for words in vital_words { expect line.contains(words) == whole.contains(words) }
     stats = Stat.all.filter(stat => whole.contains(stat.noun))
     if stats.max_by(stat => stat.noun.size) is some(stat) {
