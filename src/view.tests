@@ -643,3 +643,21 @@ test "from 80 columns up, no line of the details or the corrections loses a numb
     desk.expect_whole_pane(columns)
   }
 }
+
+fn Desk.paste(edit self, text: Str) { @type_keys("\x1b[200~{text}\x1b[201~") }
+
+test "a paste is refused in the middle of a figure, and taken in a name that's being edited" {
+  var desk = Desk.new()
+  desk.type_keys(" 1")
+  desk.paste("2 d")
+  expect desk.shows("The paste was refused.")
+  desk.type_keys(" ")
+  expect desk.app.review.game.entries
+    == Map.of_pairs([(Place.inning(:visitors, 0), Entry { printed: 1 })])
+  expect desk.app.review.game.innings == 9
+
+  desk.type_keys("{left}{left}\r")
+  desk.paste("Chicago")
+  desk.type_keys("\r")
+  expect desk.app.review.game.team_name(:visitors) == "Chicago" and not desk.shows("refused")
+}
