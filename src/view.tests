@@ -661,3 +661,23 @@ test "a paste is refused in the middle of a figure, and taken in a name that's b
   desk.type_keys("\r")
   expect desk.app.review.game.team_name(:visitors) == "Chicago" and not desk.shows("refused")
 }
+
+test "any paste on any cell changes nothing, and says so until the next key" (
+  seed: u64,
+  text: Text,
+) {
+  var rng = random.new(seed), desk = Desk.new(scribbled(seed))
+  desk.go_to(rng.sample(figure_cells(desk.app.review.game), 1)[0].0)
+
+  // Stay on the figure, start to type it, go to its line's label, or open the corrections.
+  desk.type_keys(each("", "1", "\x1b[H", "c"))
+  before = copy desk.app
+  desk.session.send_event(:paste(rng.sample(any_keys, 3).join("") + text))
+  expect desk.shows("The paste was refused.") and not desk.session.has_quit()
+
+  after = copy desk.app
+  expect after.review.game == before.review.game and after.saving == :saved
+  expect (after.cursor, after.mode, after.typed) == (before.cursor, before.mode, before.typed)
+  desk.type_keys(rng.sample([up, down, "\x1b"], 1)[0])
+  expect not desk.shows("refused")
+}
