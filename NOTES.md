@@ -36,6 +36,8 @@
 - A figure is a whole number from 0 to 999. Innings pitched are typed as 8, 8.1 or 8.2, and are held,
   checked and saved as outs.
 - A character that isn't a command counts as part of the figure, so 2/3 or 8⅔ is refused.
+- Text can be pasted while a name, or the date and paper, is being edited. Otherwise a paste on any
+  cell, or among the corrections, is refused with a message. It changes nothing, not even a half-typed figure.
 - Typing over a figure is a new reading of the paper. It replaces the printed value and drops any
   correction. Only a suggestion can become a correction.
 - If several values would mend a figure, the nearest is suggested, and the range is shown beside it.

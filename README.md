@@ -96,6 +96,7 @@ misprints rest on that.
 - Which figures are suggested when there are several misprints, and the order of the suggestions.
 - Which action each key asks for, and which cell the cursor is on. That typing, erasing, adding and
   removing take effect at all, since their proofs only limit what they may change.
+- That a paste is refused and changes nothing, unless a name is being edited.
 - That each figure is drawn with the right digits, in its own row and column, and never in part.
 - That from 80 columns up, each line of the details and the corrections shows all of its numbers,
   however long the names are.

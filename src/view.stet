@@ -21,6 +21,7 @@ pub fn show(edit app: App) {
       details_pane(app)
       status_line(app)
       ui.on_event(event => event is :key(key, mods) and press(edit app, key, mods))
+      refuse_pastes(edit app)
     }
     :naming(name) => {
       tables(app)
@@ -30,6 +31,7 @@ pub fn show(edit app: App) {
     :choosing(selected) => {
       tables(app)
       suggestion_list(edit app, selected)
+      refuse_pastes(edit app)
     }
     :help => {
       help.show()
@@ -60,7 +62,13 @@ fn suggestion_list(edit app: App, selected: Size) {
   if chosen != selected { app.select_suggestion(chosen) }
   if ui.is_pressed(:enter, help: "accept") { app.accept_suggestion() }
   if ui.is_pressed(:escape, help: "leave as printed") { app.back_to_figures() }
-  ui.key_help()
+  if app.notice.is_empty() { ui.key_help() } else { notice(app) }
+
+  // The list takes some keys itself, and those have to clear the notice too.
+  ui.intercept_keys(event => {
+    if event is :key(_, _) { app.notice.clear() }
+    false
+  })
 }
 
 fn details_pane(app: App) {
@@ -107,8 +115,18 @@ fn status_line(app: App) {
 
     ui.label(keys, style: Style { dim: true })
   } else {
-    ui.text(app.notice, style: Style { bold: true })
+    notice(app)
   }
+}
+
+fn notice(app: App) { ui.text(app.notice, style: Style { bold: true }) }
+
+fn refuse_pastes(edit app: App) {
+  ui.on_event(event => {
+    if event is not :paste(_) { return false }
+    app.notice = "The paste was refused. Text can only be pasted while a name is being edited."
+    true
+  })
 }
 
 table move_for(key: tui.Key, mods: tui.Mods) -> Move? {
