@@ -681,3 +681,29 @@ test "any paste on any cell changes nothing, and says so until the next key" (
   desk.type_keys(rng.sample([up, down, "\x1b"], 1)[0])
   expect not desk.shows("refused")
 }
+
+// Corrects Boston's printed 8 in the sixth to 3, types over its runs, and reads down the list of
+// corrections.
+fn corrections_with_runs(runs: Int) -> List<Text> {
+  var desk = Desk.new(), lines = List<Text>()
+  desk.type_keys("Chicago\r0 0 1 0 2 0 0 1 0 4\rBoston\r2 0 0 0 0 8 0 0 x 5 c\r")
+  desk.type_keys("{right.repeat(4)}{runs}c\x1b[H")
+  for _ in 0..desk.app.review.suggestions.size {
+    // The last column has the scroll bar.
+    for line in desk.pane(80)[1..] { lines.push_unique(unicode.first_graphemes(line, 79).trim()) }
+    desk.type_keys(down)
+  }
+
+  lines
+}
+
+test "digits look alike if they're like the printed figure, and not its correction" {
+  lines = corrections_with_runs(7)
+  expect lines.filter(line => line.contains("look alike")) == []
+  expect lines.has("3 → 5  Boston, runs in inning 6")
+  expect corrections_with_runs(11).has("3 → 9  Boston, runs in inning 6; the digits look alike")
+}
+
+test "a suggestion to go back to the printed figure says so, and comes first" {
+  expect corrections_with_runs(10)[0] == "3 → 8  Boston, runs in inning 6; as printed"
+}
