@@ -1,6 +1,7 @@
 import random
-import ./ballpark { played_game, smudged }
+import ./ballpark { played_game, scribbled, smudged }
 import ./checks { checks_for }
+import ./details
 import ./game { Game, Stat }
 import ./review { Review }
 
@@ -97,4 +98,47 @@ test "a lone misprint is among the suggestions, and any of them mends the game" 
     mended.correct(suggestion.place, suggestion.value)
     expect find_contradictions(checks, mended.known_values()).is_empty()
   }
+}
+
+// For each digit, those that it may be mistaken for.
+const blurs: List<Text> = ["689", "47", "", "58", "1", "36", "058", "1", "0369", "08"]
+
+// Lists every way to misread one digit of a figure.
+fn misreadings(figure: Str) -> List<Text> {
+  var found = List<Text>()
+  for at in 0..figure.size {
+    digit = figure[at].to_digit(10) else continue
+    for other in blurs[digit].chars { found.push("{figure[..at]}{other}{figure[at + 1..]}") }
+  }
+
+  found
+}
+
+test "suggestions are described and ordered by what was printed, however it was corrected" (
+  seed: u64,
+) {
+  // The checks see the same values in both games, but in one they're mostly corrections.
+  uncorrected = scribbled(seed)
+  var rng = random.new(seed), game = copy uncorrected
+  for place, entry in uncorrected.entries {
+    game.enter(place, rng.below(10))
+    game.correct(place, entry.printed)
+  }
+
+  expect Set.of(changes(game)) == Set.of(changes(uncorrected))
+  review = Review.of(game)
+  var ranks = List<(Int, Bool, Bool, Bool, Int)>()
+  for suggestion in review.suggestions {
+    (place, value, entry) = (suggestion.place, suggestion.value, game.entries[suggestion.place])
+    is_printed = value == entry.printed
+    is_alike = misreadings(place.format(entry.printed)).has(place.format(value))
+    text = details.suggestion_text(review, suggestion, 80)
+    expect text.contains("as printed") == is_printed and text.contains("look alike") == is_alike
+
+    has_range = suggestion.range.high != suggestion.range.low
+    change = (value - entry.value()).abs()
+    ranks.push((-suggestion.mends.size, has_range, not is_printed, not is_alike, change))
+  }
+
+  expect ranks.is_sorted()
 }

@@ -602,6 +602,7 @@ fn numbers_in(line: Str) -> Text {
 const vital_words: List<Text> = [
   "given a correction",
   "the digits look alike",
+  "as printed",
   "Check it against the paper",
   " total",
   " line score",
