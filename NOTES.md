@@ -44,7 +44,10 @@
 - A figure isn't suggested if another would mend all of the same contradictions and more.
 - A figure isn't suggested if blaming it would show a fill or a range that rules out its correction.
 - Suggestions are ordered by how many contradictions they mend, then by whether just one value would
-  do, whether the digits look alike, and how small the change is.
+  do, whether it goes back to the printed figure, whether the digits look alike, and how small the
+  change is from the figure as it stands.
+- Likeness is judged against the printed figure, and never a correction of it. A suggestion to go back
+  to the printed figure says "as printed" in place of "the digits look alike".
 - The suspects are the figures that have a suggestion, and every figure in a contradiction that has none.
   If the other figures still contradict each other, those that do are suspects too.
 - An accepted correction counts as known. What's deduced from it says so, on the screen and in the file.

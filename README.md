@@ -93,7 +93,8 @@ misprints rest on that.
   a test shows for forms of 72 shapes, whatever their figures. Others accept suggestions and press
   keys at random, on forms that are thick with misprints.
 - That every forced blank is filled, and that ranges are as narrow as they can be.
-- Which figures are suggested when there are several misprints, and the order of the suggestions.
+- Which figures are suggested when there are several misprints, the order of the suggestions, and
+  which of them are said to look like the printed figure.
 - Which action each key asks for, and which cell the cursor is on. That typing, erasing, adding and
   removing take effect at all, since their proofs only limit what they may change.
 - That a paste is refused and changes nothing, unless a name is being edited.

@@ -1,7 +1,7 @@
 // Explains the cell under the cursor: where its figure came from, and how its checks stand.
 import extra/tui { Run, Style }
 import ./checks { Check }
-import ./game { Game, Place, Stat }
+import ./game { Entry, Game, Place, Stat }
 import ./grid
 import ./misprints { Suggestion }
 import ./phrase { Part, Phrase, with_names_cut }
@@ -107,15 +107,15 @@ fn suspicion(review: Review, place: Place) -> Text {
 // Describes a suggestion in one line, with the reasons for its place in the list.
 pub fn suggestion_text(review: Review, suggestion: Suggestion, columns: Size) -> Text {
   place = suggestion.place
-  before = review.game.entries[place].value()
+  entry = review.game.entries[place]
   fitted(columns, wording => {
-    [Part.words("{place.format(before)} → {place.format(suggestion.value)}  ")]
+    [Part.words("{place.format(entry.value())} → {place.format(suggestion.value)}  ")]
       + label(review.game, place, wording)
-      + [:words(merits(suggestion, before, wording))]
+      + [:words(merits(suggestion, entry, wording))]
   })
 }
 
-fn merits(suggestion: Suggestion, before: Int, wording: Wording) -> Text {
+fn merits(suggestion: Suggestion, entry: Entry, wording: Wording) -> Text {
   range = suggestion.range
   var text = ""
   if range.only_value() is none {
@@ -128,8 +128,11 @@ fn merits(suggestion: Suggestion, before: Int, wording: Wording) -> Text {
     if wording == :full { text += " contradictions" }
   }
 
-  if suggestion.looks_like(before) { text += "; the digits look alike" }
-  text
+  text + match suggestion.likeness(entry) {
+    :as_printed => "; as printed"
+    :alike => "; the digits look alike"
+    :unlike => ""
+  }
 }
 
 // The figures on one side of a check, added up as far as they're known.

@@ -70,7 +70,7 @@ test "a line that's too long for any name is reworded, and keeps its range and i
     == "Boston, INT: could be 0 to 1005 given a correction"
 }
 
-test "the longest that a correction could be fits in 80 columns, for any figure of a huge game" {
+test "the longest correction of any figure fits beside the scroll bar, at 80 columns" {
   var game = blank_form(33, 10, 10, false)
   for side in Side.all { game.name_team(side, "W".repeat(100)) }
   for place in game.places() { game.enter(place, 904) }
@@ -82,7 +82,7 @@ test "the longest that a correction could be fits in 80 columns, for any figure 
       .map(check => Contradiction { checks: [check] })
     value = Number(if place.is_in_thirds() { 913 } else { 984 })
     range = Range { low: value, high: 2999, reasons: [] }
-    text = suggestion_text(review, Suggestion { place, value, range, mends, example: Map() }, 80)
-    expect tui.truncate(text, 80) == text and text.ends_with("the digits look alike")
+    text = suggestion_text(review, Suggestion { place, value, range, mends, example: Map() }, 79)
+    expect tui.truncate(text, 79) == text and text.ends_with("the digits look alike")
   }
 }

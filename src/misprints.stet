@@ -1,7 +1,7 @@
 // Finds the contradictions among the figures, and the single figures that would mend them.
 import ./checks { Check, Values, value_at }
 import ./evidence { all_hold, holds, solves }
-import ./game { Number, Place }
+import ./game { Entry, Number, Place }
 import ./narrowing { Contradiction, Range, Ranges, all_allow, narrow }
 
 pub data Suggestion {
@@ -128,6 +128,7 @@ pub fn suggest(
   checks: [Check],
   known: Values,
   contradictions: [Contradiction],
+  entries: Map<Place, Entry>,
 ) -> List<Suggestion> {
   proved require every place in places { contradictions.any(each => each.involves(place)) }
   proved require every _, figure in known { 0 <= figure <= 999 }
@@ -192,7 +193,7 @@ pub fn suggest(
     prove suggestion.mends.size == contradictions.size
   }
 
-  likely.sorted_by(suggestion => unlikeliness(suggestion, known[suggestion.place]))
+  likely.sorted_by(suggestion => unlikeliness(suggestion, entries[suggestion.place]))
 }
 
 fn correction_of(
@@ -270,22 +271,28 @@ fn explains_more(one: Suggestion, other: Suggestion) -> Bool {
   one.mends.size > other.mends.size and other.mends.all(mended => one.mends.has(mended))
 }
 
-fn unlikeliness(suggestion: Suggestion, before: Int) -> (Int, Bool, Bool, Int) {
+fn unlikeliness(suggestion: Suggestion, entry: Entry) -> (Int, Bool, Int, Int) {
   (
     -suggestion.mends.size,
     suggestion.range.only_value() is none,
-    not suggestion.looks_like(before),
-    (suggestion.value - before).abs(),
+    Int(suggestion.likeness(entry)),
+    (suggestion.value - entry.value()).abs(),
   )
+}
+
+// How a suggested value compares with what the paper printed, the likeliest first.
+pub type Likeness = as_printed | alike | unlike
+
+pub fn Suggestion.likeness(self, entry: Entry) -> Likeness {
+  if @value == entry.printed { return :as_printed }
+  if look_alike(@place.format(@value), @place.format(entry.printed)) { :alike } else { :unlike }
 }
 
 // The digits that blur into each other in worn type.
 const lookalikes: List<Text> = ["06", "08", "09", "14", "17", "35", "38", "56", "68", "89"]
 
 // Returns whether the two numbers differ in just one digit, and by one that's easily mistaken.
-pub fn Suggestion.looks_like(self, before: Int) -> Bool {
-  one = @place.format(@value)
-  other = @place.format(before)
+fn look_alike(one: Str, other: Str) -> Bool {
   if one.size != other.size { return false }
   differences = List.filled_by(one.size, at => (one[at], other[at])).filter(((a, b)) => a != b)
   [(a, b)] = differences else return false

@@ -124,13 +124,13 @@ pub fn Review.of(take game: Game) -> Review {
       }
     }
 
-    proposed = suggest(figures, Ranges(), checks, known, contradictions)
+    proposed = suggest(figures, Ranges(), checks, known, contradictions, game.entries)
     set_aside = blamed(known, contradictions, proposed)
     var suspects = copy set_aside
     (trusted, narrowed) = narrow_without(edit suspects, checks, known, blanks)
 
     tried = figures.filter(place => proposed.any(each => each.place == place))
-    suggestions = suggest(tried, narrowed.ranges, checks, known, contradictions)
+    suggestions = suggest(tried, narrowed.ranges, checks, known, contradictions, game.entries)
 
     // A lone misprint is set aside, so all that's trusted is true, and the ranges allow its mend.
     prove every misprint: Place {

@@ -203,7 +203,8 @@ test "among many misprints, the nearest mend is suggested, unless another explai
   }
 
   figures = figures_in(review.contradictions, known)
-  suggestions = suggest(figures, ranges, review.checks, known, review.contradictions)
+  suggestions =
+    suggest(figures, ranges, review.checks, known, review.contradictions, review.game.entries)
   if suggestions.first_where(each => each.place == place) is some(suggestion) {
     nearer = suggestion.value + (known[place] - suggestion.value).sign()
     expect can_be(checks, known, place, suggestion.value)
@@ -219,11 +220,11 @@ test "no suggestion is withheld if they all keep to the ranges that they leave" 
   review = Review.of(scribbled(seed))
   (checks, known, found) = (review.checks, review.game.known_values(), review.contradictions)
   figures = figures_in(found, known)
-  proposed = suggest(figures, Ranges(), checks, known, found)
+  proposed = suggest(figures, Ranges(), checks, known, found, review.game.entries)
   var suspects = blamed(known, found, proposed)
   ranges = narrow_without(edit suspects, checks, known, review.ranges.keys()).1.ranges
   places = figures.filter(place => proposed.any(each => each.place == place))
-  fitted = suggest(places, ranges, checks, known, found)
+  fitted = suggest(places, ranges, checks, known, found, review.game.entries)
   if fitted.size == proposed.size { expect review.suggestions == fitted }
 }
 
