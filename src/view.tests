@@ -708,3 +708,11 @@ test "digits look alike if they're like the printed figure, and not its correcti
 test "a suggestion to go back to the printed figure says so, and comes first" {
   expect corrections_with_runs(10)[0] == "3 → 8  Boston, runs in inning 6; as printed"
 }
+
+test "r is offered after a correction, unless that went back to the printed figure" {
+  var desk = desk_with_misprint()
+  desk.type_keys("c\r")
+  expect desk.selected() == "8→3" and desk.shows("r restores it")
+  desk.type_keys("{down.repeat(6)}19c\x1b[H\r")
+  expect desk.selected() == "8" and not desk.shows("r restores it")
+}
