@@ -289,7 +289,11 @@ pub fn App.accept_suggestion(edit self) {
   suggestion = copy @review.suggestions[index]
   @change(game => game.correct(suggestion.place, suggestion.value))
   @mode = :figures
-  @notice = "Corrected. The printed figure is kept, and r restores it."
+  @notice = if @review.game.entries[suggestion.place].correction is none {
+    "Corrected back to the printed figure."
+  } else {
+    "Corrected. The printed figure is kept, and r restores it."
+  }
 }
 
 pub fn App.restore_printed(edit self) {
