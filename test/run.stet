@@ -59,6 +59,16 @@ fn fill_a_blank_and_correct_a_misprint() {
   form.quit()
 }
 
+fn paste_among_long_names() {
+  var form = Form.open()
+  form.press("d\x1b[200~{"e".repeat(10_000)}\x1b[201~\r7", "7_")
+  form.press("\x1b[200~2 dq\x1b[201~", "The paste was refused.")
+  form.press("{" ".repeat(9)}1n", "e… runs by inning = line score: 7+? = 1")
+  form.press("c", "e…, runs in inning 1; 0 to 1 would do; the digits look alike")
+  form.press("\r", "7→1")
+  form.quit()
+}
+
 // The longest game on record had 33 innings. This one also uses 60 batters and 20 pitchers a side.
 fn copy_a_huge_game() {
   var form = Form.open()
@@ -75,6 +85,8 @@ fn copy_a_huge_game() {
 
 fn main() {
   fill_a_blank_and_correct_a_misprint()
+  io.remove("game.json")
+  paste_among_long_names()
   io.remove("game.json")
   copy_a_huge_game()
 }
