@@ -1,27 +1,14 @@
 # Notes
 
 ## Open questions about the spec
-- **Which figures and checks?** The spec names only runs. The form takes the usual columns of an old
-  box score, and uses only checks that every game obeys, even one that was cut short. So it never
-  assumes that the last half-inning had three outs, or that a fielder was credited with every out.
-- **What is filled while the figures contradict each other?** Strictly, no number is then possible.
-  The form sets the suspect figures aside, and fills what the rest still force.
-- **How much should be set aside when there may be several misprints?** Today it's only the figures
-  that would mend a contradiction alone. If two misprints share a check, one of them can stay trusted,
-  and a fill can be wrong. Setting aside every figure in a contradiction would be safer, and fill less.
-- **Must a correction still meet its checks after it's accepted?** It meets them with the fills and
-  ranges on show when it's offered. Accepting it can fill more blanks, and then a second misprint can
-  break one of those checks again. Withholding such suggestions could also withhold some right ones.
-- **Is a correction ever applied unasked?** No. The statistician accepts it, and can take it back.
-- **What happens to an x when its inning is removed?** It moves back an inning, but never over a
-  figure, since that would lose what the paper printed. Then the x is dropped.
+None.
 
 ## Rules that must always hold
 1. A blank is filled only when the checks leave one whole number possible.
 2. Narrowing a blank never rules out a number that the checks allow.
 3. I can always tell a deduced figure from a printed one, on the screen and in the saved game.
 4. A suggested correction satisfies every check that involves that figure, with the fills and ranges
-   that are shown beside it.
+   that are on show when it's offered.
 5. Correcting a figure never loses what the paper printed, and nor does adding or removing another
    line or inning.
 6. No blank is filled on the strength of a figure that is under suspicion.
@@ -32,12 +19,16 @@
 11. At 80 columns or more, no line of the details or the corrections loses a number, or part of one.
 
 ## Other rules that a user would notice
+- The form takes the usual columns of an old box score, and uses only checks that every game obeys,
+  even one that was cut short. So it never assumes that the last half-inning had three outs, or that a
+  fielder was credited with every out.
 - The top line of the line score is whoever batted first, even if that was the home team.
 - A figure is a whole number from 0 to 999. Innings pitched are typed as 8, 8.1 or 8.2, and are held,
   checked and saved as outs.
 - A character that isn't a command counts as part of the figure, so 2/3 or 8⅔ is refused.
 - Text can be pasted while a name, or the date and paper, is being edited. Otherwise a paste on any
-  cell, or among the corrections, is refused with a message. It changes nothing, not even a half-typed figure.
+  cell, or among the corrections, is refused with a message. It changes nothing, not even a
+  half-typed figure.
 - Typing over a figure is a new reading of the paper. It replaces the printed value and drops any
   correction. Only a suggestion can become a correction.
 - If several values would mend a figure, the nearest is suggested, and the range is shown beside it.
@@ -50,11 +41,18 @@
   to the printed figure says "as printed" in place of "the digits look alike".
 - The suspects are the figures that have a suggestion, and every figure in a contradiction that has none.
   If the other figures still contradict each other, those that do are suspects too.
+- While the figures contradict each other, the suspects are set aside, and what the rest still force is
+  filled. If two misprints share a check, one of them can stay trusted, and a fill can be wrong.
+- A correction is never applied unasked. The statistician accepts it, and can take it back.
+- Accepting a correction can fill more blanks, and then a second misprint can break one of its checks
+  again. It's offered all the same.
 - An accepted correction counts as known. What's deduced from it says so, on the screen and in the file.
 - In a line of the details or the corrections that's too long, the longest names are cut first, to as
   few as four columns. If that isn't enough, it's worded more briefly ("could be", "0 to 3 fits",
-  "mends 2"), and then the figure goes by its column's heading. "Given a correction" and the advice stay whole.
-- Adding an inning moves an x to the new last inning.
+  "mends 2"), and then the figure goes by its column's heading. "Given a correction" and the advice
+  stay whole.
+- Adding an inning moves an x to the new last inning. Removing one moves an x back, but never over a
+  figure, since that would lose what the paper printed. Then the x is dropped.
 - A name keeps the capitals and small letters that were typed.
 - On a name, `?` is the only command. The screen offers no other there, and says how to reach them.
   The Totals label isn't a name, so they all work on it.

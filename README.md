@@ -95,8 +95,9 @@ misprints rest on that.
 - That every forced blank is filled, and that ranges are as narrow as they can be.
 - Which figures are suggested when there are several misprints, the order of the suggestions, and
   which of them are said to look like the printed figure.
-- Which action each key asks for, and which cell the cursor is on. That typing, erasing, adding and
-  removing take effect at all, since their proofs only limit what they may change.
+- Which action each key asks for, apart from a letter on a name, which keys the screen offers, and
+  which cell the cursor is on. That typing, naming, erasing, adding and removing take effect at all,
+  since their proofs only limit what they may change.
 - That a paste is refused and changes nothing, unless a name is being edited.
 - That each figure is drawn with the right digits, in its own row and column, and never in part.
 - That from 80 columns up, each line of the details and the corrections shows all of its numbers,
@@ -104,6 +105,9 @@ misprints rest on that.
 - That each deduction and range is written to its own place in the file.
 - Writing and reading the file, including power cuts, a full disk and two forms on one file.
 
-A misprint that breaks no check can't be noticed, and a blank that's deduced from it will be wrong.
-With two or more misprints, one of them may escape suspicion even though a contradiction shows, so
-check the fills against the paper until the game adds up.
+## Limits
+- A misprint that breaks no check can't be noticed, and a blank that's deduced from it will be wrong.
+- A fill can be wrong while the game doesn't add up. With two or more misprints, one of them may escape
+  suspicion even though a contradiction shows, so check the fills against the paper until the game adds up.
+- A second misprint can put an accepted correction in doubt again. A correction meets its checks with
+  the fills and ranges on show when it's offered, but accepting it can fill more blanks.
