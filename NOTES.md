@@ -1,15 +1,20 @@
 # Notes
 
 ## Open questions about the spec
-None.
+- What should a dispute be offered while a figure that it depends on is suspect? For now the details
+  give what the checks allow with the suspects set aside, as for a blank. An offer must also meet its
+  checks with the suspects as they stand, as any correction must, so a reading in that range may have
+  to wait until the suspect is mended. A number "in no paper" is never offered on a suspect's strength.
+- Does "a figure that fewer papers print" count the papers that have any reading of it, or only those
+  that print its corrected value? For now it's any reading, which keeps one paper's order as it was.
 
 ## Rules that must always hold
 1. A blank is filled only when the checks leave one whole number possible.
 2. Narrowing a blank never rules out a number that the checks allow.
 3. I can always tell a deduced figure from a printed one, on the screen and in the saved game.
-4. A suggested correction satisfies every check that involves that figure, with the fills and ranges
-   that are on show when it's offered.
-5. Correcting a figure never loses what the paper printed, and nor does adding or removing another
+4. A suggested correction, or an offer to settle a dispute, satisfies every check that involves that
+   figure, with the fills and ranges that are on show when it's offered.
+5. Correcting a figure never loses what any paper printed, and nor does adding or removing another
    line or inning.
 6. No blank is filled on the strength of a figure that is under suspicion.
 7. The game that I saved is the game that I get back, and a file that can't be read is left alone.
@@ -17,6 +22,10 @@ None.
 9. Nothing that I can type ends in a panic.
 10. Typing a name that begins with a letter never changes a figure, a line or an inning.
 11. At 80 columns or more, no line of the details or the corrections loses a number, or part of one.
+12. No dispute is settled unasked, and until I settle it, nothing is filled or narrowed on the strength
+    of its readings.
+13. Typing, erasing or correcting on one paper, or withdrawing it, never changes another paper's readings.
+14. On the screen and in the saved game, I can always tell which paper printed what, and what was deduced.
 
 ## Other rules that a user would notice
 - The form takes the usual columns of an old box score, and uses only checks that every game obeys,
@@ -29,16 +38,29 @@ None.
 - Text can be pasted while a name, or the date and paper, is being edited. Otherwise a paste on any
   cell, or among the corrections, is refused with a message. It changes nothing, not even a
   half-typed figure.
-- Typing over a figure is a new reading of the paper. It replaces the printed value and drops any
-  correction. Only a suggestion can become a correction.
+- A game has one to four papers, A to D. They share the names, lines, innings and x, so removing a line
+  or an inning removes every paper's readings of it. Each has its own date and paper. The form opens on A.
+- `+` adds an empty paper at the end and shows it. `w` withdraws the one on show and shows A, and later
+  papers move up a letter. A fifth paper is refused, and so is withdrawing the only one.
+- An x is refused while another paper has a reading there.
+- Readings that all agree count as printed. If any differ, the figure is disputed, however many agree.
+  The checks treat it as a blank, but it's never filled, and it isn't a contradiction.
+- Typing over a figure is a new reading of the paper on show, even if the number is the same. Any new,
+  erased or withdrawn reading drops the figure's correction, with a message. Erasing on a paper that
+  lacks the figure does nothing. Only a suggestion or an offer can become a correction.
+- A dispute is offered each reading that the checks allow. If none fits and they leave just one number,
+  of at most 999, that's offered as "in no paper".
+- Offers come before suggestions: first the disputes with one offer and then the rest, each in the form's
+  order. Within a dispute, the value in most papers comes first, and then the earliest letter.
+- An accepted offer is a correction, even if a paper printed that value. `r` takes it back on all papers.
 - If several values would mend a figure, the nearest is suggested, and the range is shown beside it.
 - A figure isn't suggested if another would mend all of the same contradictions and more.
 - A figure isn't suggested if blaming it would show a fill or a range that rules out its correction.
-- Suggestions are ordered by how many contradictions they mend, then by whether just one value would
-  do, whether it goes back to the printed figure, whether the digits look alike, and how small the
-  change is from the figure as it stands.
-- Likeness is judged against the printed figure, and never a correction of it. A suggestion to go back
-  to the printed figure says "as printed" in place of "the digits look alike".
+- Suggestions are ordered by how many contradictions they mend, then by how few papers print the figure,
+  whether just one value would do, whether it goes back to a reading, whether the digits look alike,
+  and how small the change is from the figure as it stands.
+- Likeness is judged against any of a figure's readings, and never a correction of it. A suggestion to
+  go back to a reading says "as printed" in place of "the digits look alike".
 - The suspects are the figures that have a suggestion, and every figure in a contradiction that has none.
   If the other figures still contradict each other, those that do are suspects too.
 - While the figures contradict each other, the suspects are set aside, and what the rest still force is
@@ -56,8 +78,11 @@ None.
 - A name keeps the capitals and small letters that were typed.
 - On a name, `?` is the only command. The screen offers no other there, and says how to reach them.
   The Totals label isn't a name, so they all work on it.
-- Undo goes back as far as the opening of the file. Where it would leave the cursor on a name, it goes
-  to that line's first figure.
+- Undo goes back as far as the opening of the file, and shows the paper where the change was made. Where
+  it would leave the cursor on a name, it goes to that line's first figure.
+- With several papers, the file gives each title and reading under its paper's letter. A disputed figure
+  has the origin "disputed" and no value. With one paper, the file has no letters.
+- A file is refused if a figure's readings don't bear out its origin, or name a paper that isn't there.
 - Deduced figures and ranges in a file are worked out again when it's opened, and never believed.
 - A file isn't written until something changes, and never over another program's change. A game that
   still can't be saved at the end is printed as JSON, and the exit code is 1.
