@@ -1,6 +1,7 @@
 // The state of the form, and what the user can do to it. This knows nothing of keys or the screen.
 import ./game { Entry, Game, Place }
 import ./phrase { in_full }
+import ./readings { Paper, paper_a }
 import ./review { Review }
 import ./sheet { Cell, Cursor, Move, Name, figure_cells }
 
@@ -16,6 +17,8 @@ pub type App {
   pub readonly review: Frozen<Review>,
   history: List<Snapshot> = [],
   pub readonly cursor: Cursor = Cursor {},
+  // The paper on show.
+  pub readonly paper: Paper = paper_a,
   pub readonly mode: Mode = :figures,
   // A figure that's being typed. It's no part of the game until the cursor leaves it.
   pub readonly typed: Text = "",
@@ -129,7 +132,8 @@ pub fn App.finish_typing(edit self) -> Bool {
   } else {
     before.place() is some(place)
       and place.parse(before.typed) is some(printed)
-      and @review.game.entries.get(place) == Entry { printed }
+      and @review.game.entries.get(place)
+        == Entry { readings: before.review.game.readings(place).replacing(@paper, printed) }
       and @review.game.differs_only_at(before.review.game, place)
   }
 
@@ -147,9 +151,10 @@ pub fn App.finish_typing(edit self) -> Bool {
   }
 
   @typed.clear()
+  paper = @paper
   @change(game => {
     if place == last_half_inning(game) { game.set_home_skips_last_inning(false) }
-    game.enter(place, printed)
+    game.enter(place, printed, paper)
   })
 
   true
@@ -160,8 +165,9 @@ pub fn App.erase(edit self) {
   claim @review.game.differs_only_at((old @review).game, (old self).place())
 
   if @typed.pop() is not none { return }
+  paper = @paper
   match @cell() {
-    :figure(place) => @change(game => game.erase(place))
+    :figure(place) => @change(game => game.erase(place, paper))
     :unbatted => @change(game => game.set_home_skips_last_inning(false))
     :name(_) | :totals => {}
   }
@@ -194,13 +200,13 @@ pub fn App.finish_naming(edit self) {
   :naming(name) = @mode else return
   text: Text = @draft.trim()
   @change(game => match name {
-    :title => game.title = text
+    :title(paper) => game.name_paper(paper, text)
     :team(side) => game.name_team(side, text)
     :player(id) => game.name_player(id, text)
   })
 
   @mode = :figures
-  if name != :title { @move(:next_cell) }
+  if name is not :title(_) { @move(:next_cell) }
 }
 
 // Adds a player below the cursor, or an inning at the end of the line score.
@@ -278,8 +284,7 @@ pub fn App.accept_suggestion(edit self) {
   claim if old @mode is :choosing(index) {
     before.suggestions.get(index) is some(chosen)
       and @review.game.value(chosen.place) == Int(chosen.value)
-      and @review.game.entries.get(chosen.place)?.printed
-        == before.game.entries.get(chosen.place)?.printed
+      and @review.game.readings(chosen.place) == before.game.readings(chosen.place)
       and @review.game.differs_only_at(before.game, chosen.place)
   } else {
     identical(@review, before)
@@ -299,16 +304,14 @@ pub fn App.accept_suggestion(edit self) {
 pub fn App.restore_printed(edit self) {
   spec before = (old @review).game
   claim if (old self).place() is some(place) and before.entries.get(place) is some(entry) {
-    @review.game.entries.get(place) == Entry { printed: entry.printed }
+    @review.game.entries.get(place) == Entry { readings: entry.readings }
       and @review.game.differs_only_at(before, place)
   } else {
     @review.game.has_figures_of(before)
   }
 
-  if @place() is some(place)
-      and @review.game.entries.get(place) is some(entry)
-      and entry.correction is not none {
-    @change(game => game.correct(place, entry.printed))
+  if @place() is some(place) and @review.game.correction(place) is not none {
+    @change(game => game.set_readings(place, game.readings(place)))
   } else {
     @notice = "There's no correction here."
   }

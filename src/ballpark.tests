@@ -1,7 +1,8 @@
 // Plays games a batter at a time, and keeps score. This knows nothing of the checks, so its box
 // scores show whether they're true of baseball.
 import random { Rng }
-import ./game { Game, Innings, Place, PlayerId, Side, Stat, line_score_stats }
+import ./game { Game, Innings, Number, Place, PlayerId, Side, Stat, line_score_stats }
+import ./readings { paper_a }
 
 type Ballpark { game: Game, rng: Rng, turns: Map<Side, Int> = Map() }
 
@@ -37,7 +38,11 @@ pub fn smudged(game: Game, seed: u64, chance: F64) -> Game {
   blurry
 }
 
-fn Ballpark.count(edit self, place: Place) { @game.enter(place, @game.entries[place].printed + 1) }
+pub fn printed_at(game: Game, place: Place) -> Number {
+  game.reading(place, paper_a) else panic("paper A prints it")
+}
+
+fn Ballpark.count(edit self, place: Place) { @game.enter(place, printed_at(@game, place) + 1) }
 
 fn Ballpark.credit(edit self, id: PlayerId, stat: Stat) {
   side = @game.player(id).side
@@ -141,6 +146,25 @@ pub fn scribbled(seed: u64) -> Game {
   for place in game.places() {
     if not rng.chance(legible) { continue }
     game.enter(place, if rng.chance(0.02) { 999 } else { rng.between(0, most) })
+  }
+
+  game
+}
+
+// Adds up to three papers. Each copies some of the figures, differs on a few, and has some that the
+// others lack.
+pub fn with_more_papers(take game: Game, seed: u64) -> Game {
+  var rng = random.new(~seed)
+  for paper in 1..=rng.between(1, 3) {
+    game.add_paper()
+    (copied, altered) = (rng.float(), 0.3 * rng.float())
+    for place in game.places() {
+      if rng.chance(altered) {
+        game.enter(place, rng.below(6), paper)
+      } else if game.reading(place, rng.below(paper)) is some(printed) and rng.chance(copied) {
+        game.enter(place, printed, paper)
+      }
+    }
   }
 
   game

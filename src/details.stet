@@ -1,10 +1,11 @@
 // Explains the cell under the cursor: where its figure came from, and how its checks stand.
 import extra/tui { Run, Style }
 import ./checks { Check }
-import ./game { Entry, Game, Place, Stat }
+import ./game { Game, Place, Stat }
 import ./grid
 import ./misprints { Suggestion }
 import ./phrase { Part, Phrase, with_names_cut }
+import ./readings { Readings }
 import ./review { Review }
 import ./sheet { Cell }
 
@@ -71,7 +72,9 @@ fn explain_figure(review: Review, place: Place, columns: Size) -> List<Run> {
   var checks = review.checks.filter(check => check.involves(place))
   match review.figure(place) {
     :deduced(_) => checks = review.reasons(place)
-    :blank(_, _) => for reason in review.reasons(place) { checks.push_unique(reason) }
+    :blank(_, _) | :disputed(_, _) => for reason in review.reasons(place) {
+      checks.push_unique(reason)
+    }
     :printed(_) | :corrected(_, _) => {}
   }
 
@@ -82,8 +85,19 @@ fn explain_figure(review: Review, place: Place, columns: Size) -> List<Run> {
 fn origin(review: Review, place: Place, wording: Wording) -> Text {
   match review.figure(place) {
     :printed(value) => "printed as {place.format(value)}"
-    :corrected(printed, value) =>
+    :corrected(some(printed), value) =>
       "printed as {place.format(printed)}, corrected to {place.format(value)}"
+    :corrected(none, value) => "the papers differ, settled as {place.format(value)}"
+    :disputed(low, high) => {
+      lead = if wording == :full {
+        "disputed, and the checks allow"
+      } else {
+        "disputed; checks allow"
+      }
+
+      allowed = if high == low { "only {place.format(low)}" } else { range_words(place, low, high) }
+      "{lead} {allowed}{correction_note(review, place)}"
+    }
     :deduced(value) => "deduced as {place.format(value)}{correction_note(review, place)}, because"
     :blank(low, high) => {
       lead = if wording == :full { "blank, and could be" } else { "could be" }
@@ -107,15 +121,15 @@ fn suspicion(review: Review, place: Place) -> Text {
 // Describes a suggestion in one line, with the reasons for its place in the list.
 pub fn suggestion_text(review: Review, suggestion: Suggestion, columns: Size) -> Text {
   place = suggestion.place
-  entry = review.game.entries[place]
+  before = review.game.value(place) else panic("only a known figure has a suggestion")
   fitted(columns, wording => {
-    [Part.words("{place.format(entry.value())} → {place.format(suggestion.value)}  ")]
+    [Part.words("{place.format(before)} → {place.format(suggestion.value)}  ")]
       + label(review.game, place, wording)
-      + [:words(merits(suggestion, entry, wording))]
+      + [:words(merits(suggestion, review.game.readings(place), wording))]
   })
 }
 
-fn merits(suggestion: Suggestion, entry: Entry, wording: Wording) -> Text {
+fn merits(suggestion: Suggestion, readings: Readings, wording: Wording) -> Text {
   range = suggestion.range
   var text = ""
   if range.only_value() is none {
@@ -128,7 +142,7 @@ fn merits(suggestion: Suggestion, entry: Entry, wording: Wording) -> Text {
     if wording == :full { text += " contradictions" }
   }
 
-  text + match suggestion.likeness(entry) {
+  text + match suggestion.likeness(readings) {
     :as_printed => "; as printed"
     :alike => "; the digits look alike"
     :unlike => ""
@@ -144,7 +158,7 @@ fn tally(review: Review, places: [Place], constant: Int) -> Tally {
     match review.figure(place) {
       :printed(value) | :corrected(_, value) => sum.known += value
       :deduced(value) => sum.known += value
-      :blank(_, _) => sum.has_blank = true
+      :blank(_, _) | :disputed(_, _) => sum.has_blank = true
     }
   }
 

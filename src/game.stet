@@ -1,6 +1,7 @@
-// A game as it was copied from the paper: who played, and the figures that could be read. Nothing
+// A game as it was copied from the papers: who played, and the figures that could be read. Nothing
 // that was deduced is ever stored here.
 import ./phrase { Phrase }
+import ./readings { Paper, Readings, max_papers, paper_a }
 
 // Three digits are more than any figure in a box score has.
 pub type Number = Int where 0 <= it <= 999
@@ -117,15 +118,17 @@ pub fn Place.parse(self, text: Str) -> Number? {
   }
 }
 
-// A figure that could be read. A correction stands beside the printed value, and never replaces it.
-pub data Entry { printed: Number, correction: Number? = none }
+// A figure that could be read. A correction stands beside the readings, and never replaces them.
+pub data Entry { readings: Readings, correction: Number? = none }
 
-pub fn Entry.value(self) -> Number { @correction else @printed }
+// A disputed figure has no value until it's settled.
+pub fn Entry.value(self) -> Number? { @correction else @readings.agreed() }
 
 pub type Innings = Size where it >= 1
 
 pub type Game {
-  pub title: Text = "",
+  // Each paper has a title, which is its date and name.
+  pub readonly titles: List<Text> = [""],
   visitors_name: Text = "",
   home_name: Text = "",
   pub readonly innings: Innings,
@@ -137,10 +140,18 @@ pub type Game {
   players_added: Int = 0,
 }
   claim every player in @players { Int(player.id) < @players_added }
-  claim every _, entry in @entries { entry.correction != entry.printed }
+  claim 1 <= @titles.size <= max_papers
+  claim every _, entry in @entries {
+    not entry.readings.is_empty() and entry.readings.are_within(@titles.size)
+  }
+
+  claim every _, entry in @entries {
+    entry.correction is none or entry.correction != entry.readings.agreed()
+  }
 
   // A method that's added later can't touch a figure, unless it's listed here.
   claim every method except [
+    set_readings,
     enter,
     erase,
     correct,
@@ -163,6 +174,17 @@ pub fn Game.new() -> Game {
 
   game
 }
+
+pub fn Game.paper_count(self) -> Size { @titles.size }
+
+// Adds an empty paper at the end.
+pub fn Game.add_paper(edit self) {
+  require @paper_count() < max_papers
+
+  @titles.push("")
+}
+
+pub fn Game.name_paper(edit self, paper: Paper, title: Str) { @titles[paper] = title }
 
 pub fn Game.team_name(self, side: Side) -> Str {
   match side {
@@ -234,7 +256,7 @@ pub fn Game.remove_player(edit self, id: PlayerId) -> Bool {
   player = @player(id)
   if @lineup(player.side, player.role).size == 1 { return false }
   @players.retain(other => other.id != id)
-  for stat in player.role.stats() { @erase(:player(id, stat)) }
+  for stat in player.role.stats() { @set_readings(:player(id, stat), Readings {}) }
   true
 }
 
@@ -256,15 +278,15 @@ pub fn Game.remove_inning(edit self) -> Bool {
 
   if @innings == 1 { return false }
   @innings -= 1
-  @erase(:inning(:visitors, @innings))
-  @erase(:inning(:home, @innings))
+  @set_readings(:inning(:visitors, @innings), Readings {})
+  @set_readings(:inning(:home, @innings), Readings {})
   if @entries.has(:inning(:home, @innings - 1)) { @home_skips_last_inning = false }
   true
 }
 
 pub fn Game.set_home_skips_last_inning(edit self, skips: Bool) {
   @home_skips_last_inning = skips
-  if skips { @erase(:inning(:home, @innings - 1)) }
+  if skips { @set_readings(:inning(:home, @innings - 1), Readings {}) }
 }
 
 // Lists every place on the form.
@@ -284,24 +306,57 @@ pub fn Game.places(self) -> List<Place> {
   places
 }
 
-// Records what the paper says, in place of any earlier reading and its correction.
-pub fn Game.enter(edit self, place: Place, printed: Number) { @entries[place] = Entry { printed } }
+pub fn Game.readings(self, place: Place) -> Readings {
+  @entries.get(place)?.readings else Readings {}
+}
 
-pub fn Game.erase(edit self, place: Place) { _ = @entries.swap_remove(place) }
+pub fn Game.reading(self, place: Place, paper: Paper) -> Number? {
+  @readings(place).by_paper[paper]
+}
 
-// Makes the checks use `value` for a figure. Its printed value takes the correction back.
+pub fn Game.correction(self, place: Place) -> Number? { (try @entries.get(place)).correction }
+
+pub fn Game.is_disputed(self, place: Place) -> Bool {
+  @entries.get(place) is some(entry) and entry.value() is none
+}
+
+// Replaces all of a figure's readings, and drops its correction.
+pub fn Game.set_readings(edit self, place: Place, readings: Readings) {
+  require readings.are_within(@paper_count())
+
+  if readings.is_empty() {
+    _ = @entries.swap_remove(place)
+  } else {
+    @entries[place] = Entry { readings }
+  }
+}
+
+// Records what a paper says, in place of its earlier reading and any correction.
+pub fn Game.enter(edit self, place: Place, printed: Number, paper: Paper = paper_a) {
+  @set_readings(place, @readings(place).replacing(paper, printed))
+}
+
+// If this paper lacks the figure then no reading changes, so a correction stays.
+pub fn Game.erase(edit self, place: Place, paper: Paper = paper_a) {
+  if @reading(place, paper) is none { return }
+  @set_readings(place, @readings(place).replacing(paper, none))
+}
+
+// Makes the checks use `value` for a figure. If that's what the papers agree on, it's no
+// correction.
 pub fn Game.correct(edit self, place: Place, value: Number) {
   require @entries.has(place)
   claim @entries[place].value() == value
 
   // Nothing that was printed is changed or lost, and no other figure is touched.
-  claim @entries[place].printed == (old @entries)[place].printed
+  claim @entries[place].readings == (old @entries)[place].readings
   claim every other: Place {
     if other != place { @entries.get(other) == (old @entries).get(other) }
   }
 
-  printed = @entries[place].printed
-  @entries[place] = Entry { printed, correction: if value == printed { none } else { value } }
+  readings = @entries[place].readings
+  correction = if value == readings.agreed() { none } else { value }
+  @entries[place] = Entry { readings, correction }
 }
 
 // Every figure but this one is the same in both games, both as printed and as corrected.
@@ -313,12 +368,21 @@ pub spec fn Game.differs_only_at(self, other: Game, place: Place?) -> Bool {
 
 pub spec fn Game.has_figures_of(self, other: Game) -> Bool { @differs_only_at(other, none) }
 
-// The value of a figure that could be read, after any correction.
-pub fn Game.value(self, place: Place) -> Int? { (try @entries.get(place)).value() }
+// The value of a figure that could be read, after any correction. A dispute has none.
+pub fn Game.value(self, place: Place) -> Int? {
+  // The checks get no number that any paper contradicts, unless it was accepted as a correction.
+  claim every paper: Paper {
+    if result is some(value) and @reading(place, paper) is some(reading) and reading != value {
+      @correction(place) is some(accepted) and accepted == value
+    }
+  }
 
-// The games have the same title, teams and innings.
+  Int(try (try @entries.get(place)).value())
+}
+
+// The games have the same papers, teams and innings.
 pub spec fn Game.has_heading_of(self, other: Game) -> Bool {
-  @title == other.title
+  @titles == other.titles
     and @visitors_name == other.visitors_name
     and @home_name == other.home_name
     and @innings == other.innings
@@ -371,7 +435,10 @@ pub fn Game.known_values(self) -> Map<Place, Int> {
   claim every place: Place { result.get(place) == @value(place) }
 
   var values = Map<Place, Int>()
-  for place, entry in @entries { values[place] = entry.value() }
+  for place, entry in @entries {
+    if entry.value() is some(value) { values[place] = value }
+  }
+
   values
 }
 

@@ -41,7 +41,8 @@ test "an x goes with its inning, rather than move back over a figure" {
   game.correct(:inning(:home, 7), 3)
   game.set_home_skips_last_inning(true)
   expect game.remove_inning() and game.innings_batted(:home) == 8
-  expect game.entries.get(:inning(:home, 7)) == Entry { printed: 8, correction: 3 }
+  expect game.entries.get(:inning(:home, 7))
+    == Entry { readings: Readings.only_in_a(8), correction: 3 }
 }
 
 test "a correction keeps the printed value, and can be taken back" {
@@ -50,9 +51,9 @@ test "a correction keeps the printed value, and can be taken back" {
   game.enter(place, 3)
   game.correct(place, 8)
   game.correct(place, 5)
-  expect game.entries[place] == Entry { printed: 3, correction: 5 }
+  expect game.entries[place] == Entry { readings: Readings.only_in_a(3), correction: 5 }
   game.correct(place, 3)
-  expect game.entries[place] == Entry { printed: 3 }
+  expect game.entries[place] == Entry { readings: Readings.only_in_a(3) }
 }
 
 test "a figure reads back as it's written" (value: Number) {
@@ -65,4 +66,20 @@ test "only innings pitched have thirds" {
   expect innings.parse("8.2") == 26 and innings.parse("0.1") == 1 and innings.parse("9.0") == 27
   expect innings.parse(each("8.3", "8.", ".", "8.1.1", "333.1", "")) is none
   expect Place.total(:home, :runs).parse(each("1.0", "1000", "-1", "9".repeat(30))) is none
+}
+
+test "a new or erased reading drops the correction, and leaves the other papers alone" {
+  var game = Game.new()
+  place = Place.total(:home, :runs)
+  game.add_paper()
+  game.enter(place, 8)
+  game.correct(place, 3)
+  game.erase(place, 1)
+  expect game.correction(place) == 3
+  game.enter(place, 3, 1)
+  expect game.is_disputed(place) and game.readings(place).values() == [8, 3]
+  game.correct(place, 3)
+  expect game.value(place) == 3
+  game.erase(place, 1)
+  expect game.entries[place] == Entry { readings: Readings.only_in_a(8) }
 }

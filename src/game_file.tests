@@ -1,17 +1,18 @@
 import sim
 import system { FakeDisk }
 import tasks
+import ./readings { paper_a }
 
 with Fs, Disk, FileInfo, FileControl = FakeDisk.new()
 
 fn titled(title: Str) -> Review {
   var game = Game.new()
   for _ in 0..8 { _ = game.remove_inning() }
-  game.title = title
+  game.name_paper(paper_a, title)
   Review.of(game)
 }
 
-fn saved_title() -> Text { open("game.json").1.title }
+fn saved_title() -> Text { open("game.json").1.titles[paper_a] }
 
 // Returns whether the game was saved.
 fn try_to_save(edit file: GameFile, title: Str) -> Bool {

@@ -3,46 +3,58 @@
 import extra/tui { Frame, Style }
 import ./app { App }
 import ./game { Place }
+import ./readings { Paper }
 import ./review { Review }
 import ./sheet { Cell, Section, Table }
 
 pub const deduced_style = Style { color: :cyan }
 pub const corrected_style = Style { color: :yellow }
+pub const disputed_style = Style { color: :magenta, bold: true }
 pub const suspect_style = Style { color: :red, bold: true }
 pub const blank_style = Style { dim: true }
 
 const name_width = 18
 
-// Every text ends in a mark or a space, so that the digits of a column line up.
-pub fn figure_text(review: Review, place: Place) -> tui.Run {
-  spec mark = if review.suspects.has(place) { "!" } else { " " }
+// A figure as it's shown on one paper. Every text ends in a mark or a space, so that the digits of
+// a column line up.
+pub fn figure_text(review: Review, place: Place, paper: Paper) -> tui.Run {
+  spec own = review.game.reading(place, paper)
+  spec lead = if own is some(printed) { place.format(printed) } else { "" }
+  spec mark = if review.suspects.has(place) { "!" } else { "" }
+  spec mark_or_space = if review.suspects.has(place) { "!" } else { " " }
   claim match review.figure(place) {
-    :printed(value) => result.text == "{place.format(value)}{mark}"
-    :corrected(printed, value) =>
-      result.text == "{place.format(printed)}→{place.format(value)}{mark}"
+    :printed(value) if own is none => result.text == "({place.format(value)}){mark}"
+    :printed(value) => result.text == "{place.format(value)}{mark_or_space}"
+    :corrected(_, value) if own == value => result.text == "{lead}✓{mark}"
+    :corrected(_, value) => result.text == "{lead}→{place.format(value)}{mark_or_space}"
+    :disputed(_, _) => result.text == "{lead}?"
     :deduced(value) => result.text == "[{place.format(value)}]"
     :blank(low, high) => result.text == range_text(place, low, high)
   }
 
-  // Whatever the marks are, what came from the paper never looks deduced, and a deduction never
-  // starts as a printed figure does.
-  claim if review.game.entries.has(place) { result.text.get(0) is some('0'..='9' | '.') }
-  claim if review.figure(place) is :deduced(_) { result.text.get(0) is not some('0'..='9' | '.') }
+  // Whatever the marks are, what came from this paper never looks deduced, and neither a deduction
+  // nor another paper's figure starts as one of its own does.
+  claim if own is not none { result.text.get(0) is some('0'..='9' | '.') }
+  claim if review.figure(place) is :deduced(_) or (own is none and review.game.entries.has(place)) {
+    result.text.get(0) is not some('0'..='9' | '.')
+  }
 
-  run = match review.figure(place) {
-    :printed(value) => tui.Run { text: place.format(value) }
-    :corrected(printed, value) => tui.Run {
-      text: "{place.format(printed)}→{place.format(value)}",
-      style: corrected_style,
-    }
+  reading = review.game.reading(place, paper)
+  digits = if reading is some(printed) { place.format(printed) } else { "" }
+  (text, padding, style) = match review.figure(place) {
+    :printed(value) if reading is none => ("({place.format(value)})", "", Style {})
+    :printed(_) => (digits, " ", Style {})
+    :corrected(_, value) if reading == value => ("{digits}✓", "", corrected_style)
+    :corrected(_, value) => ("{digits}→{place.format(value)}", " ", corrected_style)
+    :disputed(_, _) => return tui.Run { text: "{digits}?", style: disputed_style }
     :deduced(value) => return tui.Run { text: "[{place.format(value)}]", style: deduced_style }
     :blank(low, high) => return tui.Run { text: range_text(place, low, high), style: blank_style }
   }
 
   if review.suspects.has(place) {
-    tui.Run { text: "{run.text}!", style: suspect_style }
+    tui.Run { text: "{text}!", style: suspect_style }
   } else {
-    tui.Run { ..run, text: "{run.text} " }
+    tui.Run { text: "{text}{padding}", style }
   }
 }
 
@@ -51,14 +63,14 @@ fn range_text(place: Place, low: Int, high: Int?) -> Text {
   if low == 0 { "· " } else { "{place.format(low)}+" }
 }
 
-fn cell_text(review: Review, cell: Cell) -> tui.Run {
+fn cell_text(review: Review, cell: Cell, paper: Paper) -> tui.Run {
   game = review.game
   match cell {
-    :name(:title) => tui.Run { text: game.title }
+    :name(:title(titled)) => tui.Run { text: game.titles[titled] }
     :name(:team(side)) => name_text(game.team_name(side), game.team_label(side))
     :name(:player(id)) => name_text(game.player(id).name, game.player(id).role.name)
     :totals => tui.Run { text: "Totals", style: Style { bold: true } }
-    :figure(place) => figure_text(review, place)
+    :figure(place) => figure_text(review, place, paper)
     :unbatted => tui.Run { text: "x " }
   }
 }
@@ -102,7 +114,7 @@ fn table_text(app: App, table: Table) -> List<List<tui.Run>> {
       if cell == selected and not app.typed.is_empty() {
         tui.Run { text: "{app.typed.last_bytes(5)}_" }
       } else {
-        cell_text(app.review, cell)
+        cell_text(app.review, cell, app.paper)
       }
     }))
 }

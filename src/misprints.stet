@@ -3,6 +3,7 @@ import ./checks { Check, Values, value_at }
 import ./evidence { all_hold, holds, solves }
 import ./game { Entry, Number, Place }
 import ./narrowing { Contradiction, Range, Ranges, all_allow, narrow }
+import ./readings { Readings }
 
 pub data Suggestion {
   place: Place,
@@ -193,7 +194,9 @@ pub fn suggest(
     prove suggestion.mends.size == contradictions.size
   }
 
-  likely.sorted_by(suggestion => unlikeliness(suggestion, entries[suggestion.place]))
+  likely.sorted_by(suggestion => {
+    unlikeliness(suggestion, known[suggestion.place], entries[suggestion.place].readings)
+  })
 }
 
 fn correction_of(
@@ -271,21 +274,23 @@ fn explains_more(one: Suggestion, other: Suggestion) -> Bool {
   one.mends.size > other.mends.size and other.mends.all(mended => one.mends.has(mended))
 }
 
-fn unlikeliness(suggestion: Suggestion, entry: Entry) -> (Int, Bool, Int, Int) {
+fn unlikeliness(suggestion: Suggestion, before: Int, readings: Readings) -> (Int, Bool, Int, Int) {
   (
     -suggestion.mends.size,
     suggestion.range.only_value() is none,
-    Int(suggestion.likeness(entry)),
-    (suggestion.value - entry.value()).abs(),
+    Int(suggestion.likeness(readings)),
+    (suggestion.value - before).abs(),
   )
 }
 
-// How a suggested value compares with what the paper printed, the likeliest first.
+// How a suggested value compares with what any paper printed, the likeliest first.
 pub type Likeness = as_printed | alike | unlike
 
-pub fn Suggestion.likeness(self, entry: Entry) -> Likeness {
-  if @value == entry.printed { return :as_printed }
-  if look_alike(@place.format(@value), @place.format(entry.printed)) { :alike } else { :unlike }
+pub fn Suggestion.likeness(self, readings: Readings) -> Likeness {
+  printed = readings.values()
+  if printed.has(@value) { return :as_printed }
+  digits = @place.format(@value)
+  if printed.any(reading => look_alike(digits, @place.format(reading))) { :alike } else { :unlike }
 }
 
 // The digits that blur into each other in worn type.

@@ -1,5 +1,5 @@
 import random
-import ./ballpark { played_game, scribbled, smudged }
+import ./ballpark { played_game, printed_at, scribbled, smudged }
 import ./checks { checks_for }
 import ./details
 import ./game { Game, Stat }
@@ -30,7 +30,7 @@ test "a game that was printed right has no contradictions" (seed: u64) {
 test "a total that disagrees with everything is the only suggestion" {
   var game = played_game(1)
   total = Place.total(:visitors, :runs)
-  runs = game.entries[total].printed
+  runs = printed_at(game, total)
   game.enter(total, runs + 1)
   expect changes(game) == [(total, runs)]
 }
@@ -91,7 +91,7 @@ test "a lone misprint is among the suggestions, and any of them mends the game" 
 
   suggestions = suggestions_for(game)
   found = suggestions.first_where(suggestion => suggestion.place == place) else panic("it's missed")
-  truth = played.entries[place].printed
+  truth = printed_at(played, place)
   expect found.range.low <= truth <= (found.range.high else truth)
   for suggestion in suggestions {
     var mended = copy game
@@ -120,23 +120,24 @@ test "suggestions are described and ordered by what was printed, however it was 
   // The checks see the same values in both games, but in one they're mostly corrections.
   uncorrected = scribbled(seed)
   var rng = random.new(seed), game = copy uncorrected
-  for place, entry in uncorrected.entries {
+  for place, _ in uncorrected.entries {
     game.enter(place, rng.below(10))
-    game.correct(place, entry.printed)
+    game.correct(place, printed_at(uncorrected, place))
   }
 
   expect Set.of(changes(game)) == Set.of(changes(uncorrected))
   review = Review.of(game)
   var ranks = List<(Int, Bool, Bool, Bool, Int)>()
   for suggestion in review.suggestions {
-    (place, value, entry) = (suggestion.place, suggestion.value, game.entries[suggestion.place])
-    is_printed = value == entry.printed
-    is_alike = misreadings(place.format(entry.printed)).has(place.format(value))
+    (place, value, printed) =
+      (suggestion.place, suggestion.value, printed_at(game, suggestion.place))
+    is_printed = value == printed
+    is_alike = misreadings(place.format(printed)).has(place.format(value))
     text = details.suggestion_text(review, suggestion, 80)
     expect text.contains("as printed") == is_printed and text.contains("look alike") == is_alike
 
     has_range = suggestion.range.high != suggestion.range.low
-    change = (value - entry.value()).abs()
+    change = (value - printed_at(uncorrected, place)).abs()
     ranks.push((-suggestion.mends.size, has_range, not is_printed, not is_alike, change))
   }
 

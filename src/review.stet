@@ -2,7 +2,7 @@
 // their figures from here.
 import ./checks { Check, Values, checks_for, value_at }
 import ./evidence { all_hold, meets, solves, solves_without }
-import ./game { Entry, Game, Number, Place }
+import ./game { Game, Number, Place }
 import ./misprints {
   Suggestion, figures_in, find_contradictions, is_in_contradiction, is_lone_misprint, share_a_check,
   suggest,
@@ -10,10 +10,12 @@ import ./misprints {
 import ./narrowing { Contradiction, Narrowing, Ranges, all_allow, narrow }
 import ./scoring
 
-// A figure and its origin.
+// A figure and its origin. A dispute that's been settled is corrected, and has no one printed
+// value.
 pub type Figure =
   | printed(Number)
-  | corrected(printed: Number, value: Number)
+  | corrected(printed: Number?, value: Number)
+  | disputed(low: Int, high: Int?)
   | deduced(Int)
   | blank(low: Int, high: Int?)
 
@@ -249,10 +251,13 @@ fn blamed(known: Values, contradictions: [Contradiction], suggestions: [Suggesti
 }
 
 pub fn Review.figure(self, place: Place) -> Figure {
-  // What was read from the paper is never shown as deduced, nor the other way round.
+  // What was read from a paper is never shown as deduced, nor the other way round.
   claim match result {
-    :printed(printed) => @game.entries.get(place) == Entry { printed }
-    :corrected(printed, value) => @game.entries.get(place) == Entry { printed, correction: value }
+    :printed(printed) =>
+      @game.readings(place).agreed() == printed and @game.correction(place) is none
+    :corrected(printed, value) =>
+      @game.readings(place).agreed() == printed and @game.correction(place) == value
+    :disputed(_, _) => @game.is_disputed(place)
     :deduced(_) | :blank(_, _) => not @game.entries.has(place)
   }
 
@@ -267,7 +272,7 @@ pub fn Review.figure(self, place: Place) -> Figure {
       value = value_at(values, place)
       match result {
         :deduced(only) => value == only
-        :blank(low, high) => low <= value <= (high else value)
+        :blank(low, high) | :disputed(low, high) => low <= value <= (high else value)
         :printed(shown) | :corrected(_, shown) => value == shown or @suspects.has(place)
       }
     }
@@ -279,15 +284,17 @@ pub fn Review.figure(self, place: Place) -> Figure {
       value = value_at(suggestion.example, place)
       match result {
         :deduced(only) => value == only
-        :blank(low, high) => low <= value <= (high else value)
+        :blank(low, high) | :disputed(low, high) => low <= value <= (high else value)
         :printed(_) | :corrected(_, _) => true
       }
     }
   }
 
   if @game.entries.get(place) is some(entry) {
-    value = entry.correction else return :printed(entry.printed)
-    return :corrected(entry.printed, value)
+    printed = entry.readings.agreed()
+    if entry.correction is some(value) { return :corrected(printed, value) }
+    if printed is some(value) { return :printed(value) }
+    return :disputed(@ranges[place].low, @ranges[place].high)
   }
 
   range = @ranges[place]

@@ -1,5 +1,5 @@
 import random
-import ./ballpark { blank_form, played_game, scribbled, smudged }
+import ./ballpark { blank_form, played_game, printed_at, scribbled, smudged, with_more_papers }
 import ./phrase { in_full }
 
 const eighth = Place.inning(:visitors, 7)
@@ -45,7 +45,7 @@ test "any one figure that a sum holds is recovered" {
   place = each(played.places())
   var game = copy played
   game.erase(place)
-  truth = played.entries[place].printed
+  truth = printed_at(played, place)
   if place is :player(_, :earned_runs) {
     expect allows(Review.of(game).figure(place), truth)
   } else {
@@ -56,7 +56,7 @@ test "any one figure that a sum holds is recovered" {
 fn allows(figure: Figure, truth: Int) -> Bool {
   match figure {
     :deduced(value) => value == truth
-    :blank(low, high) => low <= truth <= (high else truth)
+    :blank(low, high) | :disputed(low, high) => low <= truth <= (high else truth)
     :printed(_) | :corrected(_, _) => true
   }
 }
@@ -65,12 +65,16 @@ test "neither smudges nor a misprint that shows make the form rule out what happ
   played = played_game(seed)
   var rng = random.new(seed), game = smudged(played, seed, 0.5 * rng.float())
   var review = Review.of(game)
-  for place, entry in played.entries { expect allows(review.figure(place), entry.printed) }
+  for place in played.places() {
+    expect allows(review.figure(place), printed_at(played, place))
+  }
 
   game.enter(rng.sample(game.places(), 1)[0], rng.below(10))
   review = Review.of(game)
   if review.contradictions.is_empty() { return }
-  for place, entry in played.entries { expect allows(review.figure(place), entry.printed) }
+  for place in played.places() {
+    expect allows(review.figure(place), printed_at(played, place))
+  }
 }
 
 test "however many misprints there are, each contradiction has a suspect" (seed: u64) {
@@ -155,7 +159,7 @@ fn shown_limits(review: Review, checks: [Check]) -> List<Check> {
   for place in Set.of(checks.flat_map(check => check.places())) {
     (low, high) = match review.figure(place) {
       :deduced(value) => (value, some(value))
-      :blank(least, most) => (least, most)
+      :blank(least, most) | :disputed(least, most) => (least, most)
       :printed(_) | :corrected(_, _) => continue
     }
 
@@ -242,4 +246,39 @@ test "a batter with more hits than at-bats doesn't hide a misprint in the strike
   review = Review.of(game)
   expect review.figure(:player(batters[0].id, :strikeouts)) is :blank(0, _)
   expect review.suggestions.any(each => each.place == total and each.value == 0)
+}
+
+test "a dispute is never filled, and isn't a contradiction" {
+  var game = with_smudged_inning(9)
+  game.add_paper()
+  game.enter(eighth, 7)
+  game.enter(eighth, each(1, 4), 1)
+  review = Review.of(game)
+  expect review.figure(eighth) == :disputed(1, 1) and review.contradictions.is_empty()
+}
+
+test "the checks make of a dispute just what they make of a blank" (seed: u64) {
+  first = each(scribbled(seed), smudged(played_game(seed), seed, 0.2))
+  game = with_more_papers(first, seed)
+
+  // One paper, which has only the figures that are agreed.
+  var merged = copy first, disputes = Set<Place>()
+  for place, entry in game.entries {
+    if Set.of(entry.readings.values()).keys() is [agreed] {
+      merged.enter(place, agreed)
+    } else {
+      merged.erase(place)
+      disputes.add(place)
+    }
+  }
+
+  (review, plain) = (Review.of(game), Review.of(merged))
+  expect review.contradictions == plain.contradictions and review.suspects == plain.suspects
+  for place in game.places() {
+    expect review.figure(place) == match plain.figure(place) {
+      :deduced(value) if disputes.has(place) => :disputed(value, value)
+      :blank(low, high) if disputes.has(place) => :disputed(low, high)
+      else => plain.figure(place)
+    }
+  }
 }

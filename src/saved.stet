@@ -9,6 +9,7 @@ import ./game {
   line_score_stats, summary_stats,
 }
 import ./phrase { in_full }
+import ./readings { Readings, paper_a }
 import ./review { Review }
 
 type SavedFigure = printed(Printed) | corrected(Corrected) | deduced(Deduced) | blank(Blank)
@@ -52,7 +53,8 @@ fn SavedFigure.of(review: Review, place: Place) -> SavedFigure {
 
   match review.figure(place) {
     :printed(value) => :printed(Printed { value })
-    :corrected(printed, value) => :corrected(Corrected { value, printed })
+    :corrected(some(printed), value) => :corrected(Corrected { value, printed })
+    :corrected(none, _) | :disputed(_, _) => panic("the form has no way to add a paper yet")
     :deduced(value) => :deduced(Deduced {
       value,
       forced_by: review.reasons(place).map(check => in_full(check.title)),
@@ -65,9 +67,9 @@ fn SavedFigure.of(review: Review, place: Place) -> SavedFigure {
 
 fn SavedFigure.entry(self) -> Entry? {
   match self {
-    :printed(figure) => Entry { printed: figure.value }
+    :printed(figure) => Entry { readings: Readings.only_in_a(figure.value) }
     :corrected(figure) => Entry {
-      printed: figure.printed,
+      readings: Readings.only_in_a(figure.printed),
       correction: if figure.value == figure.printed { none } else { figure.value },
     }
     :deduced(_) | :blank(_) => none
@@ -108,7 +110,7 @@ fn saved_game(review: Review) -> SavedGame {
   claim result.records(review.game) and result.fits_form()
 
   SavedGame {
-    title: review.game.title,
+    title: review.game.titles[paper_a],
     visitors: saved_team(review, :visitors),
     home: saved_team(review, :home),
   }
@@ -190,7 +192,7 @@ fn load_game(saved: SavedGame) -> Game {
   }
 
   var game = Game.without_players(innings)
-  game.title = saved.title
+  game.name_paper(paper_a, saved.title)
   game.set_home_skips_last_inning(skipped == 1)
   load_team(edit game, :visitors, saved.visitors)
   spec with_visitors = game
@@ -206,7 +208,7 @@ fn load_team(edit game: Game, side: Side, team: SavedTeam) {
   claim succeeds == team.fits_form()
   claim if succeeds { team.records(game, side) }
   claim if succeeds {
-    game.title == old game.title and has_team_of(game, old game, side.opponent())
+    game.titles == old game.titles and has_team_of(game, old game, side.opponent())
   }
 
   game.name_team(side, team.name)
@@ -295,7 +297,7 @@ fn load_figure(edit game: Game, place: Place, figure: SavedFigure?) {
   claim stands_for(figure, game, place)
   claim game.differs_only_at(old game, place) and game.has_form_of(old game)
 
-  entry = figure?.entry() else return game.erase(place)
-  game.enter(place, entry.printed)
-  game.correct(place, entry.value())
+  entry = figure?.entry() else return game.set_readings(place, Readings {})
+  game.set_readings(place, entry.readings)
+  if entry.correction is some(value) { game.correct(place, value) }
 }

@@ -11,7 +11,7 @@ fn encoded(game: Game) -> Text { encode(Review.of(game)) }
 
 test "a game comes back as it was saved" (seed: u64, title: Text, team: Text, player: Text) {
   var rng = random.new(seed), game = smudged(played_game(seed), seed, 0.3)
-  game.title = title
+  game.name_paper(paper_a, title)
   game.name_team(:home, team)
   game.name_player(game.insert_player(:visitors, :batter, 0), player)
   for place in rng.sample(game.entries.keys(), 2) { game.correct(place, rng.below(9)) }
@@ -19,7 +19,7 @@ test "a game comes back as it was saved" (seed: u64, title: Text, team: Text, pl
   text = encoded(game)
   loaded = decode(text)
   expect contents(loaded) == contents(game)
-  expect loaded.title == title and loaded.team_name(:home) == team
+  expect loaded.titles == [title] and loaded.team_name(:home) == team
   expect loaded.lineup(:visitors, :batter)[0].name == player
   expect encoded(loaded) == text
 }
@@ -97,5 +97,6 @@ test "a figure that's left out is blank, and a correction to the printed value i
   edited = encoded(short_game())
     .replace(`"corrected","value":3`, `"corrected","value":8`)
     .replace(`"runs":{"origin":"printed","value":6},`, "")
-  expect decode(edited).entries.values() == [Entry { printed: 1 }, Entry { printed: 8 }]
+  expect decode(edited).entries.values()
+    == [Entry { readings: Readings.only_in_a(1) }, Entry { readings: Readings.only_in_a(8) }]
 }

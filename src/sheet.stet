@@ -2,6 +2,7 @@
 import ./game {
   Game, Place, PlayerId, Role, Side, Stat, batting_stats, line_score_stats, summary_stats,
 }
+import ./readings { Paper }
 
 pub type Section =
   | line_score
@@ -20,11 +21,11 @@ pub table Section.players(self) -> (Side, Role)? {
 }
 
 // Something that the user can name.
-pub type Name = title | team(Side) | player(PlayerId)
+pub type Name = title(Paper) | team(Side) | player(PlayerId)
 
 pub fn Name.text(self, game: Game) -> Text {
   match self {
-    :title => game.title
+    :title(paper) => game.titles[paper]
     :team(side) => game.team_name(side)
     :player(id) => game.player(id).name
   }

@@ -82,7 +82,10 @@ fn details_pane(app: App) {
 
 fn name_input(edit app: App, name: Name) {
   ui.row(gap: 1, () => {
-    ui.label(if name == :title { "Date and paper:" } else { "Name:" }, style: Style { bold: true })
+    ui.label(if name is :title(_) { "Date and paper:" } else { "Name:" }, style: Style {
+      bold: true,
+    })
+
     if ui.text_input("name", edit app.draft) { app.finish_naming() }
   })
 
@@ -93,9 +96,13 @@ fn name_input(edit app: App, name: Name) {
 fn header(app: App) {
   review = app.review
   figures = review.game.places().map(place => review.figure(place))
-  title = if review.game.title.is_blank() { "Old Box Score Proof" } else { review.game.title }
+  title = review.game.titles[app.paper]
   ui.row(gap: 2, () => {
-    ui.label(title, style: Style { bold: true }, width: :fill)
+    ui.label(
+      if title.is_blank() { "Old Box Score Proof" } else { title },
+      style: Style { bold: true },
+      width: :fill,
+    )
     ui.label("{figures.count(figure => figure is :deduced(_))} deduced", style: grid.deduced_style)
     ui.label("{figures.count(figure => figure is :blank(_, _))} blank")
     if not review.contradictions.is_empty() {
@@ -179,7 +186,7 @@ fn press(edit app: App, key: tui.Key, mods: tui.Mods) -> Bool {
   // A printed value only goes if it's typed over or erased, or by x, d or u.
   spec before = old app
   claim every place: Place {
-    app.review.game.entries.get(place)?.printed == before.review.game.entries.get(place)?.printed
+    app.review.game.readings(place) == before.review.game.readings(place)
       or (before.place() == place and (not before.typed.is_empty() or key is :backspace | :delete))
       or (key == :char('x') and place == last_half_inning(before.review.game))
       or key is :char('d' | 'u')
@@ -219,7 +226,7 @@ fn press(edit app: App, key: tui.Key, mods: tui.Mods) -> Bool {
 fn run(edit app: App, command: Command) {
   spec before = (old app).review.game
   claim every place: Place {
-    app.review.game.entries.get(place)?.printed == before.entries.get(place)?.printed
+    app.review.game.readings(place) == before.readings(place)
       or (command == :mark_unbatted and place == last_half_inning(before))
       or command is :delete | :undo
   }
@@ -228,7 +235,7 @@ fn run(edit app: App, command: Command) {
     :mark_unbatted => app.mark_unbatted()
     :insert => app.insert()
     :delete => app.delete()
-    :name_game => app.start_naming(:title)
+    :name_game => app.start_naming(:title(app.paper))
     :next_suspect => app.next_suspect()
     :correct => app.open_suggestions()
     :restore => app.restore_printed()

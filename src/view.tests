@@ -1,7 +1,8 @@
 // A Session runs the view with no terminal.
 import random
-import ./ballpark { played_game, scribbled, smudged }
+import ./ballpark { played_game, printed_at, scribbled, smudged }
 import ./game { Entry, Game, Number, Role, Side, Stat }
+import ./readings { Readings, paper_a }
 import ./review { Review }
 import ./saved
 import ./sheet { Cursor, figure_cells }
@@ -69,7 +70,7 @@ test "every figure can be reached and read" {
   for _ in 0..250 {
     desk.type_keys(" ")
     if desk.app.cell() is :figure(place) {
-      expect desk.selected() == place.format(game.entries[place].printed)
+      expect desk.selected() == place.format(printed_at(game, place))
     }
   }
 }
@@ -249,7 +250,7 @@ fn Desk.act(edit self, action: Action, edit rng: random.Rng, edit figures: Map<P
     :retype => {
       printed = Number(rng.below(7))
       @type_keys("{place.format(printed)} ")
-      figures[place] = Entry { printed }
+      figures[place] = Entry { readings: Readings.only_in_a(printed) }
     }
     :erase => {
       @type_keys("\x7f")
@@ -263,7 +264,11 @@ fn Desk.act(edit self, action: Action, edit rng: random.Rng, edit figures: Map<P
       expect @shows("→ {chosen.place.format(chosen.value)} ")
       @type_keys("\r")
       edit entry = figures[chosen.place]
-      entry.correction = if chosen.value == entry.printed { none } else { chosen.value }
+      entry.correction = if chosen.value == entry.readings.by_paper[paper_a] {
+        none
+      } else {
+        chosen.value
+      }
     }
     :restore => {
       @type_keys("r")
@@ -308,7 +313,7 @@ fn marked(review: Review, place: Place) -> Text {
   if review.game.entries.get(place) is some(entry) {
     correction = entry.correction.map(value => "→{place.format(value)}") else ""
     suspicion = if review.suspects.has(place) { "!" } else { "" }
-    return "{place.format(entry.printed)}{correction}{suspicion}"
+    return "{place.format(printed_at(review.game, place))}{correction}{suspicion}"
   }
 
   match review.figure(place) {
@@ -316,7 +321,7 @@ fn marked(review: Review, place: Place) -> Text {
     :blank(0, none) => "·"
     :blank(low, none) => "{place.format(low)}+"
     :blank(low, some(high)) => "{place.format(low)}-{place.format(high)}"
-    :printed(_) | :corrected(_, _) => panic("nothing was entered there")
+    :printed(_) | :corrected(_, _) | :disputed(_, _) => panic("nothing was entered there")
   }
 }
 
@@ -426,7 +431,7 @@ test "no keys cause a panic among misprints and odd names, and the game can then
   set_time_limit(120s)
   var rng = random.new(seed), game = scribbled(seed)
   names = odd_names + [name]
-  game.title = rng.sample(names, 1)[0]
+  game.name_paper(paper_a, rng.sample(names, 1)[0])
   for side in Side.all { game.name_team(side, rng.sample(names, 1)[0]) }
   for player in copy game.players { game.name_player(player.id, rng.sample(names, 1)[0]) }
 
@@ -477,7 +482,7 @@ test "a figure is entered just as it was typed, or else refused, whatever strays
 
   desk.type_keys(" ")
   if place.parse(text) is some(printed) {
-    expect desk.app.review.game.entries[place] == Entry { printed }
+    expect desk.app.review.game.entries[place] == Entry { readings: Readings.only_in_a(printed) }
   } else {
     expect desk.app.review.game == before and desk.shows("{text} isn't")
     desk.type_keys("\x7f".repeat(text.char_count()))
@@ -531,7 +536,7 @@ test "a name that begins with any letter changes only that name, and can be undo
   match name {
     :team(side) => expected.name_team(side, text)
     :player(id) => expected.name_player(id, text)
-    :title => panic("the title has no cell")
+    :title(_) => panic("the title has no cell")
   }
 
   expect desk.app.review.game == expected and not desk.session.has_quit()
@@ -654,7 +659,7 @@ test "a paste is refused in the middle of a figure, and taken in a name that's b
   expect desk.shows("The paste was refused.")
   desk.type_keys(" ")
   expect desk.app.review.game.entries
-    == Map.of_pairs([(Place.inning(:visitors, 0), Entry { printed: 1 })])
+    == Map.of_pairs([(Place.inning(:visitors, 0), Entry { readings: Readings.only_in_a(1) })])
   expect desk.app.review.game.innings == 9
 
   desk.type_keys("{left}{left}\r")

@@ -44,7 +44,7 @@ spec fn SavedTeam.records(self, game: Game, side: Side) -> Bool {
 
 // Every name and every figure of the game is in its own place.
 spec fn SavedGame.records(self, game: Game) -> Bool {
-  @title == game.title and @visitors.records(game, :visitors) and @home.records(game, :home)
+  game.titles == [@title] and @visitors.records(game, :visitors) and @home.records(game, :home)
 }
 
 spec fn SavedTeam.fits_form(self) -> Bool {
