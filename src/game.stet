@@ -128,7 +128,7 @@ pub type Innings = Size where it >= 1
 
 pub type Game {
   // Each paper has a title, which is its date and name.
-  pub readonly titles: List<Text> = [""],
+  pub readonly titles: List<Text>,
   visitors_name: Text = "",
   home_name: Text = "",
   pub readonly innings: Innings,
@@ -162,7 +162,11 @@ pub type Game {
 
 pub Game is Equal
 
-pub fn Game.without_players(innings: Innings) -> Game { Game { innings } }
+pub fn Game.without_players(innings: Innings, take titles: List<Text> = [""]) -> Game {
+  require 1 <= titles.size <= max_papers
+
+  Game { titles, innings }
+}
 
 // A blank form for nine innings, with nine batters and a pitcher on each side.
 pub fn Game.new() -> Game {

@@ -13,7 +13,7 @@ pub fn letter(paper: Paper) -> Str { "ABCD"[paper..=paper] }
 // A paper that lacks the figure has none.
 pub data Readings { by_paper: [Number?; max_papers] = [none, none, none, none] }
 
-pub fn Readings.only_in_a(printed: Number) -> Readings {
+pub fn Readings.only_in_a(printed: Number?) -> Readings {
   Readings { by_paper: [printed, none, none, none] }
 }
 

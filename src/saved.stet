@@ -12,9 +12,29 @@ import ./phrase { in_full }
 import ./readings { Readings, paper_a }
 import ./review { Review }
 
-type SavedFigure = printed(Printed) | corrected(Corrected) | deduced(Deduced) | blank(Blank)
-data Printed { value: Number }
-data Corrected { value: Number, printed: Number }
+// Something for each paper that has it, under that paper's letter. A game with just one paper is
+// saved without any of these.
+data Lettered<T> { a: T?, b: T?, c: T?, d: T? }
+
+Lettered<T: Json> is Json {
+  a as "A"
+  b as "B"
+  c as "C"
+  d as "D"
+}
+
+type SavedFigure =
+  | printed(Printed)
+  | corrected(Corrected)
+  | deduced(Deduced)
+  | blank(Blank)
+  | disputed(Disputed)
+
+data Printed { value: Number, readings: Lettered<Number>? }
+
+// `printed` is left out if the papers differ.
+data Corrected { value: Number, printed: Number?, readings: Lettered<Number>? }
+data Disputed { readings: Lettered<Number> }
 data Deduced { value: Int, forced_by: List<Text>, relies_on_correction: Bool }
 data Blank { at_least: Int, at_most: Int?, relies_on_correction: Bool }
 
@@ -36,7 +56,7 @@ data SavedTeam {
   summary: Figures,
 }
 
-data SavedGame { title: Text, visitors: SavedTeam, home: SavedTeam }
+data SavedGame { title: Text?, papers: Lettered<Text>?, visitors: SavedTeam, home: SavedTeam }
 
 SavedGame is Json { is_saved = true }
 
@@ -48,13 +68,19 @@ fn SavedFigure.of(review: Review, place: Place) -> SavedFigure {
   claim match result {
     :deduced(deduced) => review.figure(place) == :deduced(deduced.value)
     :blank(blank) => review.figure(place) == :blank(blank.at_least, blank.at_most)
-    :printed(_) | :corrected(_) => true
+    :disputed(_) => review.game.is_disputed(place)
+    :printed(_) | :corrected(_) => not review.game.is_disputed(place)
   }
 
+  claim result.fits(review.game.paper_count())
+
+  [a, b, c, d] = review.game.readings(place).by_paper
+  lettered = Lettered<Number> { a, b, c, d }
+  readings = if review.game.paper_count() > 1 { lettered } else { none }
   match review.figure(place) {
-    :printed(value) => :printed(Printed { value })
-    :corrected(some(printed), value) => :corrected(Corrected { value, printed })
-    :corrected(none, _) | :disputed(_, _) => panic("the form has no way to add a paper yet")
+    :printed(value) => :printed(Printed { value, readings })
+    :corrected(printed, value) => :corrected(Corrected { value, printed, readings })
+    :disputed(_, _) => :disputed(Disputed { readings: lettered })
     :deduced(value) => :deduced(Deduced {
       value,
       forced_by: review.reasons(place).map(check => in_full(check.title)),
@@ -65,14 +91,54 @@ fn SavedFigure.of(review: Review, place: Place) -> SavedFigure {
   }
 }
 
-fn SavedFigure.entry(self) -> Entry? {
+fn SavedFigure.readings(self) -> Readings {
   match self {
-    :printed(figure) => Entry { readings: Readings.only_in_a(figure.value) }
-    :corrected(figure) => Entry {
-      readings: Readings.only_in_a(figure.printed),
-      correction: if figure.value == figure.printed { none } else { figure.value },
-    }
-    :deduced(_) | :blank(_) => none
+    :printed(figure) => readings_from(figure.readings, figure.value)
+    :corrected(figure) => readings_from(figure.readings, figure.printed)
+    :disputed(figure) => readings_from(figure.readings, none)
+    :deduced(_) | :blank(_) => Readings {}
+  }
+}
+
+// With no letters, what was printed is the only paper's.
+fn readings_from(lettered: Lettered<Number>?, printed: Number?) -> Readings {
+  papers = lettered else return Readings.only_in_a(printed)
+  Readings { by_paper: [papers.a, papers.b, papers.c, papers.d] }
+}
+
+// Each reading is from one of the game's papers, and together they bear out the figure's origin.
+fn SavedFigure.fits(self, papers: Size) -> Bool {
+  readings = @readings()
+  readings.are_within(papers) and match self {
+    :printed(figure) =>
+      readings.agreed() == figure.value and (papers == 1 or figure.readings is not none)
+    :corrected(figure) => not readings.is_empty()
+      and readings.agreed() == figure.printed
+      and (papers == 1 or figure.readings is not none)
+    :disputed(_) => not readings.is_empty() and readings.agreed() is none
+    :deduced(_) | :blank(_) => true
+  }
+}
+
+fn SavedFigure.entry(self) -> Entry? {
+  readings = @readings()
+  if readings.is_empty() { return none }
+  if self is :corrected(figure) and figure.value != readings.agreed() {
+    Entry { readings, correction: figure.value }
+  } else {
+    Entry { readings }
+  }
+}
+
+// Returns none unless there's one title, or else the papers are lettered from A with no gap.
+fn SavedGame.titles(self) -> List<Text>? {
+  papers = @papers else return [try @title]
+  if @title is not none { return none }
+  match (papers.a, papers.b, papers.c, papers.d) {
+    (some(a), some(b), none, none) => [a, b]
+    (some(a), some(b), some(c), none) => [a, b, c]
+    (some(a), some(b), some(c), some(d)) => [a, b, c, d]
+    else => none
   }
 }
 
@@ -109,15 +175,24 @@ pub fn encode(review: Review) -> Text { json.encode(saved_game(review)) }
 fn saved_game(review: Review) -> SavedGame {
   claim result.records(review.game) and result.fits_form()
 
+  titles = review.game.titles
+  lettered = Lettered<Text> {
+    a: titles.get(0),
+    b: titles.get(1),
+    c: titles.get(2),
+    d: titles.get(3),
+  }
+
   SavedGame {
-    title: review.game.titles[paper_a],
+    title: if titles.size == 1 { titles[paper_a] } else { none },
+    papers: if titles.size == 1 { none } else { lettered },
     visitors: saved_team(review, :visitors),
     home: saved_team(review, :home),
   }
 }
 
 fn saved_team(review: Review, side: Side) -> SavedTeam {
-  claim result.records(review.game, side) and result.fits_form()
+  claim result.records(review.game, side) and result.fits_form(review.game.paper_count())
 
   SavedTeam {
     name: review.game.team_name(side),
@@ -132,6 +207,7 @@ fn saved_team(review: Review, side: Side) -> SavedTeam {
 
 fn saved_innings(review: Review, side: Side) -> List<SavedFigure> {
   claim result.size == review.game.innings_batted(side) and is_innings_of(result, review.game, side)
+  claim innings_fit(result, review.game.paper_count())
 
   List.filled_by(
     review.game.innings_batted(side),
@@ -141,7 +217,9 @@ fn saved_innings(review: Review, side: Side) -> List<SavedFigure> {
 
 fn saved_lineup(review: Review, side: Side, role: Role) -> List<SavedPlayer> {
   claim is_lineup_of(result, review.game, review.game.lineup_of(side, role), role)
-  claim every player in result { names_only(player.figures, role.stats()) }
+  claim every player in result {
+    row_fits(player.figures, role.stats(), review.game.paper_count())
+  }
 
   review.game.lineup(side, role).map(player => SavedPlayer {
     name: player.name,
@@ -150,7 +228,8 @@ fn saved_lineup(review: Review, side: Side, role: Role) -> List<SavedPlayer> {
 }
 
 fn saved_figures(review: Review, row: Row, stats: [Stat]) -> Figures {
-  claim is_row_of(result, review.game, row, stats) and names_only(result, stats)
+  claim is_row_of(result, review.game, row, stats)
+    and row_fits(result, stats, review.game.paper_count())
 
   var figures = Figures()
   for stat in stats { figures[stat.name] = SavedFigure.of(review, row.place(stat)) }
@@ -191,8 +270,9 @@ fn load_game(saved: SavedGame) -> Game {
     }
   }
 
-  var game = Game.without_players(innings)
-  game.name_paper(paper_a, saved.title)
+  titles = saved.titles()
+    else fail NotAGame { reason: "it needs a title, or else papers lettered from A" }
+  var game = Game.without_players(innings, titles)
   game.set_home_skips_last_inning(skipped == 1)
   load_team(edit game, :visitors, saved.visitors)
   spec with_visitors = game
@@ -205,7 +285,7 @@ fn load_team(edit game: Game, side: Side, team: SavedTeam) {
   proved require game.lineup_of(side, :batter).is_empty()
     and game.lineup_of(side, :pitcher).is_empty()
   proved require team.innings.size == game.innings_batted(side)
-  claim succeeds == team.fits_form()
+  claim succeeds == team.fits_form((old game).paper_count())
   claim if succeeds { team.records(game, side) }
   claim if succeeds {
     game.titles == old game.titles and has_team_of(game, old game, side.opponent())
@@ -221,9 +301,10 @@ fn load_team(edit game: Game, side: Side, team: SavedTeam) {
 
 fn load_team_figures(edit game: Game, side: Side, team: SavedTeam) {
   claim succeeds
-    == (names_only(team.line_score, line_score_stats)
-      and names_only(team.totals, batting_stats)
-      and names_only(team.summary, summary_stats))
+    == (innings_fit(team.innings, (old game).paper_count())
+      and row_fits(team.line_score, line_score_stats, (old game).paper_count())
+      and row_fits(team.totals, batting_stats, (old game).paper_count())
+      and row_fits(team.summary, summary_stats, (old game).paper_count()))
   claim if succeeds { team.has_team_figures_of(game, side) }
   claim game.has_form_of(old game)
   claim every place: Place {
@@ -237,18 +318,26 @@ fn load_team_figures(edit game: Game, side: Side, team: SavedTeam) {
 }
 
 fn load_innings(edit game: Game, side: Side, innings: [SavedFigure]) {
-  claim is_innings_of(innings, game, side) and game.has_form_of(old game)
+  claim succeeds == innings_fit(innings, (old game).paper_count())
+  claim if succeeds { is_innings_of(innings, game, side) }
+  claim game.has_form_of(old game)
   claim every place: Place {
     (place is :inning(team, _) and team == side)
       or game.entries.get(place) == (old game).entries.get(place)
   }
 
-  for inning, figure in innings { load_figure(edit game, :inning(side, inning), figure) }
+  for inning, figure in innings {
+    check_fit(figure, game.paper_count())
+    load_figure(edit game, :inning(side, inning), figure)
+  }
 }
 
 fn load_lineup(edit game: Game, side: Side, role: Role, lineup: [SavedPlayer]) {
   proved require game.lineup_of(side, role).is_empty()
-  claim succeeds == every player in lineup { names_only(player.figures, role.stats()) }
+  claim succeeds == every player in lineup {
+    row_fits(player.figures, role.stats(), (old game).paper_count())
+  }
+
   claim if succeeds { is_lineup_of(lineup, game, game.lineup_of(side, role), role) }
   claim if succeeds { only_adds_to(game, old game, side, role) }
 
@@ -260,7 +349,7 @@ fn load_lineup(edit game: Game, side: Side, role: Role, lineup: [SavedPlayer]) {
 }
 
 fn load_player(edit game: Game, side: Side, role: Role, player: SavedPlayer) {
-  claim succeeds == names_only(player.figures, role.stats())
+  claim succeeds == row_fits(player.figures, role.stats(), (old game).paper_count())
   claim if succeeds { only_adds_to(game, old game, side, role) }
   claim if succeeds {
     game.players.last() is some(added)
@@ -275,14 +364,15 @@ fn load_player(edit game: Game, side: Side, role: Role, player: SavedPlayer) {
 
 // A figure that has no place on the form is refused, since the next save would lose it.
 fn load_figures(edit game: Game, figures: Figures, row: Row, stats: [Stat]) {
-  claim succeeds == names_only(figures, stats)
+  claim succeeds == row_fits(figures, stats, (old game).paper_count())
   claim if succeeds { is_row_of(figures, game, row, stats) }
   claim game.has_form_of(old game)
   claim every place: Place {
     row_at(place) == row or game.entries.get(place) == (old game).entries.get(place)
   }
 
-  for name, _ in figures {
+  for name, figure in figures {
+    check_fit(figure, game.paper_count())
     if not stats.any(stat => stat.name == name) {
       fail NotAGame { reason: "it has a figure named {json.quote(name)} where the form has none" }
     }
@@ -290,6 +380,12 @@ fn load_figures(edit game: Game, figures: Figures, row: Row, stats: [Stat]) {
 
   for stat in stats {
     load_figure(edit game, row.place(stat), figures.get(stat.name))
+  }
+}
+
+fn check_fit(figure: SavedFigure, papers: Size) {
+  if not figure.fits(papers) {
+    fail NotAGame { reason: "a figure's readings don't match its origin, or the game's papers" }
   }
 }
 

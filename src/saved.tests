@@ -1,5 +1,5 @@
 import random
-import ./ballpark { played_game, scribbled, smudged }
+import ./ballpark { played_game, scribbled, smudged, with_more_papers }
 import ./sheet { Cursor, figure_cells }
 
 // Players get new ids when they're read, so games are compared by what stands in each cell.
@@ -99,4 +99,66 @@ test "a figure that's left out is blank, and a correction to the printed value i
     .replace(`"runs":{"origin":"printed","value":6},`, "")
   expect decode(edited).entries.values()
     == [Entry { readings: Readings.only_in_a(1) }, Entry { readings: Readings.only_in_a(8) }]
+}
+
+test "every paper comes back, with each reading and correction" (seed: u64, title: Text) {
+  var rng = random.new(seed), game = with_more_papers(scribbled(seed), seed)
+  game.name_paper(rng.below(game.paper_count()), title)
+  for place in game.entries.keys() {
+    if rng.chance(0.3) { game.correct(place, rng.below(6)) }
+  }
+
+  loaded = decode(file_contents(Review.of(game)))
+  expect contents(loaded) == contents(game) and loaded.titles == game.titles
+}
+
+// The Globe agrees on the first inning, and differs on the second, which is settled, and the runs.
+fn game_in_two_papers() -> Game {
+  var game = short_game()
+  game.add_paper()
+  game.name_paper(1, "Globe")
+  game.enter(:inning(:visitors, 0), 1, 1)
+  game.enter(:inning(:visitors, 1), 3, 1)
+  game.correct(:inning(:visitors, 1), 3)
+  game.enter(:line_score(:visitors, :runs), 5, 1)
+  game
+}
+
+test "with several papers, each title and reading is saved under its letter" {
+  expect encoded(game_in_two_papers()).contains(
+    each(
+      `{"papers":{"A":"","B":"Globe"},`,
+      `{"origin":"printed","value":1,"readings":{"A":1,"B":1}}`,
+      `{"origin":"corrected","value":3,"readings":{"A":8,"B":3}}`,
+      `"runs":{"origin":"disputed","readings":{"A":6,"B":5}}`,
+    )
+  )
+}
+
+test "a file is refused if its readings don't bear out their origin, or have no paper" {
+  (before, after) = each(
+    (`"A":1,"B":1`, `"A":1,"B":2`),
+    (`"A":1,"B":1`, `"A":1,"C":1`),
+    (`"A":1,"B":1`, `"A":1,"E":1`),
+    (`,"readings":{"A":1,"B":1}`, ""),
+    (`"A":8,"B":3`, ""),
+    (`"value":3,`, `"value":3,"printed":7,`),
+    (`"A":6,"B":5`, `"A":6,"B":6`),
+    (`"A":6,"B":5`, ""),
+    (`"disputed",`, `"disputed","value":5,`),
+    (`"B":"Globe"`, `"C":"Globe"`),
+    (`"papers":`, `"title":"Post","papers":`),
+    (`"papers":{"A":"","B":"Globe"},`, ""),
+  )
+  expect decode(encoded(game_in_two_papers()).replace(before, after)) fails NotAGame { .. }
+}
+
+test "a file from before there were several papers opens as one" {
+  team = `{"name":"","innings":[{"origin":"corrected","value":3,"printed":8}],`
+    + `"line_score":{"runs":{"origin":"printed","value":3}},"totals":{},"summary":{},`
+    + `"batters":[{"name":"","figures":{}}],"pitchers":[{"name":"","figures":{}}]}`
+  game = decode("\{\"title\":\"Post\",\"visitors\":{team},\"home\":{team}}")
+  expect game.titles == ["Post"]
+    and game.readings(:line_score(:home, :runs)) == Readings.only_in_a(3)
+  expect game.entries[:inning(:home, 0)] == Entry { readings: Readings.only_in_a(8), correction: 3 }
 }

@@ -10,10 +10,14 @@ spec fn is_row_of(figures: Figures, game: Game, row: Row, stats: [Stat]) -> Bool
   every stat in stats { stands_for(figures.get(stat.name), game, row.place(stat)) }
 }
 
-spec fn names_only(figures: Figures, stats: [Stat]) -> Bool {
-  every name, _ in figures {
-    any stat in stats { stat.name == name }
+spec fn row_fits(figures: Figures, stats: [Stat], papers: Size) -> Bool {
+  every name, figure in figures {
+    figure.fits(papers) and any stat in stats { stat.name == name }
   }
+}
+
+spec fn innings_fit(innings: [SavedFigure], papers: Size) -> Bool {
+  every figure in innings { figure.fits(papers) }
 }
 
 spec fn is_lineup_of(lineup: [SavedPlayer], game: Game, players: [Player], role: Role) -> Bool {
@@ -44,23 +48,25 @@ spec fn SavedTeam.records(self, game: Game, side: Side) -> Bool {
 
 // Every name and every figure of the game is in its own place.
 spec fn SavedGame.records(self, game: Game) -> Bool {
-  game.titles == [@title] and @visitors.records(game, :visitors) and @home.records(game, :home)
+  @titles() == game.titles and @visitors.records(game, :visitors) and @home.records(game, :home)
 }
 
-spec fn SavedTeam.fits_form(self) -> Bool {
-  names_only(@line_score, line_score_stats)
-    and names_only(@totals, batting_stats)
-    and names_only(@summary, summary_stats)
-    and (every player in @batters { names_only(player.figures, Role.batter.stats()) })
-    and (every player in @pitchers { names_only(player.figures, Role.pitcher.stats()) })
+spec fn SavedTeam.fits_form(self, papers: Size) -> Bool {
+  innings_fit(@innings, papers)
+    and row_fits(@line_score, line_score_stats, papers)
+    and row_fits(@totals, batting_stats, papers)
+    and row_fits(@summary, summary_stats, papers)
+    and (every player in @batters { row_fits(player.figures, Role.batter.stats(), papers) })
+    and (every player in @pitchers { row_fits(player.figures, Role.pitcher.stats(), papers) })
 }
 
 spec fn SavedGame.fits_form(self) -> Bool {
   innings = @visitors.innings.size
   innings >= 1
     and innings - 1 <= @home.innings.size <= innings
-    and @visitors.fits_form()
-    and @home.fits_form()
+    and @titles() is some(titles)
+    and @visitors.fits_form(titles.size)
+    and @home.fits_form(titles.size)
 }
 
 // The team whose figure this is, unless it's a player's.
