@@ -1,7 +1,7 @@
 // The state of the form, and what the user can do to it. This knows nothing of keys or the screen.
 import ./game { Entry, Game, Place }
 import ./phrase { in_full }
-import ./readings { Paper, paper_a }
+import ./readings { Paper, letter, max_papers, paper_a }
 import ./review { Review }
 import ./sheet { Cell, Cursor, Move, Name, figure_cells }
 
@@ -10,7 +10,7 @@ pub type Mode = figures | naming(Name) | choosing(Size) | help
 
 pub type Saving = saved | pending | failed(Text)
 
-type Snapshot { game: Frozen<Game>, cursor: Cursor }
+type Snapshot { game: Frozen<Game>, cursor: Cursor, paper: Paper }
 
 pub type App {
   // The state is copied for every key, so what's large is frozen.
@@ -39,6 +39,16 @@ pub type App {
     undo,
   ] { @review.game.has_figures_of((old @review).game) }
 
+  // Nothing that's done on one paper changes what another printed, unless its line or inning goes.
+  claim every pub method except [delete, undo] {
+    @review.game.differs_only_on((old @review).game, old @paper)
+  }
+
+  // No figure is corrected, and so no dispute is settled, unasked.
+  claim every pub method except [accept_suggestion, undo] {
+    @review.game.has_no_new_correction((old @review).game)
+  }
+
   claim every pub method except [mark_saved] {
     if old @saving is not :saved { @saving is not :saved }
   }
@@ -59,14 +69,30 @@ pub fn App.new(take game: Game) -> App { App { review: Frozen.of(Review.of(game)
 
 pub fn App.cell(self) -> Cell { @cursor.cell(@review.game) }
 
+// One key can both enter a figure and run a command, and each may have something to say.
+fn App.say(edit self, message: Str) {
+  if not @notice.is_empty() { @notice += " " }
+  @notice += message
+}
+
 // Every edit goes through here, so that it's reviewed and can be undone.
 fn App.change(edit self, edit_game: fn(edit Game)) {
   var game = copy @review.game
   edit_game(edit game)
   if game == @review.game { return }
-  @history.push(Snapshot { game: Frozen.of(@review.game), cursor: @cursor })
+  @history.push(Snapshot { game: Frozen.of(@review.game), cursor: @cursor, paper: @paper })
   @cursor = @cursor.kept_inside(game)
   @replace_game(game)
+}
+
+// Edits a figure on the paper on show, and says so if that costs it its correction.
+fn App.change_reading(edit self, place: Place, edit_game: fn(edit Game, Paper)) {
+  paper = @paper
+  was_corrected = @review.game.correction(place) is not none
+  @change(game => edit_game(edit game, paper))
+  if was_corrected and @review.game.correction(place) is none {
+    @say("The figure's readings changed, so its correction was dropped.")
+  }
 }
 
 fn App.replace_game(edit self, take game: Game) {
@@ -79,17 +105,20 @@ pub fn App.undo(edit self) {
     identical(@review.game, last.game.value)
       and identical(@history, (old @history)[..(old @history).size - 1])
       and @saving is not :saved
+      and @paper == last.paper
   } else {
     identical(@review, old @review)
   }
 
   snapshot = @history.pop() else {
-    @notice = "There's nothing to undo."
+    @say("There's nothing to undo.")
     return
   }
 
   @replace_game(snapshot.game.value)
   @cursor = snapshot.cursor
+  @paper = snapshot.paper
+  @notice.clear()
 
   // On a name, another u would begin that name.
   if @cell() is :name(_) { @cursor.column = 1 }
@@ -114,7 +143,7 @@ pub fn last_half_inning(game: Game) -> Place { :inning(:home, game.innings - 1) 
 
 pub fn App.type_char(edit self, char: Char) {
   if @place() is none {
-    @notice = "Figures go to the right. Press Space to get there."
+    @say("Figures go to the right. Press Space to get there.")
     return
   }
 
@@ -146,13 +175,12 @@ pub fn App.finish_typing(edit self) -> Bool {
       "a number from 0 to 999"
     }
 
-    @notice = "{@typed} isn't {expected}. Press Backspace or Esc."
+    @say("{@typed} isn't {expected}. Press Backspace or Esc.")
     return false
   }
 
   @typed.clear()
-  paper = @paper
-  @change(game => {
+  @change_reading(place, (game, paper) => {
     if place == last_half_inning(game) { game.set_home_skips_last_inning(false) }
     game.enter(place, printed, paper)
   })
@@ -165,9 +193,8 @@ pub fn App.erase(edit self) {
   claim @review.game.differs_only_at((old @review).game, (old self).place())
 
   if @typed.pop() is not none { return }
-  paper = @paper
   match @cell() {
-    :figure(place) => @change(game => game.erase(place, paper))
+    :figure(place) => @change_reading(place, (game, paper) => game.erase(place, paper))
     :unbatted => @change(game => game.set_home_skips_last_inning(false))
     :name(_) | :totals => {}
   }
@@ -177,12 +204,34 @@ pub fn App.mark_unbatted(edit self) {
   claim @review.game.differs_only_at((old @review).game, (old self).place())
   claim @review.game.differs_only_at((old @review).game, last_half_inning((old @review).game))
 
-  if @place() != last_half_inning(@review.game) {
-    @notice = "An x can only stand in the home team's last inning."
+  place = last_half_inning(@review.game)
+  if @place() != place {
+    @say("An x can only stand in the home team's last inning.")
     return
   }
 
-  @change(game => game.set_home_skips_last_inning(true))
+  if not @review.game.readings(place).replacing(@paper, none).is_empty() {
+    @say("The x was refused, since another paper has a reading here.")
+    return
+  }
+
+  @change_reading(place, (game, _) => game.set_home_skips_last_inning(true))
+}
+
+pub fn App.add_paper(edit self) {
+  added = Paper.of(@review.game.paper_count()) else {
+    @say("Another paper was refused, since a game can have only {max_papers}.")
+    return
+  }
+
+  @change(game => game.add_paper())
+  @paper = added
+  @say("Added paper {letter(added)}. Press t for its date and name, and p for the next paper.")
+}
+
+pub fn App.next_paper(edit self) {
+  if @review.game.paper_count() == 1 { @say("There's only one paper. Press + to add another.") }
+  @paper = (@paper + 1) % @review.game.paper_count()
 }
 
 pub fn App.back_to_figures(edit self) { @mode = :figures }
@@ -217,9 +266,9 @@ pub fn App.insert(edit self) {
     @cursor = Cursor { ..@cursor, row, column: 0 }
   } else if @cursor.section == :line_score {
     @change(game => game.add_inning())
-    @notice = "Added inning {@review.game.innings}."
+    @say("Added inning {@review.game.innings}.")
   } else {
-    @notice = "Lines can be added to the batting and pitching, and innings to the line score."
+    @say("Lines can be added to the batting and pitching, and innings to the line score.")
   }
 }
 
@@ -243,18 +292,20 @@ pub fn App.delete(edit self) {
   }
 
   @change(changed => changed = copy game)
-  @notice = if removed is some(what) {
-    "Removed {what}. Press u to undo."
-  } else {
-    "Only a player or an inning can be removed, and one has to stay."
-  }
+  @say(
+    if removed is some(what) {
+      "Removed {what}. Press u to undo."
+    } else {
+      "Only a player or an inning can be removed, and one has to stay."
+    }
+  )
 }
 
 // Goes to the next figure that may be a misprint, in reading order.
 pub fn App.next_suspect(edit self) {
   suspects = figure_cells(@review.game).filter(((_, place)) => @review.suspects.has(place))
   next = suspects.first_where(((cursor, _)) => @cursor.is_before(cursor)) else suspects.first()
-  if next is some((cursor, _)) { @cursor = cursor } else { @notice = "Nothing contradicts." }
+  if next is some((cursor, _)) { @cursor = cursor } else { @say("Nothing contradicts.") }
 }
 
 // Opens the suggestions, at the one for the figure under the cursor if there is one.
@@ -263,11 +314,13 @@ pub fn App.open_suggestions(edit self) {
     return @select_suggestion(@review.suggestions.find_where(each => each.place == @place()) else 0)
   }
 
-  @notice = if @review.contradictions.is_empty() {
-    "Nothing contradicts, so there's nothing to correct."
-  } else {
-    "No single figure mends this. Press n to check each figure marked ! against the paper."
-  }
+  @say(
+    if @review.contradictions.is_empty() {
+      "Nothing contradicts, so there's nothing to correct."
+    } else {
+      "No single figure mends this. Press n to check each figure marked ! against the paper."
+    }
+  )
 }
 
 pub fn App.select_suggestion(edit self, index: Size) {
@@ -313,6 +366,6 @@ pub fn App.restore_printed(edit self) {
   if @place() is some(place) and @review.game.correction(place) is not none {
     @change(game => game.set_readings(place, game.readings(place)))
   } else {
-    @notice = "There's no correction here."
+    @say("There's no correction here.")
   }
 }

@@ -372,6 +372,22 @@ pub spec fn Game.differs_only_at(self, other: Game, place: Place?) -> Bool {
 
 pub spec fn Game.has_figures_of(self, other: Game) -> Bool { @differs_only_at(other, none) }
 
+// Every paper but this one has the same readings in both games.
+pub spec fn Game.differs_only_on(self, other: Game, paper: Paper) -> Bool {
+  every place: Place {
+    every each: Paper {
+      each == paper or @reading(place, each) == other.reading(place, each)
+    }
+  }
+}
+
+// Each correction was in the earlier game too, beside the same readings.
+pub spec fn Game.has_no_new_correction(self, earlier: Game) -> Bool {
+  every place: Place {
+    @correction(place) is none or @entries.get(place) == earlier.entries.get(place)
+  }
+}
+
 // The value of a figure that could be read, after any correction. A dispute has none.
 pub fn Game.value(self, place: Place) -> Int? {
   // The checks get no number that any paper contradicts, unless it was accepted as a correction.

@@ -7,6 +7,7 @@ import ./details
 import ./game { Place }
 import ./grid
 import ./help
+import ./readings { letter }
 import ./sheet { Move, Name }
 
 const pane_height = 6
@@ -103,8 +104,14 @@ fn header(app: App) {
       style: Style { bold: true },
       width: :fill,
     )
+    if review.game.paper_count() > 1 {
+      ui.label("Paper {letter(app.paper)}", style: Style { bold: true })
+    }
+
     ui.label("{figures.count(figure => figure is :deduced(_))} deduced", style: grid.deduced_style)
     ui.label("{figures.count(figure => figure is :blank(_, _))} blank")
+    disputes = figures.count(figure => figure is :disputed(_, _))
+    if disputes > 0 { ui.label("{disputes} disputed", style: grid.disputed_style) }
     if not review.contradictions.is_empty() {
       count = review.contradictions.size.with_noun("contradiction", "contradictions")
       ui.label(count, style: grid.suspect_style)
@@ -156,7 +163,9 @@ type Command =
   | mark_unbatted
   | insert
   | delete
-  | name_game
+  | name_paper
+  | add_paper
+  | next_paper
   | next_suspect
   | correct
   | restore
@@ -168,7 +177,9 @@ table command_for(key: tui.Key) -> Command? {
   :char('x') => :mark_unbatted
   :char('i') => :insert
   :char('d') => :delete
-  :char('t') => :name_game
+  :char('t') => :name_paper
+  :char('+') => :add_paper
+  :char('p') => :next_paper
   :char('n') => :next_suspect
   :char('c') => :correct
   :char('r') => :restore
@@ -213,6 +224,8 @@ fn press(edit app: App, key: tui.Key, mods: tui.Mods) -> Bool {
     :backspace | :delete => app.erase()
     :escape => app.cancel_typing()
     :enter if app.cell() is :name(name) => app.start_naming(name)
+    // This isn't a letter, but it works only where the letter commands do.
+    :char('+') if app.cell() is :name(_) => return false
     _ if move is some(wanted) => if app.finish_typing() { app.move(wanted) }
     _ if command is some(wanted) => if app.finish_typing() { run(edit app, wanted) }
     // Any other character is part of the figure, so that 2/3 is refused rather than read as 3.
@@ -235,7 +248,9 @@ fn run(edit app: App, command: Command) {
     :mark_unbatted => app.mark_unbatted()
     :insert => app.insert()
     :delete => app.delete()
-    :name_game => app.start_naming(:title(app.paper))
+    :name_paper => app.start_naming(:title(app.paper))
+    :add_paper => app.add_paper()
+    :next_paper => app.next_paper()
     :next_suspect => app.next_suspect()
     :correct => app.open_suggestions()
     :restore => app.restore_printed()

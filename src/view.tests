@@ -470,7 +470,7 @@ test "a figure is entered just as it was typed, or else refused, whatever strays
 
   // These are the characters that the help doesn't list, on a keyboard and in an old paper.
   strays = (List.filled_by(94, at => Char(u8(33 + at))) + "⅓⅔½–·é".char_list()).filter(
-    char => not "0123456789.xidtncru?q".char_list().has(char)
+    char => not "0123456789.xidtncru?q+p".char_list().has(char)
   )
   var text = ""
   for _ in 0..rng.between(1, 4) {
@@ -553,7 +553,7 @@ test "a name offers the way to the letter commands, and never one of them" (seed
       bottom = desk.frame().text().lines().last_items(pane_height + 1).join(" ")
       (hints, _) = bottom.cut_text("Name:")
       expect hints.contains("commands")
-      expect hints.words().filter(word => word.size == 1 and "xidtncruq".contains(word)) == []
+      expect hints.words().filter(word => word.size == 1 and "xidtncruq+p".contains(word)) == []
     }
 
     desk.type_keys(rng.sample(keys, 1)[0])
@@ -720,4 +720,104 @@ test "r is offered after a correction, unless that went back to the printed figu
   expect desk.selected() == "8→3" and desk.shows("r restores it")
   desk.type_keys("{down.repeat(6)}19c\x1b[H\r")
   expect desk.selected() == "8" and not desk.shows("r restores it")
+}
+
+const chicago_fifth = Cursor { column: 5 }
+const chicago_runs = Cursor { column: 10 }
+const boston_sixth = Cursor { row: 1, column: 6 }
+const boston_ninth = Cursor { row: 1, column: 9 }
+const boston_runs = Cursor { row: 1, column: 10 }
+
+// The game in README.md, in which Boston's 8 and 5 contradict each other.
+fn chicago_at_boston() -> Desk {
+  var desk = Desk.new()
+  desk.type_keys("Chicago\r0 0 1 0  0 0 1 0 4\rBoston\r2 0 0 0 0 8 0 0 x 5 ")
+  desk
+}
+
+// Goes to a cell, and returns its text.
+fn Desk.look_at(edit self, cursor: Cursor) -> Text {
+  @go_to(cursor)
+  @selected()
+}
+
+// Enters a figure on the paper on show, and stays on it.
+fn Desk.give(edit self, cursor: Cursor, printed: Number) {
+  @go_to(cursor)
+  @type_keys("{printed} {left}")
+}
+
+test "a paper that's added shows the others' figures in parentheses, until it has its own" {
+  var desk = chicago_at_boston()
+  expect not desk.shows("Paper A")
+  desk.type_keys("+")
+  expect desk.shows("Paper B") and desk.look_at(chicago_runs) == "(4)"
+  expect desk.look_at(chicago_fifth) == "[2]" and desk.look_at(boston_sixth) == "(8)!"
+  desk.give(boston_sixth, 8)
+  expect desk.selected() == "8!"
+  desk.give(chicago_fifth, 2)
+  expect desk.selected() == "2"
+  desk.type_keys("p")
+  expect desk.selected() == "(2)" and desk.shows("Paper A")
+}
+
+test "two papers don't outvote a third, and there's no fifth paper" {
+  var desk = chicago_at_boston()
+  desk.go_to(boston_sixth)
+  desk.type_keys("+8+3p")
+  expect desk.selected() == "8?" and desk.shows("1 disputed") and not desk.shows("contradiction")
+  desk.go_to(boston_runs)
+  desk.type_keys("\x7f")
+  expect desk.selected() == "2+"
+  desk.type_keys("+")
+  expect desk.look_at(boston_sixth) == "?" and desk.shows("Paper D")
+  desk.type_keys("+")
+  expect desk.shows("Another paper was refused") and desk.shows("Paper D")
+}
+
+test "each paper has its own title, and undo shows the paper where a change was made" {
+  var desk = chicago_at_boston()
+  desk.type_keys("tTribune\r+tGlobe\r7p")
+  expect desk.shows("Tribune Paper A") and desk.selected() == "(7)"
+  desk.type_keys("u")
+  expect desk.shows("Globe Paper B") and desk.selected() == "·"
+  desk.type_keys("uu")
+  expect desk.app.review.game.titles == ["Tribune"] and not desk.shows("Paper")
+}
+
+test "a new reading drops a correction with a message, whichever key enters it" {
+  var desk = chicago_at_boston()
+  desk.type_keys("c\r+\x7f")
+  expect desk.selected() == "→3" and not desk.shows("dropped")
+  desk.type_keys("8{each(" ", "\r", "p", "+", "r", "i", "c")}")
+  expect desk.shows("its correction was dropped")
+  expect desk.app.review.game.correction(:inning(:home, 5)) is none
+}
+
+test "erasing a reading, or an x over it, drops its correction with a message" {
+  var game = Game.new()
+  game.enter(:inning(:home, 8), 8)
+  game.correct(:inning(:home, 8), 3)
+  game.add_paper()
+  var desk = Desk.new(game)
+  desk.go_to(boston_ninth)
+  desk.type_keys(each("\x7f", "x"))
+  expect desk.shows("its correction was dropped") and desk.app.review.game.entries.is_empty()
+}
+
+test "an x is refused while another paper has a reading there" {
+  var desk = chicago_at_boston()
+  desk.go_to(boston_ninth)
+  desk.type_keys("0+")
+  expect desk.selected() == "(0)"
+  desk.type_keys("x")
+  expect desk.shows("The x was refused")
+  desk.type_keys("p")
+  expect desk.selected() == "0"
+}
+
+test "on a name, + adds no paper" {
+  var desk = Desk.new()
+  desk.type_keys("+")
+  expect desk.app.review.game == Game.new()
 }
