@@ -33,6 +33,7 @@ pub type App {
     finish_typing,
     erase,
     mark_unbatted,
+    withdraw_paper,
     delete,
     accept_suggestion,
     restore_printed,
@@ -40,7 +41,7 @@ pub type App {
   ] { @review.game.has_figures_of((old @review).game) }
 
   // Nothing that's done on one paper changes what another printed, unless its line or inning goes.
-  claim every pub method except [delete, undo] {
+  claim every pub method except [withdraw_paper, delete, undo] {
     @review.game.differs_only_on((old @review).game, old @paper)
   }
 
@@ -232,6 +233,30 @@ pub fn App.add_paper(edit self) {
 pub fn App.next_paper(edit self) {
   if @review.game.paper_count() == 1 { @say("There's only one paper. Press + to add another.") }
   @paper = (@paper + 1) % @review.game.paper_count()
+}
+
+pub fn App.withdraw_paper(edit self) {
+  spec before = (old @review).game
+  claim if before.paper_count() == 1 {
+    identical(@review, old @review)
+  } else {
+    @review.game.is_without_paper(before, old @paper)
+  }
+
+  if @review.game.paper_count() == 1 { return @say("The only paper can't be withdrawn.") }
+  paper = @paper
+  dropped = @review.game.entries.count((_, entry) => {
+    entry.correction is not none and entry.readings.by_paper[paper] is not none
+  })
+
+  @change(game => game.withdraw_paper(paper))
+  @paper = paper_a
+  @say("Withdrew paper {letter(paper)}.")
+  if dropped > 0 {
+    @say("{dropped.with_noun("correction was", "corrections were")} dropped.")
+  }
+
+  @say("Press u to undo.")
 }
 
 pub fn App.back_to_figures(edit self) { @mode = :figures }

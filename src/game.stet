@@ -124,6 +124,13 @@ pub data Entry { readings: Readings, correction: Number? = none }
 // A disputed figure has no value until it's settled.
 pub fn Entry.value(self) -> Number? { @correction else @readings.agreed() }
 
+fn Entry.withdrawing(self, paper: Paper) -> Entry {
+  Entry {
+    readings: @readings.withdrawing(paper),
+    correction: if @readings.by_paper[paper] is none { @correction } else { none },
+  }
+}
+
 pub type Innings = Size where it >= 1
 
 pub type Game {
@@ -155,6 +162,7 @@ pub type Game {
     enter,
     erase,
     correct,
+    withdraw_paper,
     remove_player,
     remove_inning,
     set_home_skips_last_inning,
@@ -186,6 +194,33 @@ pub fn Game.add_paper(edit self) {
   require @paper_count() < max_papers
 
   @titles.push("")
+}
+
+// Later papers move up a letter. A figure that loses a reading loses its correction too.
+pub fn Game.withdraw_paper(edit self, paper: Paper) {
+  require paper < @paper_count() and @paper_count() > 1
+  claim @is_without_paper(old self, paper)
+
+  _ = @titles.remove(paper)
+  for _, edit entry in @entries { entry = entry.withdrawing(paper) }
+  @entries.retain((_, entry) => not entry.readings.is_empty())
+}
+
+// Just that paper has gone, with the corrections of the figures that it printed. Each of the others
+// has kept its title and its readings.
+pub spec fn Game.is_without_paper(self, earlier: Game, withdrawn: Paper) -> Bool {
+  withdrawn < earlier.titles.size
+    and @titles == earlier.titles[..withdrawn] + earlier.titles[withdrawn + 1..]
+    and (every place: Place {
+      every paper: Paper {
+        was = if paper < withdrawn { paper } else { paper + 1 }
+        @reading(place, paper) == if was < max_papers { earlier.reading(place, was) } else { none }
+      }
+    })
+    and every place: Place {
+      @correction(place)
+        == if earlier.reading(place, withdrawn) is none { earlier.correction(place) } else { none }
+    }
 }
 
 pub fn Game.name_paper(edit self, paper: Paper, title: Str) { @titles[paper] = title }

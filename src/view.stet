@@ -166,6 +166,7 @@ type Command =
   | name_paper
   | add_paper
   | next_paper
+  | withdraw_paper
   | next_suspect
   | correct
   | restore
@@ -180,6 +181,7 @@ table command_for(key: tui.Key) -> Command? {
   :char('t') => :name_paper
   :char('+') => :add_paper
   :char('p') => :next_paper
+  :char('w') => :withdraw_paper
   :char('n') => :next_suspect
   :char('c') => :correct
   :char('r') => :restore
@@ -194,14 +196,21 @@ fn can_begin_name(char: Char) -> Bool { unicode.is_letter(char) or unicode.is_up
 
 // Returns false for a key that the form has no use for.
 fn press(edit app: App, key: tui.Key, mods: tui.Mods) -> Bool {
-  // A printed value only goes if it's typed over or erased, or by x, d or u.
+  // A printed value only goes if it's typed over or erased, or by x, w, d or u.
   spec before = old app
   claim every place: Place {
     app.review.game.readings(place) == before.review.game.readings(place)
       or (before.place() == place and (not before.typed.is_empty() or key is :backspace | :delete))
       or (key == :char('x') and place == last_half_inning(before.review.game))
-      or key is :char('d' | 'u')
+      or key is :char('w' | 'd' | 'u')
   }
+
+  // Only those last three reach beyond the paper on show.
+  claim key is :char('w' | 'd' | 'u')
+    or app.review.game.differs_only_on(before.review.game, before.paper)
+
+  // A correction is only made from the list, and never by a key on the form, unless that undoes.
+  claim key == :char('u') or app.review.game.has_no_new_correction(before.review.game)
 
   // On a name, every letter begins that name, and leaves the game alone.
   claim if before.cell() is :name(name)
@@ -241,8 +250,12 @@ fn run(edit app: App, command: Command) {
   claim every place: Place {
     app.review.game.readings(place) == before.readings(place)
       or (command == :mark_unbatted and place == last_half_inning(before))
-      or command is :delete | :undo
+      or command is :withdraw_paper | :delete | :undo
   }
+
+  claim command is :withdraw_paper | :delete | :undo
+    or app.review.game.differs_only_on(before, (old app).paper)
+  claim command == :undo or app.review.game.has_no_new_correction(before)
 
   match command {
     :mark_unbatted => app.mark_unbatted()
@@ -251,6 +264,7 @@ fn run(edit app: App, command: Command) {
     :name_paper => app.start_naming(:title(app.paper))
     :add_paper => app.add_paper()
     :next_paper => app.next_paper()
+    :withdraw_paper => app.withdraw_paper()
     :next_suspect => app.next_suspect()
     :correct => app.open_suggestions()
     :restore => app.restore_printed()

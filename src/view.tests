@@ -470,7 +470,7 @@ test "a figure is entered just as it was typed, or else refused, whatever strays
 
   // These are the characters that the help doesn't list, on a keyboard and in an old paper.
   strays = (List.filled_by(94, at => Char(u8(33 + at))) + "⅓⅔½–·é".char_list()).filter(
-    char => not "0123456789.xidtncru?q+p".char_list().has(char)
+    char => not "0123456789.xidtncru?q+pw".char_list().has(char)
   )
   var text = ""
   for _ in 0..rng.between(1, 4) {
@@ -553,7 +553,7 @@ test "a name offers the way to the letter commands, and never one of them" (seed
       bottom = desk.frame().text().lines().last_items(pane_height + 1).join(" ")
       (hints, _) = bottom.cut_text("Name:")
       expect hints.contains("commands")
-      expect hints.words().filter(word => word.size == 1 and "xidtncruq+p".contains(word)) == []
+      expect hints.words().filter(word => word.size == 1 and "xidtncruq+pw".contains(word)) == []
     }
 
     desk.type_keys(rng.sample(keys, 1)[0])
@@ -820,4 +820,31 @@ test "on a name, + adds no paper" {
   var desk = Desk.new()
   desk.type_keys("+")
   expect desk.app.review.game == Game.new()
+}
+
+test "withdrawing the first paper leaves the second's readings, and all that they shared" {
+  var desk = chicago_at_boston()
+  desk.go_to(boston_sixth)
+  desk.type_keys("+3tGlobe\rptTribune\rw")
+  expect desk.shows("Withdrew paper A. Press u") and desk.shows("Globe") and not desk.shows("Paper")
+  expect desk.app.review.game.titles == ["Globe"] and desk.app.review.game.entries.size == 1
+  expect desk.shows("Chicago · ·") and desk.shows("Boston · · · · · 3 · · x 3+")
+}
+
+test "withdrawing a paper drops the corrections of just the figures that it printed" {
+  var game = Game.new()
+  game.add_paper()
+  game.enter(:inning(:visitors, 0), 8, 1)
+  for inning in 0..2 {
+    game.enter(:inning(:visitors, inning), 8)
+    game.correct(:inning(:visitors, inning), 3)
+  }
+
+  var desk = Desk.new(game)
+  desk.type_keys(" pw")
+  expect desk.shows("Visitors 8 8→3") and desk.shows("Withdrew paper B. 1 correction was dropped.")
+  desk.type_keys("w")
+  expect desk.shows("The only paper can't be withdrawn.")
+  desk.type_keys("u")
+  expect desk.shows("Paper B") and desk.shows("Visitors 8→3 →3")
 }
