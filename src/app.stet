@@ -326,10 +326,13 @@ pub fn App.delete(edit self) {
   )
 }
 
-// Goes to the next figure that may be a misprint, in reading order.
-pub fn App.next_suspect(edit self) {
-  suspects = figure_cells(@review.game).filter(((_, place)) => @review.suspects.has(place))
-  next = suspects.first_where(((cursor, _)) => @cursor.is_before(cursor)) else suspects.first()
+// Goes to the next figure that's disputed or may be a misprint, in reading order.
+pub fn App.next_in_doubt(edit self) {
+  doubtful = figure_cells(@review.game).filter(((_, place)) => {
+    @review.suspects.has(place) or @review.game.is_disputed(place)
+  })
+
+  next = doubtful.first_where(((cursor, _)) => @cursor.is_before(cursor)) else doubtful.first()
   if next is some((cursor, _)) { @cursor = cursor } else { @say("Nothing contradicts.") }
 }
 

@@ -5,7 +5,7 @@ import ./game { Game, Place, Stat }
 import ./grid
 import ./misprints { Suggestion }
 import ./phrase { Part, Phrase, with_names_cut }
-import ./readings { Readings }
+import ./readings { Readings, letter }
 import ./review { Review }
 import ./sheet { Cell }
 
@@ -65,6 +65,10 @@ fn explain_figure(review: Review, place: Place, columns: Size) -> List<Run> {
   })
 
   var lines: List<Run> = [Run { text: headline, style: Style { bold: true } }]
+  if review.game.paper_count() > 1 and review.game.entries.has(place) {
+    lines.push(Run { text: readings_text(review.game, place) })
+  }
+
   if review.suspects.has(place) {
     lines.push(Run { text: suspicion(review, place), style: grid.suspect_style })
   }
@@ -104,6 +108,15 @@ fn origin(review: Review, place: Place, wording: Wording) -> Text {
       "{lead} {range_words(place, low, high)}{correction_note(review, place)}"
     }
   }
+}
+
+fn readings_text(game: Game, place: Place) -> Text {
+  by_paper = List.filled_by(game.paper_count(), paper => {
+    printed = game.reading(place, paper) else return "{letter(paper)} lacks it"
+    "{letter(paper)} printed {place.format(printed)}"
+  })
+
+  "{by_paper.join(", ")}."
 }
 
 fn correction_note(review: Review, blank: Place) -> Str {

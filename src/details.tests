@@ -86,3 +86,29 @@ test "the longest correction of any figure fits beside the scroll bar, at 80 col
     expect tui.truncate(text, 79) == text and text.ends_with("the digits look alike")
   }
 }
+
+test "a dispute shows every paper's reading, and what the checks allow" {
+  var game = boston_game()
+  (eighth, ninth) = (Place.inning(:home, 7), Place.inning(:home, 8))
+  for _ in 0..2 { game.add_paper() }
+  game.enter(ninth, 8)
+  game.enter(ninth, 2, 2)
+  expect explanation(game, ninth) == [
+    "Boston, runs in inning 9: disputed, and the checks allow 0 to 2",
+    "A printed 8, B lacks it, C printed 2.",
+    "· Boston runs by inning = line score:  7+? = 9",
+    "✓ Boston runs in the line score = total:  9 = 9",
+  ]
+
+  game.enter(eighth, 0, 1)
+  expect explanation(game, ninth)[0].ends_with("disputed, and the checks allow only 2")
+  expect explanation(game, eighth)[1] == "A lacks it, B printed 0, C lacks it."
+
+  game.erase(eighth, 1)
+  game.correct(ninth, 2)
+  expect explanation(game, eighth)[0].ends_with("deduced as 0 given a correction, because")
+  expect explanation(game, ninth)[..2] == [
+    "Boston, runs in inning 9: the papers differ, settled as 2",
+    "A printed 8, B lacks it, C printed 2.",
+  ]
+}

@@ -167,7 +167,7 @@ type Command =
   | add_paper
   | next_paper
   | withdraw_paper
-  | next_suspect
+  | next_in_doubt
   | correct
   | restore
   | undo
@@ -182,7 +182,7 @@ table command_for(key: tui.Key) -> Command? {
   :char('+') => :add_paper
   :char('p') => :next_paper
   :char('w') => :withdraw_paper
-  :char('n') => :next_suspect
+  :char('n') => :next_in_doubt
   :char('c') => :correct
   :char('r') => :restore
   :char('u') => :undo
@@ -265,7 +265,7 @@ fn run(edit app: App, command: Command) {
     :add_paper => app.add_paper()
     :next_paper => app.next_paper()
     :withdraw_paper => app.withdraw_paper()
-    :next_suspect => app.next_suspect()
+    :next_in_doubt => app.next_in_doubt()
     :correct => app.open_suggestions()
     :restore => app.restore_printed()
     :undo => app.undo()

@@ -848,3 +848,13 @@ test "withdrawing a paper drops the corrections of just the figures that it prin
   desk.type_keys("u")
   expect desk.shows("Paper B") and desk.shows("Visitors 8→3 →3")
 }
+
+test "n goes round the disputes and the suspects together" {
+  var desk = chicago_at_boston()
+  desk.type_keys("+")
+  desk.give(chicago_runs, 6)
+  for figure in ["(8)!", "(5)!", "6?"] {
+    desk.type_keys("n")
+    expect desk.selected() == figure
+  }
+}
