@@ -274,9 +274,14 @@ fn explains_more(one: Suggestion, other: Suggestion) -> Bool {
   one.mends.size > other.mends.size and other.mends.all(mended => one.mends.has(mended))
 }
 
-fn unlikeliness(suggestion: Suggestion, before: Int, readings: Readings) -> (Int, Bool, Int, Int) {
+fn unlikeliness(
+  suggestion: Suggestion,
+  before: Int,
+  readings: Readings,
+) -> (Int, Int, Bool, Int, Int) {
   (
     -suggestion.mends.size,
+    readings.values().size,
     suggestion.range.only_value() is none,
     Int(suggestion.likeness(readings)),
     (suggestion.value - before).abs(),

@@ -1,5 +1,5 @@
 import random
-import ./ballpark { played_game, printed_at, scribbled, smudged }
+import ./ballpark { played_game, printed_at, scribbled, smudged, with_more_papers }
 import ./checks { checks_for }
 import ./details
 import ./game { Game, Stat }
@@ -139,6 +139,32 @@ test "suggestions are described and ordered by what was printed, however it was 
     has_range = suggestion.range.high != suggestion.range.low
     change = (value - printed_at(uncorrected, place)).abs()
     ranks.push((-suggestion.mends.size, has_range, not is_printed, not is_alike, change))
+  }
+
+  expect ranks.is_sorted()
+}
+
+test "with several papers, fewer readings come first, and likeness goes by any of them" (
+  seed: u64,
+) {
+  var rng = random.new(seed), game = with_more_papers(scribbled(seed), seed)
+  for place in game.entries.keys() {
+    if rng.chance(0.5) { game.correct(place, rng.below(10)) }
+  }
+
+  review = Review.of(game)
+  var ranks = List<(Int, Int, Bool, Bool, Bool)>()
+  for suggestion in review.suggestions {
+    (place, value) = (suggestion.place, suggestion.value)
+    printed = game.readings(place).values()
+    is_printed = printed.has(value)
+    is_alike = not is_printed
+      and printed.flat_map(each => misreadings(place.format(each))).has(place.format(value))
+    text = details.suggestion_text(review, suggestion, 80)
+    expect text.contains("as printed") == is_printed and text.contains("look alike") == is_alike
+
+    has_range = suggestion.range.high != suggestion.range.low
+    ranks.push((-suggestion.mends.size, printed.size, has_range, not is_printed, not is_alike))
   }
 
   expect ranks.is_sorted()

@@ -747,6 +747,12 @@ fn Desk.give(edit self, cursor: Cursor, printed: Number) {
   @type_keys("{printed} {left}")
 }
 
+// Opens the corrections at the top, and returns those that are in view.
+fn Desk.open_corrections(edit self) -> List<Text> {
+  @type_keys("c\x1b[H")
+  @pane(80)[1..].map(line => "{line.trim()}").filter(line => not line.is_empty())
+}
+
 test "a paper that's added shows the others' figures in parentheses, until it has its own" {
   var desk = chicago_at_boston()
   expect not desk.shows("Paper A")
@@ -755,6 +761,10 @@ test "a paper that's added shows the others' figures in parentheses, until it ha
   expect desk.look_at(chicago_fifth) == "[2]" and desk.look_at(boston_sixth) == "(8)!"
   desk.give(boston_sixth, 8)
   expect desk.selected() == "8!"
+  expect desk.open_corrections()
+    == ["5 → 10  Boston line score, runs", "8 → 3  Boston, runs in inning 6; the digits look alike"]
+
+  desk.type_keys("\x1b")
   desk.give(chicago_fifth, 2)
   expect desk.selected() == "2"
   desk.type_keys("p")
