@@ -221,18 +221,7 @@ fn correction_of(
     }
   }
 
-  // A misprint somewhere else mustn't hide this one, so the checks that it breaks are left out.
-  // What they've shown about the blanks still stands.
-  elsewhere = contradictions
-    .filter(contradiction => not contradiction.involves(place))
-    .flat_map(contradiction => contradiction.checks)
-  relevant = checks.filter(check => check.involves(place) or not elsewhere.has(check))
-    + limits_near(place, ranges, checks)
-
-  prove every check in elsewhere {
-    any other in contradictions { other.checks.has(check) and not other.involves(place) }
-  }
-
+  relevant = checks_to_meet(place, ranges, checks, contradictions)
   var changed = copy known
   before = changed.swap_remove(place) else panic("only a known figure is corrected")
   freed = narrow(relevant, changed, [place]) catch _ { return none }
@@ -251,6 +240,26 @@ fn correction_of(
     mends: contradictions.filter(contradiction => contradiction.involves(place)),
     example: mended.example,
   }
+}
+
+// Lists what a new value for this figure has to meet. A misprint somewhere else mustn't stand in
+// its way, so the checks that it breaks are left out. What they've shown about the blanks still
+// stands.
+pub fn checks_to_meet(
+  place: Place,
+  ranges: Ranges,
+  checks: [Check],
+  contradictions: [Contradiction],
+) -> List<Check> {
+  elsewhere = contradictions
+    .filter(contradiction => not contradiction.involves(place))
+    .flat_map(contradiction => contradiction.checks)
+  prove every check in elsewhere {
+    any other in contradictions { other.checks.has(check) and not other.involves(place) }
+  }
+
+  checks.filter(check => check.involves(place) or not elsewhere.has(check))
+    + limits_near(place, ranges, checks)
 }
 
 // Turns the range of each blank that shares a check with this figure into checks.

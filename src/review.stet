@@ -29,7 +29,8 @@ pub type Review {
   // The values of all the other figures that could be read.
   trusted: Values,
   example: Values,
-  ranges: Ranges,
+  // What the checks allow in each blank and each dispute.
+  pub readonly ranges: Ranges,
 }
   claim every place: Place {
     @trusted.get(place) == if @suspects.has(place) { none } else { @game.value(place) }
@@ -276,6 +277,14 @@ pub fn Review.figure(self, place: Place) -> Figure {
         :printed(shown) | :corrected(_, shown) => value == shown or @suspects.has(place)
       }
     }
+  }
+
+  // The ranges that an offer keeps to are the ones that are shown.
+  claim match result {
+    :deduced(only) => @ranges.get(place) is some(range) and range.low == only and range.high == only
+    :blank(low, high) | :disputed(low, high) =>
+      @ranges.get(place) is some(range) and range.low == low and range.high == high
+    :printed(_) | :corrected(_, _) => true
   }
 
   // A suggestion that shares a check with a blank meets it with a number that's shown there.
