@@ -1,11 +1,12 @@
 // The state of the form, and what the user can do to it. This knows nothing of keys or the screen.
-import ./game { Entry, Game, Place }
+import ./disputes { Offer }
+import ./game { Entry, Game, Number, Place }
 import ./phrase { in_full }
 import ./readings { Paper, letter, max_papers, paper_a }
 import ./review { Review }
 import ./sheet { Cell, Cursor, Move, Name, figure_cells }
 
-// `choosing` has the position of the suggestion that's selected.
+// `choosing` has the position of the correction that's selected.
 pub type Mode = figures | naming(Name) | choosing(Size) | help
 
 pub type Saving = saved | pending | failed(Text)
@@ -15,6 +16,8 @@ type Snapshot { game: Frozen<Game>, cursor: Cursor, paper: Paper }
 pub type App {
   // The state is copied for every key, so what's large is frozen.
   pub readonly review: Frozen<Review>,
+  // These are found when the corrections are opened, and go when the game changes.
+  pub readonly offers: List<Offer> = [],
   history: List<Snapshot> = [],
   pub readonly cursor: Cursor = Cursor {},
   // The paper on show.
@@ -28,6 +31,8 @@ pub type App {
   // A message that's shown until the next key.
   pub notice: Text = "",
 }
+  claim every offer in @offers { offer.is_sound(@review) }
+
   // No action touches a figure, apart from these, and each of them claims which it may touch.
   claim every pub method except [
     finish_typing,
@@ -35,7 +40,7 @@ pub type App {
     mark_unbatted,
     withdraw_paper,
     delete,
-    accept_suggestion,
+    accept_correction,
     restore_printed,
     undo,
   ] { @review.game.has_figures_of((old @review).game) }
@@ -46,7 +51,7 @@ pub type App {
   }
 
   // No figure is corrected, and so no dispute is settled, unasked.
-  claim every pub method except [accept_suggestion, undo] {
+  claim every pub method except [accept_correction, undo] {
     @review.game.has_no_new_correction((old @review).game)
   }
 
@@ -97,6 +102,7 @@ fn App.change_reading(edit self, place: Place, edit_game: fn(edit Game, Paper)) 
 }
 
 fn App.replace_game(edit self, take game: Game) {
+  @offers.clear()
   @review = Frozen.of(Review.of(game))
   if @saving is :saved { @saving = :pending }
 }
@@ -336,49 +342,58 @@ pub fn App.next_in_doubt(edit self) {
   if next is some((cursor, _)) { @cursor = cursor } else { @say("Nothing contradicts.") }
 }
 
-// Opens the suggestions, at the one for the figure under the cursor if there is one.
-pub fn App.open_suggestions(edit self) {
-  if not @review.suggestions.is_empty() {
-    return @select_suggestion(@review.suggestions.find_where(each => each.place == @place()) else 0)
-  }
-
-  @say(
-    if @review.contradictions.is_empty() {
-      "Nothing contradicts, so there's nothing to correct."
-    } else {
-      "No single figure mends this. Press n to check each figure marked ! against the paper."
-    }
-  )
+// The offers for the disputes come before the suggestions.
+pub fn App.corrections(self) -> List<(Place, Number)> {
+  @offers.map(offer => (offer.place, offer.value))
+    + @review.suggestions.map(suggestion => (suggestion.place, suggestion.value))
 }
 
-pub fn App.select_suggestion(edit self, index: Size) {
-  wanted = @review.suggestions[index].place
+// Opens the corrections, at the first for the figure under the cursor if there is one.
+pub fn App.open_corrections(edit self) {
+  @offers = disputes.offers(@review)
+  corrections = @corrections()
+  if not corrections.is_empty() {
+    here = @place()
+    return @select_correction(corrections.find_where(((place, _)) => place == here) else 0)
+  }
+
+  if not @review.contradictions.is_empty() {
+    @say("No single figure mends this. Press n to check each figure marked ! against the paper.")
+  } else if @review.game.places().any(place => @review.game.is_disputed(place)) {
+    @say("No reading fits. Press n to check each figure marked ? against the papers.")
+  } else {
+    @say("Nothing contradicts, so there's nothing to correct.")
+  }
+}
+
+pub fn App.select_correction(edit self, index: Size) {
+  (wanted, _) = @corrections()[index]
   (cursor, _) = figure_cells(@review.game).first_where(((_, place)) => place == wanted)
     else panic("every figure has a cell")
   @cursor = cursor
   @mode = :choosing(index)
 }
 
-pub fn App.accept_suggestion(edit self) {
-  // The selected suggestion's figure takes its value, and keeps what was printed.
+pub fn App.accept_correction(edit self) {
+  // The selected correction's figure takes its value, and keeps what every paper printed.
   spec before = old @review
   claim if old @mode is :choosing(index) {
-    before.suggestions.get(index) is some(chosen)
-      and @review.game.value(chosen.place) == Int(chosen.value)
-      and @review.game.readings(chosen.place) == before.game.readings(chosen.place)
-      and @review.game.differs_only_at(before.game, chosen.place)
+    (old self).corrections().get(index) is some((place, value))
+      and @review.game.value(place) == Int(value)
+      and @review.game.readings(place) == before.game.readings(place)
+      and @review.game.differs_only_at(before.game, place)
   } else {
     identical(@review, before)
   }
 
   :choosing(index) = @mode else return
-  suggestion = copy @review.suggestions[index]
-  @change(game => game.correct(suggestion.place, suggestion.value))
+  (place, value) = @corrections()[index]
+  @change(game => game.correct(place, value))
   @mode = :figures
-  @notice = if @review.game.entries[suggestion.place].correction is none {
-    "Corrected back to the printed figure."
-  } else {
-    "Corrected. The printed figure is kept, and r restores it."
+  @notice = match @review.figure(place) {
+    :corrected(none, _) => "Settled. Every paper's reading is kept, and r restores the dispute."
+    :corrected(some(_), _) => "Corrected. The printed figure is kept, and r restores it."
+    else => "Corrected back to the printed figure."
   }
 }
 

@@ -1,6 +1,7 @@
 // Explains the cell under the cursor: where its figure came from, and how its checks stand.
 import extra/tui { Run, Style }
 import ./checks { Check }
+import ./disputes { Offer }
 import ./game { Game, Place, Stat }
 import ./grid
 import ./misprints { Suggestion }
@@ -129,6 +130,22 @@ fn suspicion(review: Review, place: Place) -> Text {
   } else {
     "It's in a contradiction that no single figure mends. Check it against the paper."
   }
+}
+
+// Describes an offer in one line, with the papers that printed its value.
+pub fn offer_text(game: Game, offer: Offer, columns: Size) -> Text {
+  letters = game.readings(offer.place).papers_with(offer.value).map(paper => letter(paper))
+  source = match letters {
+    [] => "in no paper"
+    [only] => "from {only}"
+    [.., last] => "from {letters[..letters.size - 1].join(", ")} and {last}"
+  }
+
+  fitted(columns, wording => {
+    [Part.words("? → {offer.place.format(offer.value)}  ")]
+      + label(game, offer.place, wording)
+      + [:words("; {source}")]
+  })
 }
 
 // Describes a suggestion in one line, with the reasons for its place in the list.

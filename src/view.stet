@@ -31,7 +31,7 @@ pub fn show(edit app: App) {
     }
     :choosing(selected) => {
       tables(app)
-      suggestion_list(edit app, selected)
+      correction_list(edit app, selected)
       refuse_pastes(edit app)
     }
     :help => {
@@ -50,18 +50,17 @@ fn tables(app: App) {
   ui.separator()
 }
 
-fn suggestion_list(edit app: App, selected: Size) {
-  count = app.review.suggestions.size
+fn correction_list(edit app: App, selected: Size) {
+  count = app.corrections().size
   ui.label("Correction {selected + 1} of {count}, the likeliest first", style: Style { bold: true })
-  chosen = ui.list("suggestions", count, selected, height: :fixed(pane_height - 1), index => {
-    suggestion = app.review.suggestions[index]
+  chosen = ui.list("corrections", count, selected, height: :fixed(pane_height - 1), index => {
     ui.with_size(height: :fixed(1), (columns, _) => {
-      ui.label(details.suggestion_text(app.review, suggestion, columns))
+      ui.label(correction_text(app, index, columns))
     })
   })
 
-  if chosen != selected { app.select_suggestion(chosen) }
-  if ui.is_pressed(:enter, help: "accept") { app.accept_suggestion() }
+  if chosen != selected { app.select_correction(chosen) }
+  if ui.is_pressed(:enter, help: "accept") { app.accept_correction() }
   if ui.is_pressed(:escape, help: "leave as printed") { app.back_to_figures() }
   if app.notice.is_empty() { ui.key_help() } else { notice(app) }
 
@@ -70,6 +69,14 @@ fn suggestion_list(edit app: App, selected: Size) {
     if event is :key(_, _) { app.notice.clear() }
     false
   })
+}
+
+fn correction_text(app: App, index: Size, columns: Size) -> Text {
+  if app.offers.get(index) is some(offer) {
+    return details.offer_text(app.review.game, offer, columns)
+  }
+
+  details.suggestion_text(app.review, app.review.suggestions[index - app.offers.size], columns)
 }
 
 fn details_pane(app: App) {
@@ -266,7 +273,7 @@ fn run(edit app: App, command: Command) {
     :next_paper => app.next_paper()
     :withdraw_paper => app.withdraw_paper()
     :next_in_doubt => app.next_in_doubt()
-    :correct => app.open_suggestions()
+    :correct => app.open_corrections()
     :restore => app.restore_printed()
     :undo => app.undo()
     :help => app.open_help()
