@@ -13,9 +13,10 @@ const keys: List<(Text, Text)> = [
 ]
 
 const commands: List<(Text, Text)> = [
-  ("t  x", "the game's date and paper, mark the last inning as not batted"),
+  ("+  p  w", "add a paper, turn to the next paper, withdraw this paper"),
+  ("t  x", "this paper's date and name, mark the last inning as not batted"),
   ("i  d", "insert or delete a player, or in the line score an inning"),
-  ("n  c  r", "next suspect, choose a correction, restore the printed figure"),
+  ("n  c  r", "next suspect or dispute, choose a correction, take it back"),
   ("u  q", "undo, quit; the game is saved as you go"),
 ]
 
@@ -35,8 +36,25 @@ pub fn show() {
       ui.label("· 0-2 1+ blank", style: grid.blank_style)
     })
 
+    ui.row(gap: 3, () => {
+      ui.label("  (3) only in other papers")
+      ui.label("8? disputed", style: grid.disputed_style)
+      ui.label("? disputed, and not in this paper", style: grid.disputed_style)
+    })
+
+    ui.label(
+      "  3✓ settled as this paper printed it   →3 corrected, and not in this paper",
+      style: grid.corrected_style,
+    )
     ui.label("Summary", style: heading)
-    for stat in summary_stats { define(stat.heading, stat.noun) }
+    ui.row(() => {
+      for stats in summary_stats.chunks(3) {
+        ui.column(() => {
+          for stat in stats { ui.label("  {stat.heading.pad_end(6)}{stat.noun}") }
+        })
+      }
+    })
+
     ui.label("A blank is unknown, not 0. Type 0 for what didn't happen, and give every player")
     ui.label("a line, even one that can't be read, or the totals will force wrong figures.")
   })

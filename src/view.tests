@@ -216,7 +216,9 @@ test "the help fits the screen, and the key that closes it does nothing else" {
   var desk = Desk.new()
   desk.type_keys(each("?", " ?"))
   expect desk.shows("[3] deduced") and not desk.frame().text().contains("…")
-  expect desk.shows("Commands, on any cell but a name")
+  expect desk.shows("Commands, on any cell but a name") and desk.shows("+ p w add a paper")
+  for mark in ["(3)", "8?", " ? ", "3✓", " →3"] { expect desk.shows(mark) }
+  expect desk.shows("NPO outs with no putout credited") and desk.shows("force wrong figures.")
   desk.type_keys("d")
   expect desk.shows("8 9 R H E") and desk.app.mode == :figures
 }
