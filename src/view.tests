@@ -1,6 +1,6 @@
 // A Session runs the view with no terminal.
 import random
-import ./ballpark { played_game, printed_at, scribbled, smudged }
+import ./ballpark { played_game, printed_at, scribbled, smudged, with_more_papers }
 import ./game { Entry, Game, Number, Role, Side, Stat }
 import ./readings { Readings, paper_a }
 import ./review { Review }
@@ -195,7 +195,8 @@ test "it says so when there's nothing to suggest" {
 
 const any_keys: List<Text> = [
   "0", "1", "7", "30", ".", " ", " ", "\r", "\t", "\x7f", "\x1b", "\x1b[A", "\x1b[B", "\x1b[C",
-  "\x1b[D", "\x1b[F", "x", "i", "d", "t", "n", "c", "c\r", "r", "u", "Z", "3 ", "12 ",
+  "\x1b[D", "\x1b[F", "x", "i", "d", "t", "n", "c", "c\r", "r", "u", "Z", "3 ", "12 ", "+", "p",
+  "w",
 ]
 
 test "any keys can be pressed on a screen of any size, and then undone" (
@@ -338,6 +339,16 @@ fn marked_up(seed: u64) -> Game {
   game
 }
 
+// A small game in several papers, with some of its disputes settled.
+fn in_several_papers(seed: u64) -> Game {
+  var rng = random.new(seed), game = with_more_papers(scribbled(seed), seed)
+  for place in game.entries.keys() {
+    if rng.chance(0.2) { game.correct(place, rng.below(6)) }
+  }
+
+  game
+}
+
 // Writes the form out without the help of sheet.stet or grid.stet.
 fn plain_form(game: Game) -> List<Text> {
   review = Review.of(game)
@@ -432,6 +443,7 @@ test "no keys cause a panic among misprints and odd names, and the game can then
 ) {
   set_time_limit(120s)
   var rng = random.new(seed), game = scribbled(seed)
+  if each(false, true) { game = with_more_papers(game, seed) }
   names = odd_names + [name]
   game.name_paper(paper_a, rng.sample(names, 1)[0])
   for side in Side.all { game.name_team(side, rng.sample(names, 1)[0]) }
@@ -610,6 +622,8 @@ const vital_words: List<Text> = [
   "given a correction",
   "the digits look alike",
   "as printed",
+  "disputed",
+  "in no paper",
   "Check it against the paper",
   " total",
   " line score",
@@ -638,14 +652,16 @@ test "from 80 columns up, no line of the details or the corrections loses a numb
   names = List
     .filled_by(3, _ => rng.sample(pieces, 1)[0].repeat(50))
     .map(name => tui.truncate(name, Size(rng.between(1, 100))))
-  var desk = Desk.new(named(marked_up(seed), names[0], names[1], names[2]))
+  game = each(marked_up(seed), in_several_papers(seed))
+  var desk = Desk.new(named(game, names[0], names[1], names[2]))
   columns = if rng.chance(0.7) { 80 } else { rng.between(81, 130) }
   for (cursor, _) in rng.sample(figure_cells(desk.app.review.game), 6) {
     desk.go_to(cursor)
     desk.expect_whole_pane(columns)
   }
 
-  count = desk.app.review.suggestions.size
+  desk.type_keys("c")
+  count = desk.app.corrections().size
   for index in rng.sample(List.filled_by(count, index => index), min(count, 3)) {
     desk.app.select_correction(index)
     desk.expect_whole_pane(columns)
@@ -981,4 +997,97 @@ test "it says so when no reading of a dispute fits" {
   desk.go_to(chicago_runs)
   desk.type_keys("0+1c")
   expect desk.shows("No reading fits.") and desk.shows("the checks allow 2 or more")
+}
+
+// A plain model of the papers, with a sheet of figures for each.
+type Pile {
+  sheets: List<Map<Place, Number>>,
+  corrections: Map<Place, Number> = Map(),
+  shown: Size = 0,
+}
+
+fn Pile.of(game: Game) -> Pile {
+  var pile = Pile { sheets: game.titles.map(_ => Map<Place, Number>()) }
+  for place, entry in game.entries {
+    if entry.correction is some(value) { pile.corrections[place] = value }
+    for paper, reading in entry.readings.by_paper {
+      if reading is some(printed) { pile.sheets[paper][place] = printed }
+    }
+  }
+
+  pile
+}
+
+// Does what a key does on this figure.
+fn Pile.press(edit self, key: Str, place: Place) {
+  match key {
+    "+" => if @sheets.size < 4 {
+      @shown = @sheets.size
+      @sheets.push(Map())
+    }
+    "p" => @shown = (@shown + 1) % @sheets.size
+    "w" => if @sheets.size > 1 {
+      for printed, _ in @sheets.remove(@shown) { _ = @corrections.swap_remove(printed) }
+      @shown = 0
+    }
+    "\x7f" => if @sheets[@shown].swap_remove(place) is not none {
+      _ = @corrections.swap_remove(place)
+    }
+    "r" => _ = @corrections.swap_remove(place)
+    else => {
+      @sheets[@shown][place] = place.parse(key) else panic("it's a digit")
+      _ = @corrections.swap_remove(place)
+    }
+  }
+}
+
+// What README.md says that a figure looks like, if any paper has it and it isn't suspect.
+fn Pile.marked(self, place: Place) -> Text? {
+  own = @sheets[@shown].get(place).map(printed => place.format(printed)) else ""
+  if @corrections.get(place) is some(value) {
+    return if own == place.format(value) { "{own}✓" } else { "{own}→{place.format(value)}" }
+  }
+
+  match Set.of(@sheets.filter(sheet => sheet.has(place)).map(sheet => sheet[place])).keys() {
+    [] => none
+    [agreed] => if own.is_empty() { "({place.format(agreed)})" } else { own }
+    else => "{own}?"
+  }
+}
+
+test "the keys do to the papers, and show of them, just what they do to a plain pile" (seed: u64) {
+  set_time_limit(120s)
+  var rng = random.new(seed), desk = Desk.new(in_several_papers(seed)), past = List<Pile>()
+  var pile = Pile.of(desk.app.review.game)
+  cells = rng.sample(figure_cells(desk.app.review.game), 2)
+  keys: List<Text> = ["+", "p", "p", "w", "\x7f", "r", "1", "2", "c", "u"]
+  for _ in 0..15 {
+    (cursor, place) = rng.sample(cells, 1)[0]
+    key = rng.sample(keys, 1)[0]
+    before = copy pile
+    desk.go_to(cursor)
+    desk.type_keys(key + down)
+    if desk.app.mode is :choosing(index) {
+      (corrected, value) = desk.app.corrections()[index]
+      desk.type_keys("\r")
+      pile.corrections[corrected] = value
+      if pile.sheets.all(sheet => (sheet.get(corrected) else value) == value) {
+        pile.press("r", corrected)
+      }
+    } else if key is not "c" | "u" {
+      pile.press(key, place)
+    }
+
+    if key == "u" {
+      pile = past.pop() else before
+    } else if pile.sheets != before.sheets or pile.corrections != before.corrections {
+      past.push(before)
+    }
+
+    expect Pile { ..Pile.of(desk.app.review.game), shown: desk.app.paper } == pile
+    if pile.marked(place) is some(text) {
+      suspicion = if desk.app.review.suspects.has(place) { "!" } else { "" }
+      expect desk.look_at(cursor) == text + suspicion
+    }
+  }
 }
