@@ -1,30 +1,21 @@
 // Finds the values that could settle each dispute. That takes a run of the solver for each reading,
 // so it's no part of the review that follows every edit.
-import ./checks { Values, value_at }
-import ./evidence { completes, holds, solves }
+import ./checks { Values }
+import ./evidence { completes, solves }
 import ./game { Number, Place }
-import ./misprints { checks_to_meet, share_a_check }
+import ./misprints { checks_to_meet, works_for }
 import ./narrowing { narrow }
 import ./review { Review }
 import ./sheet { figure_cells }
 
 pub data Offer { place: Place, value: Number }
 
-// The example has the offer's value and every known figure, suspect or not. It meets the figure's
-// checks within the fills and ranges on show, and every other check that isn't in a contradiction
-// elsewhere. That's just what's asked of a suggestion.
+// The example has the offer's value and every known figure, suspect or not, and meets just what a
+// suggestion has to.
 spec fn Offer.works_in(self, example: Values, review: Review) -> Bool {
   example.get(@place) == Int(@value)
     and completes(example, review.game.known_values())
-    and (every blank, range in review.ranges {
-      if share_a_check(@place, blank, review.checks) { range.allows(value_at(example, blank)) }
-    })
-    and every check in review.checks {
-      holds(check, example)
-        or (not check.involves(@place) and any other in review.contradictions {
-          other.checks.has(check) and not other.involves(@place)
-        })
-    }
+    and works_for(@place, example, review.ranges, review.checks, review.contradictions)
 }
 
 pub spec fn Offer.is_sound(self, review: Review) -> Bool {

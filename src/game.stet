@@ -199,11 +199,18 @@ pub fn Game.add_paper(edit self) {
 // Later papers move up a letter. A figure that loses a reading loses its correction too.
 pub fn Game.withdraw_paper(edit self, paper: Paper) {
   require paper < @paper_count() and @paper_count() > 1
-  claim @is_without_paper(old self, paper)
+  claim @is_without_paper(old self, paper) and @has_no_new_correction(old self)
 
   _ = @titles.remove(paper)
   for _, edit entry in @entries { entry = entry.withdrawing(paper) }
+  prove every place: Place {
+    @entries.get(place) == (old @entries).get(place)?.withdrawing(paper)
+  }
+
   @entries.retain((_, entry) => not entry.readings.is_empty())
+  prove every place: Place {
+    @readings(place) == (old self).readings(place).withdrawing(paper)
+  }
 }
 
 // Just that paper has gone, with the corrections of the figures that it printed. Each of the others
@@ -292,6 +299,8 @@ pub fn Game.remove_player(edit self, id: PlayerId) -> Bool {
       or @entries.get(place) == (old @entries).get(place)
   }
 
+  claim @has_no_new_correction(old self)
+
   player = @player(id)
   if @lineup(player.side, player.role).size == 1 { return false }
   @players.retain(other => other.id != id)
@@ -362,6 +371,8 @@ pub fn Game.is_disputed(self, place: Place) -> Bool {
 // Replaces all of a figure's readings, and drops its correction.
 pub fn Game.set_readings(edit self, place: Place, readings: Readings) {
   require readings.are_within(@paper_count())
+  claim @readings(place) == readings and @correction(place) is none
+  claim @differs_only_at(old self, place)
 
   if readings.is_empty() {
     _ = @entries.swap_remove(place)
@@ -416,10 +427,10 @@ pub spec fn Game.differs_only_on(self, other: Game, paper: Paper) -> Bool {
   }
 }
 
-// Each correction was in the earlier game too, beside the same readings.
+// Each correction was in the earlier game too.
 pub spec fn Game.has_no_new_correction(self, earlier: Game) -> Bool {
   every place: Place {
-    @correction(place) is none or @entries.get(place) == earlier.entries.get(place)
+    @correction(place) is none or @correction(place) == earlier.correction(place)
   }
 }
 

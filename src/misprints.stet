@@ -242,6 +242,28 @@ fn correction_of(
   }
 }
 
+// The values meet this figure's checks, without taking any of their blanks out of its range. They
+// meet every other check too, apart from those in a contradiction that it has no part in.
+pub spec fn works_for(
+  place: Place,
+  values: Values,
+  ranges: Ranges,
+  checks: [Check],
+  contradictions: [Contradiction],
+) -> Bool {
+  (every blank, range in ranges {
+    if share_a_check(place, blank, checks) { range.allows(value_at(values, blank)) }
+  })
+    and every check in checks {
+      holds(check, values) or is_excused(check, place, contradictions)
+    }
+}
+
+spec fn is_excused(check: Check, place: Place, contradictions: [Contradiction]) -> Bool {
+  not check.involves(place)
+    and any other in contradictions { other.checks.has(check) and not other.involves(place) }
+}
+
 // Lists what a new value for this figure has to meet. A misprint somewhere else mustn't stand in
 // its way, so the checks that it breaks are left out. What they've shown about the blanks still
 // stands.
@@ -251,6 +273,10 @@ pub fn checks_to_meet(
   checks: [Check],
   contradictions: [Contradiction],
 ) -> List<Check> {
+  claim every values: Values {
+    all_hold(result, values) == works_for(place, values, ranges, checks, contradictions)
+  }
+
   elsewhere = contradictions
     .filter(contradiction => not contradiction.involves(place))
     .flat_map(contradiction => contradiction.checks)
@@ -258,8 +284,9 @@ pub fn checks_to_meet(
     any other in contradictions { other.checks.has(check) and not other.involves(place) }
   }
 
-  checks.filter(check => check.involves(place) or not elsewhere.has(check))
-    + limits_near(place, ranges, checks)
+  kept = checks.filter(check => check.involves(place) or not elsewhere.has(check))
+  prove every check in checks { kept.has(check) != is_excused(check, place, contradictions) }
+  kept + limits_near(place, ranges, checks)
 }
 
 // Turns the range of each blank that shares a check with this figure into checks.
