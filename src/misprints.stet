@@ -159,6 +159,7 @@ pub fn suggest(
   } by {
     // A lone misprint is in every contradiction, so no other figure can explain more than it does.
     prove every found in contradictions { found.involves(misprint) } by {
+      // The truth would meet any that left it out.
       is_in_contradiction(misprint, truth, checks, known, found)
     }
   }

@@ -21,11 +21,11 @@ pub fn Readings.only_in_a(printed: Number?) -> Readings {
 pub fn Readings.are_within(self, papers: Size) -> Bool {
   claim result == every paper: Paper { paper < papers or @by_paper[paper] is none }
 
-  for paper, reading in @by_paper {
-    if paper >= papers and reading is not none { return false }
-  }
-
-  true
+  [a, b, c, d] = @by_paper
+  (papers > 0 or a is none)
+    and (papers > 1 or b is none)
+    and (papers > 2 or c is none)
+    and (papers > 3 or d is none)
 }
 
 pub fn Readings.is_empty(self) -> Bool { @by_paper is [none, none, none, none] }
