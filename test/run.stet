@@ -59,6 +59,27 @@ fn fill_a_blank_and_correct_a_misprint() {
   form.quit()
 }
 
+// This follows README.md too, from where that example ends.
+fn settle_a_dispute() {
+  var form = Form.open()
+  form.press("\x1b[B      r", "Boston 2 0 0 0 0 8! 0 0 x 5!")
+  form.press("+3n", "Boston (2) (0) (0) (0) (0) 3? (0) (0) x (5)")
+  form.press("", "disputed, and the checks allow only 3 A printed 8, B printed 3.")
+  form.press("c", "? → 3 Boston, runs in inning 6; from B")
+  form.press("\r", "(0) 3✓ (0)")
+  form.quit()
+
+  form = Form.open()
+  form.press("", "Paper A")
+  form.press("", "0 8→3 0")
+  form.press("\x1b[B      r", "0 8? 0")
+  form.quit()
+  dispute = `{ "origin": "disputed", "readings": { "A": 8, "B": 3 } }`
+  if not io.read_text("game.json").words().list().join(" ").contains(dispute) {
+    panic("the dispute wasn't saved")
+  }
+}
+
 fn paste_among_long_names() {
   var form = Form.open()
   form.press("d\x1b[200~{"e".repeat(10_000)}\x1b[201~\r7", "7_")
@@ -80,11 +101,22 @@ fn copy_a_huge_game() {
   form.press("\t\t\t{"Z\r4 1 1\r".repeat(60)} 240 59 ", "Totals 240 59! [60]")
   form.press("c", "Correction 1 of 61")
   form.press("\r", "Z 4 1→0 1")
+
+  // Three more papers each have their own idea of every visitor's at-bats.
+  form.press("\x1b[D", "at-bats: printed as 4")
+  for (at_bats, letter) in [(3, "B"), (2, "C"), (0, "D")] {
+    form.press("+{"{at_bats}\x1b[B".repeat(60)}n", "{letter} printed {at_bats}")
+  }
+
+  form.press("c", "Correction 1 of 180")
+  form.press("\r", "59 disputed")
+  form.press("w", "Withdrew paper D. 1 correction was dropped.")
   form.quit()
 }
 
 fn main() {
   fill_a_blank_and_correct_a_misprint()
+  settle_a_dispute()
   io.remove("game.json")
   paste_among_long_names()
   io.remove("game.json")
