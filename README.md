@@ -31,6 +31,36 @@ Press `c` for the corrections, and Enter to accept the likeliest, which is that 
 A blank means unknown, so type 0 for what didn't happen. Give every batter and pitcher a line (`i`
 adds one), even if it can't be read, since the totals are shared among the lines that are there.
 
+## Comparing papers
+A game can have up to four papers, A to D, which share its names, lines and innings. `+` adds one, `p`
+turns to the next, `w` withdraws the one on show, and `t` gives it its date and name.
+
+Say that another paper gives Boston 3 in the sixth. Press `r` to take the correction back, `+` for
+paper B, and type `3`. Then press `n`, which goes to the next dispute or suspect:
+
+    Line score           1    2    3    4    5    6    7    8    9    R    H    E
+    Chicago             (0)  (0)  (1)  (0)  [2]  (0)  (0)  (1)  (0)  (4)   ·    ·
+    Boston              (2)  (0)  (0)  (0)  (0)   3?  (0)  (0)   x   (5)   ·    ·
+
+    Boston, runs in inning 6: disputed, and the checks allow only 3
+    A printed 8, B printed 3.
+
+The checks treat a disputed figure as a blank, but only you can settle it. Press `c` for the offers:
+
+    ? → 3  Boston, runs in inning 6; from B
+
+Enter accepts that as a correction. The sixth then shows `3✓` on paper B and `8→3` on A, and `r` brings
+the dispute back.
+
+| On a paper that | Agreed on 3 | Disputed | Settled as 3 |
+|-|-|-|-|
+| printed 3 | `3` | `3?` | `3✓` |
+| printed 8 | | `8?` | `8→3` |
+| lacks the figure | `(3)` | `?` | `→3` |
+
+With several papers, the file gives each reading under its letter, as in
+`{"origin": "disputed", "readings": {"A": 8, "B": 3}}`.
+
 ## The checks
 - Each batting and fielding column adds up to its total, and the line score's R, H and E are those totals.
 - The runs by inning add up to the line score's.
@@ -64,21 +94,32 @@ src/scoring.stet is that list as the prover reads it.
 - If just one figure is wrong, its true value is at most 999, and a contradiction shows, then that
   figure is among the suggestions, and no fill or range rules out what really happened.
 
+**Papers and disputes:**
+- The checks are given no number for a figure whose readings differ, until it has a correction. So no
+  fill or range rests on those readings. A disputed figure is never filled, and its range is as sound
+  as a blank's.
+- No action makes a correction, and so none settles a dispute, except accepting one, or undo.
+- Every offer is for a disputed figure, and meets its checks just as a suggestion does. That's checked
+  for each offer as the list is opened.
+- No key on the form changes another paper's readings, except `d`, `u` and `w`. Withdrawing a paper
+  keeps the others' titles and readings, in order, and drops the corrections of just the figures that
+  it printed.
+
 **Printed values:**
-- Accepting a suggestion gives that suggestion's figure that suggestion's value, keeps what was
+- Accepting a suggestion or an offer gives its figure its value, keeps what every paper
   printed, and changes no other figure. Restoring takes back only the correction under the cursor.
 - Typing, erasing and `x` change only the figure under the cursor. Removing a player or an inning
   loses only that player's or inning's figures. Adding one, naming and moving change none.
 - Every change to the game is put in the history, and undo brings back the last game there.
-- No key on the form loses a printed value, except by typing over it, erasing it, `x`, `d` or `u`.
+- No key on the form loses a printed value, except by typing over it, erasing it, `x`, `w`, `d` or `u`.
 - On a team's or player's name, any letter begins that name and leaves the game alone. Entering a name
   changes no figure, and adds, removes or moves no line or inning.
 
 **Origins and saving:**
-- Each figure's text has the mark of its true origin. One that came from the paper starts with its
-  number, and a deduced one never does.
-- The JSON that's made for the file reads back as the same game: the same names and innings, and the
-  same printed value and correction in each cell. So a deduced figure comes back as a blank.
+- Each figure's text has the mark of its true origin. One that came from the paper on show starts with
+  its number, and one that's deduced or only in other papers never does.
+- The JSON that's made for the file reads back as the same game: the same papers, names and innings,
+  and the same readings and correction in each cell. So a deduced figure comes back as a blank.
 - A change leaves the game due to be saved, and the save that clears that is of the game on the screen.
 
 ## What's checked as it runs
@@ -95,6 +136,9 @@ misprints rest on that.
 - That every forced blank is filled, and that ranges are as narrow as they can be.
 - Which figures are suggested when there are several misprints, the order of the suggestions, and
   which of them are said to look like the printed figure.
+- That every reading that fits is offered, when a number that's in no paper is, the order of the offers,
+  and which papers the offers and the details name.
+- Which paper is on show after each key, and the messages for a refusal or a dropped correction.
 - Which action each key asks for, apart from a letter on a name, which keys the screen offers, and
   which cell the cursor is on. That typing, naming, erasing, adding and removing take effect at all,
   since their proofs only limit what they may change.
@@ -109,5 +153,7 @@ misprints rest on that.
 - A misprint that breaks no check can't be noticed, and a blank that's deduced from it will be wrong.
 - A fill can be wrong while the game doesn't add up. With two or more misprints, one of them may escape
   suspicion even though a contradiction shows, so check the fills against the paper until the game adds up.
+- While a dispute's checks depend on a suspect, its offers have to fit that suspect as it stands. So the
+  right reading may not be offered until the suspect is mended.
 - A second misprint can put an accepted correction in doubt again. A correction meets its checks with
   the fills and ranges on show when it's offered, but accepting it can fill more blanks.
