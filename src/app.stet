@@ -344,6 +344,12 @@ pub fn App.next_in_doubt(edit self) {
 
 // The offers for the disputes come before the suggestions.
 pub fn App.corrections(self) -> List<(Place, Number)> {
+  claim result.size == @offers.size + @review.suggestions.size
+  claim every at, offer in @offers { result.get(at) == (offer.place, offer.value) }
+  claim every at, suggestion in @review.suggestions {
+    result.get(@offers.size + at) == (suggestion.place, suggestion.value)
+  }
+
   @offers.map(offer => (offer.place, offer.value))
     + @review.suggestions.map(suggestion => (suggestion.place, suggestion.value))
 }
