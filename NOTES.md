@@ -1,12 +1,12 @@
 # Notes
 
 ## Open questions about the spec
-- What should a dispute be offered while a figure that it depends on is suspect? For now the details
-  give what the checks allow with the suspects set aside, as for a blank. An offer must also meet its
-  checks with the suspects as they stand, as any correction must, so a reading in that range may have
-  to wait until the suspect is mended. A number "in no paper" is never offered on a suspect's strength.
-- Does "a figure that fewer papers print" count the papers that have any reading of it, or only those
-  that print its corrected value? For now it's any reading, which keeps one paper's order as it was.
+- What does `=` copy where "the number that the game already has" isn't simply what the papers print?
+  For now it copies only a number that all of a figure's readings agree on, since any other would pass
+  for printed, against rules 3 and 14. So a deduced figure is left alone, and so is a dispute, even one
+  that's settled. Of a figure that's corrected as `8→3`, it copies the 8.
+- Should a correction outlast a copy of its printed figure? For now it's dropped, with a message, just
+  as if that figure had been typed.
 
 ## Rules that must always hold
 1. A blank is filled only when the checks leave one whole number possible.
@@ -26,6 +26,9 @@
     of its readings.
 13. Typing, erasing or correcting on one paper, or withdrawing it, never changes another paper's readings.
 14. On the screen and in the saved game, I can always tell which paper printed what, and what was deduced.
+15. Copying a line never changes or removes a reading that any paper already has, and adds none outside
+    that line and the paper on show.
+16. One `u` takes back a whole copy. An `=` that copies nothing leaves nothing to undo.
 
 ## Other rules that a user would notice
 - The form takes the usual columns of an old box score, and uses only checks that every game obeys,
@@ -42,14 +45,22 @@
   or an inning removes every paper's readings of it. Each has its own date and paper. The form opens on A.
 - `+` adds an empty paper at the end and shows it. `w` withdraws the one on show and shows A, and later
   papers move up a letter. A fifth paper is refused, and so is withdrawing the only one.
+- `=`, on any cell of a line, gives the paper on show a reading of each figure there that it lacks and
+  the other papers agree on. A message says how many, or that there was none. Either way, the cursor goes
+  to the first figure of the next line, or an x in its place, and from the last line round to the first.
+- A half-typed figure is entered before `=` copies, and is undone separately. If it's refused, or there's
+  only one paper, nothing is copied and the cursor stays.
 - An x is refused while another paper has a reading there.
 - Readings that all agree count as printed. If any differ, the figure is disputed, however many agree.
   The checks treat it as a blank, but it's never filled, and it isn't a contradiction.
 - Typing over a figure is a new reading of the paper on show, even if the number is the same. Any new,
-  erased or withdrawn reading drops the figure's correction, with a message. Erasing on a paper that
-  lacks the figure does nothing. Only a suggestion or an offer can become a correction.
+  copied, erased or withdrawn reading drops the figure's correction, with a message. Erasing on a paper
+  that lacks the figure does nothing. Only a suggestion or an offer can become a correction.
 - A dispute is offered each reading that the checks allow. If none fits and they leave just one number,
   of at most 999, that's offered as "in no paper".
+- A dispute's details give what the checks allow with the suspects set aside, as for a blank. An offer
+  must also fit the suspects as they stand, so a reading in that range may have to wait until a suspect
+  is mended. A number "in no paper" is never offered on a suspect's strength.
 - Offers come before suggestions: first the disputes with one offer and then the rest, each in the form's
   order. Within a dispute, the value in most papers comes first, and then the earliest letter.
 - An accepted offer is a correction, even if a paper printed that value. `r` takes it back on all papers.
@@ -58,7 +69,7 @@
 - A figure isn't suggested if blaming it would show a fill or a range that rules out its correction.
 - Suggestions are ordered by how many contradictions they mend, then by how few papers print the figure,
   whether just one value would do, whether it goes back to a reading, whether the digits look alike,
-  and how small the change is from the figure as it stands.
+  and how small the change is from the figure as it stands. A paper counts if it has any reading of it.
 - Likeness is judged against any of a figure's readings, and never a correction of it. A suggestion to
   go back to a reading says "as printed" in place of "the digits look alike".
 - The suspects are the figures that have a suggestion, and every figure in a contradiction that has none.
@@ -76,8 +87,9 @@
 - Adding an inning moves an x to the new last inning. Removing one moves an x back, but never over a
   figure, since that would lose what the paper printed. Then the x is dropped.
 - A name keeps the capitals and small letters that were typed.
-- On a name, `?` is the only command. The screen offers no other there, and says how to reach them.
-  The Totals label isn't a name, so they all work on it.
+- On a name, `?` and `=` are the only commands. The screen offers no other there, and says how to reach
+  them. The Totals label isn't a name, so they all work on it. While a name, or the date and paper, is
+  being edited, those two are part of the text.
 - Undo goes back as far as the opening of the file, and shows the paper where the change was made. Where
   it would leave the cursor on a name, it goes to that line's first figure.
 - With several papers, the file gives each title and reading under its paper's letter. A disputed figure
