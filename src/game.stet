@@ -160,6 +160,7 @@ pub type Game {
   claim every method except [
     set_readings,
     enter,
+    copy_readings,
     erase,
     correct,
     withdraw_paper,
@@ -384,6 +385,19 @@ pub fn Game.set_readings(edit self, place: Place, readings: Readings) {
 // Records what a paper says, in place of its earlier reading and any correction.
 pub fn Game.enter(edit self, place: Place, printed: Number, paper: Paper = paper_a) {
   @set_readings(place, @readings(place).replacing(paper, printed))
+}
+
+// What the other papers agree that a figure was printed as, if this one lacks it. That's never a
+// correction, which would then pass for printed.
+pub fn Game.reading_to_copy(self, place: Place, paper: Paper) -> Number? {
+  if @reading(place, paper) is none { @readings(place).agreed() } else { none }
+}
+
+// Records that a paper prints these figures as the others do.
+pub fn Game.copy_readings(edit self, places: [Place], paper: Paper) {
+  for place in places {
+    if @reading_to_copy(place, paper) is some(printed) { @enter(place, printed, paper) }
+  }
 }
 
 // If this paper lacks the figure then no reading changes, so a correction stays.

@@ -83,3 +83,17 @@ test "a new or erased reading drops the correction, and leaves the other papers 
   game.erase(place, 1)
   expect game.entries[place] == Entry { readings: Readings.only_in_a(8) }
 }
+
+test "a reading is copied only where the paper lacks one and the others agree" {
+  var game = Game.without_players(9, ["A", "B", "C"])
+  places = List.filled_by(5, inning => Place.inning(:home, inning))
+  [_blank, agreed, own, disputed, elsewhere] = places else panic("there are five")
+  for place in [agreed, own, disputed, elsewhere] { game.enter(place, 8, 2) }
+  game.enter(own, 3, 1)
+  game.enter(disputed, 3)
+
+  var expected = copy game
+  expected.enter(agreed, 8, 1)
+  game.copy_readings(places[..4], 1)
+  expect game == expected
+}
