@@ -38,6 +38,7 @@ pub type App {
     finish_typing,
     erase,
     mark_unbatted,
+    copy_line,
     withdraw_paper,
     delete,
     accept_correction,
@@ -241,6 +242,33 @@ pub fn App.next_paper(edit self) {
   @paper = (@paper + 1) % @review.game.paper_count()
 }
 
+// Gives the paper on show the rest of the cursor's line, as the others print it, and moves on.
+pub fn App.copy_line(edit self) {
+  if @review.game.paper_count() == 1 {
+    return @say("The copy was refused, since there's only one paper.")
+  }
+
+  paper = @paper
+  line = @cursor.line(@review.game)
+  copied = line.filter(place => @review.game.reading_to_copy(place, paper) is not none)
+  dropped = copied.count(place => @review.game.correction(place) is not none)
+  @change(game => game.copy_readings(line, paper))
+  if copied.is_empty() {
+    @say("That line had no figures to copy, so none was copied.")
+  } else {
+    @say("{copied.size.with_noun("figure was", "figures were")} copied.")
+  }
+
+  @say_dropped(dropped)
+  @cursor = Cursor { ..@cursor.moved(:next_row, @review.game), column: 1 }
+}
+
+fn App.say_dropped(edit self, corrections: Size) {
+  if corrections > 0 {
+    @say("{corrections.with_noun("correction was", "corrections were")} dropped.")
+  }
+}
+
 pub fn App.withdraw_paper(edit self) {
   spec before = (old @review).game
   claim if before.paper_count() == 1 {
@@ -258,10 +286,7 @@ pub fn App.withdraw_paper(edit self) {
   @change(game => game.withdraw_paper(paper))
   @paper = paper_a
   @say("Withdrew paper {letter(paper)}.")
-  if dropped > 0 {
-    @say("{dropped.with_noun("correction was", "corrections were")} dropped.")
-  }
-
+  @say_dropped(dropped)
   @say("Press u to undo.")
 }
 

@@ -105,6 +105,16 @@ pub type Move =
 
 pub fn Cursor.cell(self, game: Game) -> Cell { @section.table_for(game).rows[@row][@column] }
 
+// Lists the figures in the cursor's line.
+pub fn Cursor.line(self, game: Game) -> List<Place> {
+  var places = List<Place>()
+  for cell in @section.table_for(game).rows[@row] {
+    if cell is :figure(place) { places.push(place) }
+  }
+
+  places
+}
+
 pub fn Cursor.is_before(self, other: Cursor) -> Bool {
   (Int(@section), @row, @column) < (Int(other.section), other.row, other.column)
 }

@@ -173,6 +173,7 @@ type Command =
   | name_paper
   | add_paper
   | next_paper
+  | copy_line
   | withdraw_paper
   | next_in_doubt
   | correct
@@ -188,6 +189,7 @@ table command_for(key: tui.Key) -> Command? {
   :char('t') => :name_paper
   :char('+') => :add_paper
   :char('p') => :next_paper
+  :char('=') => :copy_line
   :char('w') => :withdraw_paper
   :char('n') => :next_in_doubt
   :char('c') => :correct
@@ -271,6 +273,7 @@ fn run(edit app: App, command: Command) {
     :name_paper => app.start_naming(:title(app.paper))
     :add_paper => app.add_paper()
     :next_paper => app.next_paper()
+    :copy_line => app.copy_line()
     :withdraw_paper => app.withdraw_paper()
     :next_in_doubt => app.next_in_doubt()
     :correct => app.open_corrections()

@@ -484,7 +484,7 @@ test "a figure is entered just as it was typed, or else refused, whatever strays
 
   // These are the characters that the help doesn't list, on a keyboard and in an old paper.
   strays = (List.filled_by(94, at => Char(u8(33 + at))) + "⅓⅔½–·é".char_list()).filter(
-    char => not "0123456789.xidtncru?q+pw".char_list().has(char)
+    char => not "0123456789.xidtncru?q+pw=".char_list().has(char)
   )
   var text = ""
   for _ in 0..rng.between(1, 4) {
@@ -997,6 +997,120 @@ test "it says so when no reading of a dispute fits" {
   desk.go_to(chicago_runs)
   desk.type_keys("0+1c")
   expect desk.shows("No reading fits.") and desk.shows("the checks allow 2 or more")
+}
+
+const chicago_third = Cursor { column: 3 }
+const boston_first = Cursor { row: 1, column: 1 }
+
+fn chicago_at_bats(row: Size) -> Cursor { Cursor { section: :visitors_batting, row, column: 1 } }
+
+// The same game, from a paper in which every inning can be read.
+fn unsmudged_chicago_at_boston() -> Desk {
+  var desk = Desk.new()
+  desk.type_keys("Chicago\r0 0 1 0 2 0 0 1 0 4\rBoston\r2 0 0 0 0 8 0 0 x 5 ")
+  desk
+}
+
+fn on_empty_paper_b(cursor: Cursor) -> Desk {
+  var desk = unsmudged_chicago_at_boston()
+  desk.type_keys("+")
+  desk.go_to(cursor)
+  desk
+}
+
+test "= copies the whole line and goes to the next, and one u takes it back" {
+  var desk = on_empty_paper_b(chicago_third)
+  desk.type_keys("=")
+  expect desk.shows("Chicago 0 0 1 0 2 0 0 1 0 4 · ·") and desk.shows("10 figures were copied.")
+  expect desk.app.cursor == boston_first and desk.selected() == "(2)"
+  desk.type_keys("u")
+  expect desk.shows("Chicago (0) (0) (1) (0) (2) (0) (0) (1) (0) (4)") and desk.shows("Paper B")
+}
+
+test "= works on a name, and copies suspects, and the file has both papers' readings" {
+  var desk = on_empty_paper_b(Cursor {})
+  desk.type_keys("==")
+  expect desk.shows("9 figures were copied.") and desk.app.cursor == chicago_at_bats(0)
+  desk.go_to(boston_first)
+  expect desk.shows("Chicago 0 0 1") and desk.shows("Boston 2 0 0 0 0 8! 0 0 x 5!")
+  expect saved.encode(desk.app.review).contains(`"readings":{"A":8,"B":8}`)
+}
+
+test "a figure that differs is typed before =, and is kept, and undone separately" {
+  var desk = on_empty_paper_b(boston_sixth)
+  desk.type_keys("3=")
+  expect desk.shows("8 figures were copied.") and desk.shows("1 disputed")
+  desk.go_to(boston_first)
+  expect desk.shows("Boston 2 0 0 0 0 3? 0 0 x 5 ")
+  desk.type_keys("u")
+  expect desk.selected() == "3?" and desk.shows("x (5)")
+  desk.type_keys("u")
+  expect desk.selected() == "(8)!"
+}
+
+test "= goes down a table, and one that copies nothing leaves nothing to undo" {
+  var desk = unsmudged_chicago_at_boston()
+  desk.type_keys("\t 4 1 2\r 5 0 1+")
+  desk.go_to(chicago_at_bats(0))
+  for message in ["3 figures were copied.", "3 figures were copied.", "none was copied."] {
+    desk.type_keys("=")
+    expect desk.shows(message)
+  }
+
+  expect desk.app.cursor == chicago_at_bats(3)
+  desk.type_keys("u")
+  expect desk.shows("batter (5) (0) (1)") and desk.shows("batter 4 1 2")
+}
+
+test "a copied reading is the paper's own, whatever becomes of the one that it came from" {
+  var desk = on_empty_paper_b(chicago_third)
+  desk.type_keys("=p")
+  desk.give(chicago_third, 7)
+  expect desk.selected() == "7?"
+  desk.type_keys("p")
+  expect desk.selected() == "1?"
+  desk.type_keys("pw")
+  expect desk.shows("Chicago 0 0 1 0 2 0 0 1 0 4") and desk.app.review.game.entries.size == 10
+}
+
+test "= is refused with one paper or after a refused figure, and is text in a title or a name" {
+  var desk = unsmudged_chicago_at_boston()
+  figures = copy desk.app.review.game.entries
+  desk.type_keys("=")
+  expect desk.shows("The copy was refused") and desk.app.place() == :line_score(:home, :hits)
+  desk.type_keys("+")
+  desk.go_to(boston_sixth)
+  desk.type_keys("2/3=")
+  expect desk.shows("2/3 isn't") and desk.shows("Boston (2)") and desk.app.cursor == boston_sixth
+  desk.type_keys("\x1b")
+  desk.type_keys("tGlobe=Post\r\x1b[HN=Y\r")
+  game = desk.app.review.game
+  expect game.titles[1] == "Globe=Post" and game.team_name(:home) == "N=Y"
+  expect game.entries == figures
+}
+
+test "= doesn't make a deduced figure a printed one" {
+  var desk = chicago_at_boston()
+  desk.go_to(chicago_fifth)
+  desk.type_keys("+=")
+  expect desk.shows("Chicago 0 0 1 0 [2] 0 0 1 0 4") and desk.shows("9 figures were copied.")
+}
+
+test "= copies a corrected figure as it was printed, and says that the correction was dropped" {
+  var desk = chicago_at_boston()
+  desk.type_keys("c\r+=")
+  expect desk.shows("9 figures were copied. 1 correction was dropped.")
+  expect desk.look_at(boston_sixth) == "8!"
+  desk.type_keys("u")
+  expect desk.selected() == "→3"
+}
+
+test "= leaves a dispute alone, settled or not" {
+  (keys, figure) = each(("", "?"), ("c\r", "→3"))
+  var desk = on_empty_paper_b(boston_sixth)
+  desk.type_keys("3{keys}+=")
+  expect desk.shows("8 figures were copied.") and not desk.shows("dropped")
+  expect desk.look_at(boston_sixth) == figure
 }
 
 // A plain model of the papers, with a sheet of figures for each.
