@@ -196,7 +196,7 @@ test "it says so when there's nothing to suggest" {
 const any_keys: List<Text> = [
   "0", "1", "7", "30", ".", " ", " ", "\r", "\t", "\x7f", "\x1b", "\x1b[A", "\x1b[B", "\x1b[C",
   "\x1b[D", "\x1b[F", "x", "i", "d", "t", "n", "c", "c\r", "r", "u", "Z", "3 ", "12 ", "+", "p",
-  "w",
+  "w", "=",
 ]
 
 test "any keys can be pressed on a screen of any size, and then undone" (
@@ -1155,6 +1155,21 @@ fn Pile.press(edit self, key: Str, place: Place) {
   }
 }
 
+// Does what = does in a line that has these figures.
+fn Pile.copy_line(edit self, line: [Place]) {
+  for place in line {
+    if not @sheets[@shown].has(place) and @printed(place) is [agreed] {
+      @sheets[@shown][place] = agreed
+      _ = @corrections.swap_remove(place)
+    }
+  }
+}
+
+// The different numbers that were printed for a figure.
+fn Pile.printed(self, place: Place) -> List<Number> {
+  Set.of(@sheets.filter(sheet => sheet.has(place)).map(sheet => sheet[place])).keys()
+}
+
 // What README.md says that a figure looks like, if any paper has it and it isn't suspect.
 fn Pile.marked(self, place: Place) -> Text? {
   own = @sheets[@shown].get(place).map(printed => place.format(printed)) else ""
@@ -1162,7 +1177,7 @@ fn Pile.marked(self, place: Place) -> Text? {
     return if own == place.format(value) { "{own}✓" } else { "{own}→{place.format(value)}" }
   }
 
-  match Set.of(@sheets.filter(sheet => sheet.has(place)).map(sheet => sheet[place])).keys() {
+  match @printed(place) {
     [] => none
     [agreed] => if own.is_empty() { "({place.format(agreed)})" } else { own }
     else => "{own}?"
@@ -1203,5 +1218,45 @@ test "the keys do to the papers, and show of them, just what they do to a plain 
       suspicion = if desk.app.review.suspects.has(place) { "!" } else { "" }
       expect desk.look_at(cursor) == text + suspicion
     }
+  }
+}
+
+// Finds the first figure of a figure's line, without the help of sheet.stet.
+fn first_in_line(game: Game, place: Place) -> Place {
+  match place {
+    :player(id, _) => :player(id, game.player(id).role.stats()[0])
+    :total(side, _) => :total(side, :at_bats)
+    :inning(side, _) | :line_score(side, _) => :inning(side, 0)
+    :summary(side, _) => :summary(side, :outs)
+  }
+}
+
+test "on any cell of any table, = does just what it does to a plain pile" (seed: u64) {
+  set_time_limit(120s)
+  game = in_several_papers(seed)
+  var rng = random.new(seed), desk = Desk.new(game)
+  desk.type_keys(" " + "p".repeat(rng.below(4)))
+  before = Pile { ..Pile.of(game), shown: desk.app.paper }
+  for (cursor, place) in rng.sample(figure_cells(game), 3) {
+    var pile = copy before
+    pile.copy_line(
+      game.places().filter(other => first_in_line(game, other) == first_in_line(game, place))
+    )
+    count = pile.sheets[pile.shown].size - before.sheets[pile.shown].size
+    desk.go_to(cursor)
+    desk.type_keys("\r ")
+    next_line = desk.app.cursor
+
+    // Press it on the figure, or on its line's name or label.
+    desk.go_to(if rng.chance(0.5) { cursor } else { Cursor { ..cursor, column: 0 } })
+    desk.type_keys("=")
+    expect Pile { ..Pile.of(desk.app.review.game), shown: desk.app.paper } == pile
+    expect desk.app.cursor == next_line
+    expect desk.app.notice.starts_with(
+      if count == 0 { "That line had no" } else { "{count} figure" }
+    )
+
+    desk.type_keys("u")
+    expect desk.app.review.game == game and desk.shows("nothing to undo") == (count == 0)
   }
 }
