@@ -58,6 +58,14 @@ the dispute back.
 | printed 8 | | `8?` | `8→3` |
 | lacks the figure | `(3)` | `?` | `→3` |
 
+Where a paper prints a line as the others do, press `=` on any cell of it. Each figure that this paper
+lacks becomes its own reading, and the cursor goes to the next line, so you can press `=` down a table.
+Type any figure that differs first: `3=` on Boston's sixth gives paper B `2 0 0 0 0 3? 0 0 x 5`. One `u`
+takes back the whole copy.
+
+Only what the other papers agree on is copied, and never a deduction or a dispute, even a settled one.
+A corrected figure is copied as it was printed, which drops its correction, as any new reading does.
+
 With several papers, the file gives each reading under its letter, as in
 `{"origin": "disputed", "readings": {"A": 8, "B": 3}}`.
 

@@ -5,11 +5,11 @@ import ./game { summary_stats }
 import ./grid
 
 const keys: List<(Text, Text)> = [
-  ("0-9 .", "type a figure; innings pitched are 8, 8.1 or 8.2"),
+  ("0-9 . Delete", "type or erase a figure; innings pitched are 8, 8.1 or 8.2"),
   ("Space Enter", "next cell, next line; skip what you can't read"),
   ("arrows Tab", "move about, next table (also Shift-Tab, Home and End)"),
   ("A-Z a-z", "on a name, type it (Enter edits it)"),
-  ("Delete", "leave a figure blank"),
+  ("=", "on any cell, copy the rest of the line from the other papers"),
 ]
 
 const commands: List<(Text, Text)> = [
