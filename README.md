@@ -112,6 +112,9 @@ src/scoring.stet is that list as the prover reads it.
 - No key on the form changes another paper's readings, except `d`, `u` and `w`. Withdrawing a paper
   keeps the others' titles and readings, in order, and drops the corrections of just the figures that
   it printed.
+- With several papers, copying a line gives the one on show each reading in that line that it lacks and
+  the others agree on, and adds no other. It changes or removes no reading, and starts no dispute.
+- A copy is one step in the history, and one that copies nothing is none.
 
 **Printed values:**
 - Accepting a suggestion or an offer gives its figure its value, keeps what every paper
@@ -146,7 +149,8 @@ misprints rest on that.
   which of them are said to look like the printed figure.
 - That every reading that fits is offered, when a number that's in no paper is, the order of the offers,
   and which papers the offers and the details name.
-- Which paper is on show after each key, and the messages for a refusal or a dropped correction.
+- Which paper is on show after each key, and the messages for a refusal, a copy or a dropped correction.
+- That the line which `=` copies holds just the figures of that player, team or totals.
 - Which action each key asks for, apart from a letter on a name, which keys the screen offers, and
   which cell the cursor is on. That typing, naming, erasing, adding and removing take effect at all,
   since their proofs only limit what they may change.

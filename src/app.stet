@@ -244,6 +244,22 @@ pub fn App.next_paper(edit self) {
 
 // Gives the paper on show the rest of the cursor's line, as the others print it, and moves on.
 pub fn App.copy_line(edit self) {
+  spec before = (old @review).game
+  claim if before.paper_count() == 1 {
+    identical(@review, old @review) and @cursor == old @cursor
+  } else {
+    @review.game.is_copied_from(before, (old @cursor).line(before), old @paper)
+  }
+
+  // No reading is lost, no number comes to pass for printed, and no dispute is started.
+  claim @review.game.keeps_readings_of(before)
+  claim every place: Place {
+    @review.game.readings(place).agreed() == before.readings(place).agreed()
+  }
+
+  // If nothing is copied, there's nothing more to undo.
+  claim if @review.game.has_figures_of(before) { identical(@history, old @history) }
+
   if @review.game.paper_count() == 1 {
     return @say("The copy was refused, since there's only one paper.")
   }

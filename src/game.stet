@@ -395,8 +395,24 @@ pub fn Game.reading_to_copy(self, place: Place, paper: Paper) -> Number? {
 
 // Records that a paper prints these figures as the others do.
 pub fn Game.copy_readings(edit self, places: [Place], paper: Paper) {
+  claim @is_copied_from(old self, places, paper) and @keeps_readings_of(old self)
+  claim @differs_only_on(old self, paper) and @has_no_new_correction(old self)
+
   for place in places {
     if @reading_to_copy(place, paper) is some(printed) { @enter(place, printed, paper) }
+  }
+}
+
+// Wherever the paper lacked one of these figures, it has the reading that the others agreed on, if
+// they did. No other figure has changed.
+pub spec fn Game.is_copied_from(self, earlier: Game, places: [Place], paper: Paper) -> Bool {
+  every place: Place {
+    had = earlier.readings(place)
+    if places.has(place) and had.by_paper[paper] is none and had.agreed() is some(printed) {
+      @entries.get(place) == Entry { readings: had.replacing(paper, printed) }
+    } else {
+      @entries.get(place) == earlier.entries.get(place)
+    }
   }
 }
 
@@ -439,6 +455,11 @@ pub spec fn Game.differs_only_on(self, other: Game, paper: Paper) -> Bool {
       each == paper or @reading(place, each) == other.reading(place, each)
     }
   }
+}
+
+// Every paper still has each reading that it had in the earlier game.
+pub spec fn Game.keeps_readings_of(self, earlier: Game) -> Bool {
+  every place: Place { @readings(place).includes(earlier.readings(place)) }
 }
 
 // Each correction was in the earlier game too.

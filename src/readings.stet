@@ -30,6 +30,12 @@ pub fn Readings.are_within(self, papers: Size) -> Bool {
 
 pub fn Readings.is_empty(self) -> Bool { @by_paper is [none, none, none, none] }
 
+pub spec fn Readings.includes(self, other: Readings) -> Bool {
+  every paper: Paper {
+    other.by_paper[paper] is none or @by_paper[paper] == other.by_paper[paper]
+  }
+}
+
 // Lists the readings in the order of their papers, with any repeats.
 pub fn Readings.values(self) -> List<Number> { @by_paper.filter_map(reading => reading) }
 

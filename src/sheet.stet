@@ -107,6 +107,10 @@ pub fn Cursor.cell(self, game: Game) -> Cell { @section.table_for(game).rows[@ro
 
 // Lists the figures in the cursor's line.
 pub fn Cursor.line(self, game: Game) -> List<Place> {
+  claim every place: Place {
+    result.has(place) == @section.table_for(game).rows[@row].has(:figure(place))
+  }
+
   var places = List<Place>()
   for cell in @section.table_for(game).rows[@row] {
     if cell is :figure(place) { places.push(place) }

@@ -211,6 +211,8 @@ fn press(edit app: App, key: tui.Key, mods: tui.Mods) -> Bool {
     app.review.game.readings(place) == before.review.game.readings(place)
       or (before.place() == place and (not before.typed.is_empty() or key is :backspace | :delete))
       or (key == :char('x') and place == last_half_inning(before.review.game))
+      or (key == :char('=')
+        and app.review.game.readings(place).includes(before.review.game.readings(place)))
       or key is :char('w' | 'd' | 'u')
   }
 
@@ -259,6 +261,8 @@ fn run(edit app: App, command: Command) {
   claim every place: Place {
     app.review.game.readings(place) == before.readings(place)
       or (command == :mark_unbatted and place == last_half_inning(before))
+      or (command == :copy_line
+        and app.review.game.readings(place).includes(before.readings(place)))
       or command is :withdraw_paper | :delete | :undo
   }
 
