@@ -80,6 +80,18 @@ fn settle_a_dispute() {
   }
 }
 
+// Paper B has only its disputed 3 so far.
+fn copy_the_line_score() {
+  var form = Form.open()
+  form.press(" p\x1b[H=", "9 figures were copied.")
+  form.press("=", "8 figures were copied.")
+  form.quit()
+
+  form = Form.open()
+  form.press(" p", "Chicago 0 0 1 0 [2] 0 0 1 0 4 · · Boston 2 0 0 0 0 3? 0 0 x 5")
+  form.quit()
+}
+
 fn paste_among_long_names() {
   var form = Form.open()
   form.press("d\x1b[200~{"e".repeat(10_000)}\x1b[201~\r7", "7_")
@@ -111,12 +123,16 @@ fn copy_a_huge_game() {
   form.press("c", "Correction 1 of 180")
   form.press("\r", "59 disputed")
   form.press("w", "Withdrew paper D. 1 correction was dropped.")
+
+  // Paper B has the rest of their last four lines, and the totals, as A does.
+  form.press("p\t{"\x1b[A".repeat(5)}=====\x1b[A", "Totals 240 59 [60]")
   form.quit()
 }
 
 fn main() {
   fill_a_blank_and_correct_a_misprint()
   settle_a_dispute()
+  copy_the_line_score()
   io.remove("game.json")
   paste_among_long_names()
   io.remove("game.json")
