@@ -80,7 +80,8 @@ With several papers, the file gives each reading under its letter, as in
 - The scorer's proof: AB + BB + HBP + sacrifices + interference = R + LOB + outs.
 
 ## What's proved
-The proofs are about calls that return. That none panics is only tested.
+The proofs are about the answers that the program works out, and hold whenever it doesn't panic. That
+it never panics, and that the screen shows those answers in the right places, are only tested.
 
 **The checks** allow just the numbers that the list above does, on a form of any shape.
 src/scoring.stet is that list as the prover reads it.
@@ -91,14 +92,15 @@ src/scoring.stet is that list as the prover reads it.
 - The checks that are given as a blank's reasons are enough to keep it in that range.
 
 **Misprints:**
-- A contradiction is reported just when no numbers in the blanks can meet the checks. The checks
+- A contradiction is found just when no numbers in the blanks can meet the checks. The checks
   in it really can't all be met, and without any one of them the rest could be.
 - A game that adds up has no suspects and no suggestions.
-- Every figure that has a suggestion is a suspect, and so is every figure in a contradiction that has
-  none. If the other figures add up, there are no more suspects.
+- Every figure that has a suggestion is a suspect. If no suggestion mends a contradiction, all of its
+  figures are suspects. If the other figures add up, there are no more suspects.
 - A suggestion changes one figure, and all the checks that involve it can then be met together, by
   the fills and ranges that are shown in their blanks. The other checks can be met too, apart from
-  those in a contradiction that the figure has no part in.
+  those in a contradiction that the figure has no part in. A dispute counts as a blank here, so a
+  suggestion may fit none of its readings.
 - If just one figure is wrong, its true value is at most 999, and a contradiction shows, then that
   figure is among the suggestions, and no fill or range rules out what really happened.
 
@@ -106,29 +108,34 @@ src/scoring.stet is that list as the prover reads it.
 - The checks are given no number for a figure whose readings differ, until it has a correction. So no
   fill or range rests on those readings. A disputed figure is never filled, and its range is as sound
   as a blank's.
-- No action makes a correction, and so none settles a dispute, except accepting one, or undo.
+- Only accepting a correction, or undo, can correct a figure or mark a dispute as settled.
 - Every offer is for a disputed figure, and meets its checks just as a suggestion does. That's checked
   for each offer as the list is opened.
-- No key on the form changes another paper's readings, except `d`, `u` and `w`. Withdrawing a paper
-  keeps the others' titles and readings, in order, and drops the corrections of just the figures that
-  it printed.
+- No key on the form changes another paper's readings, except `d`, `u` and `w`. An x isn't a reading:
+  the papers share it, so typing over it or erasing it on one removes it from all.
+- Withdrawing a paper keeps the others' titles and readings, in order, and drops the corrections of
+  just the figures that it printed.
 - With several papers, copying a line gives the one on show each reading in that line that it lacks and
   the others agree on, and adds no other. It changes or removes no reading, and starts no dispute.
-- A copy is one step in the history, and one that copies nothing is none.
+- One undo takes back a whole copy. If nothing was copied, there's nothing more to undo.
 
 **Printed values:**
 - Accepting a suggestion or an offer gives its figure its value, keeps what every paper
   printed, and changes no other figure. Restoring takes back only the correction under the cursor.
 - Typing, erasing and `x` change only the figure under the cursor. Removing a player or an inning
   loses only that player's or inning's figures. Adding one, naming and moving change none.
-- Every change to the game is put in the history, and undo brings back the last game there.
+- Every change since the file was opened can be undone, and undo brings back the game as it was before.
 - No key on the form loses a printed value, except by typing over it, erasing it, `x`, `w`, `d` or `u`.
 - On a team's or player's name, any letter begins that name and leaves the game alone. Entering a name
   changes no figure, and adds, removes or moves no line or inning.
 
+Apart from that last rule, these proofs wouldn't notice a whole line or inning dropping off the form.
+That none does unless you remove it is only tested.
+
 **Origins and saving:**
-- Each figure's text has the mark of its true origin. One that came from the paper on show starts with
-  its number, and one that's deduced or only in other papers never does.
+- A printed, corrected, disputed or deduced figure has the mark of its true origin. A paper's own figure
+  starts with its number, and one that's deduced or only in other papers never does. That a blank's
+  range can't be mistaken for any of these is only tested.
 - The JSON that's made for the file reads back as the same game: the same papers, names and innings,
   and the same readings and correction in each cell. So a deduced figure comes back as a blank.
 - A change leaves the game due to be saved, and the save that clears that is of the game on the screen.
@@ -155,7 +162,8 @@ misprints rest on that.
   which cell the cursor is on. That typing, naming, erasing, adding and removing take effect at all,
   since their proofs only limit what they may change.
 - That a paste is refused and changes nothing, unless a name is being edited.
-- That each figure is drawn with the right digits, in its own row and column, and never in part.
+- That each figure is drawn for the paper on show, with the right digits, in its own row and column, and
+  never in part. That each line of the corrections describes the one that Enter accepts there.
 - That from 80 columns up, each line of the details and the corrections shows all of its numbers,
   however long the names are.
 - That each deduction and range is written to its own place in the file.
