@@ -47,3 +47,46 @@ In a scratch copy, each of these slips left all 223 claims proved, and each fail
 - A blank's range is drawn as `[4]`, like a deduction. The claim shares `range_text` with the code.
 - The grid always draws paper A, the list words every suggestion as the first, or the top line leaves
   out a lone contradiction.
+
+## 2027-01-08, second review, at b63eb18
+**Two bugs were found,** both in reading keys. These were tried on the built program, in tmux:
+- 300 games made from a known answer, with one to four papers, disputes, corrections and up to three
+  misprints, against a separate solver written from README.md's checks. Given the suspects on show, every
+  cell matched on the screen and in the file, so no fill was missed and no range was too wide. The offers
+  matched in the games that add up, and the suggestions in the 118 that one figure could mend, and both
+  were in the right order. Enter accepted the line that was selected.
+- Ctrl and Alt keys, on a figure and while editing. Typing on past the ninth batter.
+- Ctrl-Z, then `fg` or closing the terminal. Saving during steady typing, and keeping a file's mode.
+- Odd file names, a missing folder, and redirected input and output.
+- Files whose names have wide letters, combining marks, escape codes or 200,000 letters, at 80 columns.
+
+### Bugs
+`⏎` and "the ticket's game" are as above.
+
+1. **Alt-Backspace, while the date and paper is being typed, erases a printed figure with no message.**
+   - Input: in the ticket's game, press `n` to reach Boston's `8!`, and type `tChicago Tribnue`. Press
+     Alt-Backspace (bytes 1b 7f, or `M-BSpace` in tmux), as one does in a shell to take back a word.
+   - Right answer: the word goes, or nothing happens. A key that's pressed in that field shouldn't change
+     a figure, and the program is there to keep what the paper printed.
+   - What it did: the field closes, its text is lost, and the 8 is erased. The sixth shows `[3]`, the
+     contradiction is gone, and the file has `"origin": "deduced"` and no 8. `u` brings the 8 back, but
+     only if the loss is noticed before quitting.
+   - Likewise, Alt-D in that field removes the ninth inning, though it says so. Alt-B, while a team's
+     name is being edited, replaces the whole text with `b`.
+2. **Where Backspace sends Ctrl-H, a digit that was taken back is saved as printed.**
+   - Input: after `stty erase '^H'`, start a new game. With `⌫` as byte 08, type `Chicaf⌫go⏎8⌫3` and Space.
+   - Right answer: Chicago's first inning is 3, or else the figure is refused. The same key has just
+     worked in the name, and the form's own message for a bad figure says "Press Backspace".
+   - What it did: the name is `Chicago`, but the inning shows `83`, with no message, and the file has
+     `{"origin": "printed", "value": 83}`.
+
+### For the owner to decide
+1. **A tenth batter's name, typed without `i`, runs commands and can withdraw a paper unseen.** Enter on
+   the ninth batter's figures leads to the Totals label, in the names' column, where NOTES.md lets every
+   command work. In the ticket's game, press `+`, `p`, Tab and Down nine times, and type `Brown⏎`. The `w`
+   withdraws paper A with all 19 figures, the `n` replaces that message, and the file is saved so. `u` on
+   a figure brings it back. `Murphy` there undoes the last change, and there's no redo. Should the label
+   take letters as a name does, and refuse them?
+2. **The file doesn't say that a game fails to add up, or which figures are suspect.** In the first
+   review's case 6, the wrong `[7]` is saved as deduced, and the contradicting 9 and 4 as plainly printed.
+   So someone who takes figures from the file has no warning at all. Should it record the contradictions?
