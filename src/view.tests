@@ -1261,3 +1261,42 @@ test "on any cell of any table, = does just what it does to a plain pile" (seed:
     expect desk.app.review.game == game and desk.shows("nothing to undo") == (count == 0)
   }
 }
+
+fn totals_label(batters: Size) -> Cursor { Cursor { section: :visitors_batting, row: batters } }
+
+fn Desk.visiting_batters(self) -> List<Text> {
+  @app.review.game.lineup(:visitors, :batter).map(player => player.name)
+}
+
+test "names that are typed on past the ninth batter add a tenth and an eleventh" {
+  var desk = Desk.new()
+  desk.type_keys("\t{"Lange\r4 1 2\r".repeat(9)}Burns\r3 0 1\rSmith\r1 0 0\r")
+  expect desk.visiting_batters()[8..] == ["Lange", "Burns", "Smith"]
+  expect desk.shows("Lange 4 1 2") and desk.shows("Burns 3 0 1") and desk.shows("Smith 1 0 0")
+  expect desk.shows("Totals [40] [9] [19]") and desk.app.cursor == totals_label(11)
+}
+
+test "Brown on the Totals label withdraws no paper, and one u takes back his line and name" {
+  var desk = unsmudged_chicago_at_boston()
+  figures = copy desk.app.review.game.entries
+  desk.type_keys("+p\t{down.repeat(9)}Brown\r")
+  expect desk.app.review.game.paper_count() == 2
+  expect desk.app.review.game.entries == figures and figures.size == 19
+  expect desk.visiting_batters()[9..] == ["Brown"] and desk.app.cursor == chicago_at_bats(9)
+  desk.type_keys("u")
+  expect desk.visiting_batters().size == 9 and desk.app.place() == :total(:visitors, :at_bats)
+  desk.type_keys("u")
+  expect desk.app.review.game.paper_count() == 1
+}
+
+test "the Totals label says what letters do, and Esc there adds nothing" {
+  var desk = unsmudged_chicago_at_boston()
+  desk.type_keys("\t{down.repeat(9)}")
+  expect not desk.frame().text().lines()[23].words().any(word => word is "c" | "u" | "q")
+  expect desk.shows("Any letter here begins a new batter's name.") and not desk.shows("…")
+  desk.type_keys("quinn\x1b")
+  expect not desk.session.has_quit() and desk.app.mode == :figures
+  expect desk.visiting_batters().size == 9 and desk.app.cursor == totals_label(9)
+  desk.type_keys(" i")
+  expect desk.visiting_batters()[9..] == [""]
+}
