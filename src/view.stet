@@ -223,12 +223,15 @@ fn press(edit app: App, key: tui.Key, mods: tui.Mods) -> Bool {
   // A correction is only made from the list, and never by a key on the form, unless that undoes.
   claim key == :char('u') or app.review.game.has_no_new_correction(before.review.game)
 
-  // On a name, every letter begins that name, and leaves the game alone.
-  claim if before.cell() is :name(name)
+  // Wherever no figure can be typed, every letter begins a name, and leaves the game alone.
+  claim if before.place() is none
       and key is :char(char)
       and unicode.is_letter(char)
       and mods == :plain {
-    identical(app.review, before.review) and app.mode == :naming(name) and app.draft == "{char}"
+    identical(app.review, before.review)
+      and before.cell() is :name(name)
+      and app.mode == :naming(name)
+      and app.draft == "{char}"
   }
 
   move = move_for(key, mods)

@@ -1300,3 +1300,33 @@ test "the Totals label says what letters do, and Esc there adds nothing" {
   desk.type_keys(" i")
   expect desk.visiting_batters()[9..] == [""]
 }
+
+test "a word at the start of any line names it, or on the totals adds a last batter" (seed: u64) {
+  set_time_limit(120s)
+  game = in_several_papers(seed)
+  var rng = random.new(seed), desk = Desk.new(game)
+  letters = "xidtpwncruqBé王".char_list()
+  line_starts = figure_cells(game).filter(((cursor, _)) => cursor.column == 1)
+  for (cursor, place) in rng.sample(line_starts, 4) {
+    text = (rng.sample(letters, 1) + rng.sample(letters + "+=?7.".char_list(), 5))
+      .map(char => "{char}")
+      .join("")
+    var expected = copy game
+    match place {
+      :player(id, _) => expected.name_player(id, text)
+      :inning(side, _) | :line_score(side, _) | :summary(side, _) => expected.name_team(side, text)
+      :total(side, _) => {
+        id = expected.insert_player(side, :batter, game.lineup(side, :batter).size)
+        expected.name_player(id, text)
+      }
+    }
+
+    desk.go_to(Cursor { ..cursor, column: 0 })
+    desk.type_keys("+{text}\x1b")
+    expect desk.app.review.game == game and not desk.session.has_quit()
+    desk.type_keys(text + rng.sample(["\r", "\t"], 1)[0])
+    expect desk.app.review.game == expected and desk.app.cursor == cursor
+    desk.type_keys("u")
+    expect desk.app.review.game == game and desk.app.cursor == cursor
+  }
+}
