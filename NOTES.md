@@ -20,7 +20,9 @@
 7. The game that I saved is the game that I get back, and a file that can't be read is left alone.
 8. In a game that adds up, no figure is under suspicion.
 9. Nothing that I can type ends in a panic.
-10. Typing a name that begins with a letter never changes a figure, a line or an inning.
+10. Typing or editing a name that begins with a letter, or the date and paper, never changes a reading,
+    a correction, an inning or which papers there are. It removes no line, and adds one only from the
+    Totals label.
 11. At 80 columns or more, no line of the details or the corrections loses a number, or part of one.
 12. No dispute is settled unasked, and until I settle it, nothing is filled or narrowed on the strength
     of its readings.
@@ -87,11 +89,14 @@
 - Adding an inning moves an x to the new last inning. Removing one moves an x back, but never over a
   figure, since that would lose what the paper printed. Then the x is dropped.
 - A name keeps the capitals and small letters that were typed.
-- On a name, `?` and `=` are the only commands. The screen offers no other there, and says how to reach
-  them. The Totals label isn't a name, so they all work on it. While a name, or the date and paper, is
-  being edited, those two are part of the text.
+- On a name or the Totals label, `?` and `=` are the only commands. The screen offers no other there, and
+  says what letters do and how to reach the rest. While a name, or the date and paper, is being edited,
+  those two are part of the text.
+- A letter on the Totals label begins the name of that team's new last batter. Entering it, even if it's
+  been rubbed out, adds the line and goes to its first figure, and one `u` takes back both. Esc adds
+  nothing. Enter on the label itself goes to the next line.
 - Undo goes back as far as the opening of the file, and shows the paper where the change was made. Where
-  it would leave the cursor on a name, it goes to that line's first figure.
+  it would leave the cursor on a name or the Totals label, it goes to that line's first figure.
 - With several papers, the file gives each title and reading under its paper's letter. A disputed figure
   has the origin "disputed" and no value. With one paper, the file has no letters.
 - A file is refused if a figure's readings don't bear out its origin, or name a paper that isn't there.

@@ -7,8 +7,8 @@ that you can't read, fills those that the arithmetic forces, and points to likel
     out/boxscore game.json
 
 The game is saved in that file as you go, as JSON that gives each number's origin. Press `?` for the
-keys. On a team's or player's name every letter begins the name, so press Space there to reach the
-letter commands, such as `q` to quit.
+keys. On a team's or player's name every letter begins the name, and on the Totals label it begins a new
+last batter's. So press Space there to reach the letter commands, such as `q` to quit.
 
 ## Try it
 Type these two lines. `⏎` is Enter, and Space moves to the next cell, so two spaces leave a blank.
@@ -126,8 +126,9 @@ src/scoring.stet is that list as the prover reads it.
   loses only that player's or inning's figures. Adding one, naming and moving change none.
 - Every change since the file was opened can be undone, and undo brings back the game as it was before.
 - No key on the form loses a printed value, except by typing over it, erasing it, `x`, `w`, `d` or `u`.
-- On a team's or player's name, any letter begins that name and leaves the game alone. Entering a name
-  changes no figure, and adds, removes or moves no line or inning.
+- On any cell that takes no figure, any letter begins a name and leaves the game alone. Entering a name,
+  or the date and paper, changes no figure, and adds or removes no paper or inning. A new batter's name
+  adds one last line to that team's batting, and no other line is added, removed or moved.
 
 Apart from that last rule, these proofs wouldn't notice a whole line or inning dropping off the form.
 That none does unless you remove it is only tested.
@@ -158,7 +159,7 @@ misprints rest on that.
   and which papers the offers and the details name.
 - Which paper is on show after each key, and the messages for a refusal, a copy or a dropped correction.
 - That the line which `=` copies holds just the figures of that player, team or totals.
-- Which action each key asks for, apart from a letter on a name, which keys the screen offers, and
+- Which action each key asks for, apart from a letter that begins a name, which keys the screen offers, and
   which cell the cursor is on. That typing, naming, erasing, adding and removing take effect at all,
   since their proofs only limit what they may change.
 - That a paste is refused and changes nothing, unless a name is being edited.

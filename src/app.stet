@@ -143,7 +143,7 @@ pub fn App.place(self) -> Place? {
   match @cell() {
     :figure(place) => place
     :unbatted => last_half_inning(@review.game)
-    :name(_) | :totals => none
+    :name(_) => none
   }
 }
 
@@ -204,7 +204,7 @@ pub fn App.erase(edit self) {
   match @cell() {
     :figure(place) => @change_reading(place, (game, paper) => game.erase(place, paper))
     :unbatted => @change(game => game.set_home_skips_last_inning(false))
-    :name(_) | :totals => {}
+    :name(_) => {}
   }
 }
 
@@ -316,7 +316,13 @@ pub fn App.start_naming(edit self, name: Name) {
 }
 
 pub fn App.finish_naming(edit self) {
-  claim @review.game.has_lines_of((old @review).game)
+  spec before = (old @review).game
+  claim @review.game.paper_count() == before.paper_count()
+  claim if old @mode is :naming(:new_batter(side)) {
+    @review.game.has_one_more_batter(before, side)
+  } else {
+    @review.game.has_lines_of(before)
+  }
 
   :naming(name) = @mode else return
   text: Text = @draft.trim()
@@ -324,6 +330,7 @@ pub fn App.finish_naming(edit self) {
     :title(paper) => game.name_paper(paper, text)
     :team(side) => game.name_team(side, text)
     :player(id) => game.name_player(id, text)
+    :new_batter(side) => _ = game.add_player(side, :batter, text)
   })
 
   @mode = :figures

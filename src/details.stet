@@ -51,11 +51,16 @@ fn range_words(place: Place, low: Int, high: Int?) -> Text {
 pub fn explain(review: Review, cell: Cell, columns: Size) -> List<Run> {
   match cell {
     :figure(place) => explain_figure(review, place, columns)
+    :name(:new_batter(_)) => [
+      Run { text: "Copy the totals as they're printed, even if they look wrong." },
+      Run {
+        text: "Any letter here begins a new batter's name. For the commands, move to a figure.",
+      },
+    ]
     :name(_) => [
       Run { text: "Type the name, or press Enter to edit it." },
       Run { text: "Every letter here is part of the name. For the commands, move to a figure." },
     ]
-    :totals => [Run { text: "Copy the totals as they're printed, even if they look wrong." }]
     :unbatted => [Run { text: "The home team didn't bat in the last inning." }]
   }
 }

@@ -498,6 +498,15 @@ pub spec fn Game.has_lines_of(self, other: Game) -> Bool {
     and every at, player in @players { player == Player { ..other.players[at], name: player.name } }
 }
 
+// This side has a new last batter. The papers, teams, innings and other lines are as they were.
+pub spec fn Game.has_one_more_batter(self, earlier: Game, side: Side) -> Bool {
+  @has_heading_of(earlier)
+    and @players.last() is some(added)
+    and added.side == side
+    and added.role == :batter
+    and @players == earlier.players + [added]
+}
+
 // The games are the same, but for their figures.
 pub spec fn Game.has_form_of(self, other: Game) -> Bool {
   @has_heading_of(other) and @players == other.players

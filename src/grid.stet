@@ -69,7 +69,7 @@ fn cell_text(review: Review, cell: Cell, paper: Paper) -> tui.Run {
     :name(:title(titled)) => tui.Run { text: game.titles[titled] }
     :name(:team(side)) => name_text(game.team_name(side), game.team_label(side))
     :name(:player(id)) => name_text(game.player(id).name, game.player(id).role.name)
-    :totals => tui.Run { text: "Totals", style: Style { bold: true } }
+    :name(:new_batter(_)) => tui.Run { text: "Totals", style: Style { bold: true } }
     :figure(place) => figure_text(review, place, paper)
     :unbatted => tui.Run { text: "x " }
   }

@@ -8,7 +8,7 @@ const keys: List<(Text, Text)> = [
   ("0-9 . Delete", "type or erase a figure; innings pitched are 8, 8.1 or 8.2"),
   ("Space Enter", "next cell, next line; skip what you can't read"),
   ("arrows Tab", "move about, next table (also Shift-Tab, Home and End)"),
-  ("A-Z a-z", "on a name, type it (Enter edits it)"),
+  ("A-Z a-z", "on a name, type it (Enter edits it); on Totals, add a batter"),
   ("=", "on any cell, copy the rest of the line from the other papers"),
 ]
 
@@ -25,7 +25,10 @@ pub fn show() {
   ui.column(height: :fill, () => {
     ui.label("Keys", style: heading)
     for (key, action) in keys { define(key, action) }
-    ui.label("Commands, on any cell but a name (from a name, press Space first)", style: heading)
+    ui.label(
+      "Commands, on any cell but a name or Totals (from those, press Space first)",
+      style: heading,
+    )
     for (key, action) in commands { define(key, action) }
     ui.row(gap: 3, () => {
       ui.label("Marks", style: heading)

@@ -20,19 +20,20 @@ pub table Section.players(self) -> (Side, Role)? {
   :line_score or :summary => none
 }
 
-// Something that the user can name.
-pub type Name = title(Paper) | team(Side) | player(PlayerId)
+// Something that the user can name. A new batter has no line until the name is entered.
+pub type Name = title(Paper) | team(Side) | player(PlayerId) | new_batter(Side)
 
 pub fn Name.text(self, game: Game) -> Text {
   match self {
     :title(paper) => game.titles[paper]
     :team(side) => game.team_name(side)
     :player(id) => game.player(id).name
+    :new_batter(_) => ""
   }
 }
 
-// `unbatted` is the x in a line score, and `totals` is the label of a table's last row.
-pub type Cell = name(Name) | totals | figure(Place) | unbatted
+// `unbatted` is the x in a line score. The Totals label is where a new batter is named.
+pub type Cell = name(Name) | figure(Place) | unbatted
 
 // There's a heading for each column, the first of which says what the table is.
 pub data Table { headings: List<Text>, rows: List<List<Cell>> }
@@ -73,7 +74,9 @@ fn player_table(game: Game, side: Side, role: Role) -> Table {
   })
 
   if role == :batter {
-    rows.push([Cell.totals] + batting_stats.map(stat => Cell.figure(:total(side, stat))))
+    rows.push(
+      [Cell.name(:new_batter(side))] + batting_stats.map(stat => Cell.figure(:total(side, stat)))
+    )
   }
 
   activity = if role == :batter { "batting" } else { "pitching" }

@@ -128,10 +128,12 @@ fn header(app: App) {
 
 fn status_line(app: App) {
   if app.notice.is_empty() {
-    keys = if app.cell() is :name(_) {
-      "Space to the figures and commands  Enter edit name  Tab table  ? help"
-    } else {
-      "Space next  Enter next line  Tab table  c corrections  u undo  ? help  q quit"
+    keys = match app.cell() {
+      :name(:new_batter(_)) =>
+        "Space to the figures and commands  Letters name a new batter  Tab table  ? help"
+      :name(_) => "Space to the figures and commands  Enter edit name  Tab table  ? help"
+      :figure(_) | :unbatted =>
+        "Space next  Enter next line  Tab table  c corrections  u undo  ? help  q quit"
     }
 
     ui.label(keys, style: Style { dim: true })
@@ -246,7 +248,7 @@ fn press(edit app: App, key: tui.Key, mods: tui.Mods) -> Bool {
     :char(char) if char is '0'..='9' | '.' => app.type_char(char)
     :backspace | :delete => app.erase()
     :escape => app.cancel_typing()
-    :enter if app.cell() is :name(name) => app.start_naming(name)
+    :enter if app.cell() is :name(name) and name is not :new_batter(_) => app.start_naming(name)
     // This isn't a letter, but it works only where the letter commands do.
     :char('+') if app.cell() is :name(_) => return false
     _ if move is some(wanted) => if app.finish_typing() { app.move(wanted) }

@@ -217,7 +217,8 @@ test "the help fits the screen, and the key that closes it does nothing else" {
   var desk = Desk.new()
   desk.type_keys(each("?", " ?"))
   expect desk.shows("[3] deduced") and not desk.frame().text().contains("…")
-  expect desk.shows("Commands, on any cell but a name") and desk.shows("+ p w add a paper")
+  expect desk.shows("Commands, on any cell but a name or Totals")
+  expect desk.shows("on Totals, add a batter") and desk.shows("+ p w add a paper")
   expect desk.shows("= on any cell, copy the rest of the line from the other papers")
   for mark in ["(3)", "8?", " ? ", "3✓", " →3"] { expect desk.shows(mark) }
   expect desk.shows("NPO outs with no putout credited") and desk.shows("force wrong figures.")
@@ -551,6 +552,7 @@ test "a name that begins with any letter changes only that name, and can be undo
   match name {
     :team(side) => expected.name_team(side, text)
     :player(id) => expected.name_player(id, text)
+    :new_batter(side) => _ = expected.add_player(side, :batter, text)
     :title(_) => panic("the title has no cell")
   }
 
