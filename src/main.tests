@@ -70,3 +70,21 @@ test "it says so if there's no terminal" {
   Terminal.attached = false
   expect main() == 1 and Log.lines.any(line => line.contains("can't use the terminal"))
 }
+
+test "Alt-Backspace and Alt-D, in the date and paper or on a figure, lose no figure or inning" {
+  run_as_written()
+  Stdin.after(1s, "Chicago\r0 0 1 0 2 0 0 1 0 4\rBoston\r2 0 0 0 0 8 0 0 x 5 ntChicago Tribnue")
+  Stdin.after(2s, "\x1b\x7f\x1bb\x1bd")
+  Stdin.after(3s, "\x1b")
+  Stdin.after(4s, "\x1b\x7f\x1bd")
+  Stdin.after(5s, "q")
+  expect main() == 0
+  game = saved.decode(Fs.files["game.json"])
+  expect (game.value(:inning(:home, 5)), game.innings) == (8, 9) and game.titles == [""]
+}
+
+test "Alt-B in a name goes back a word" {
+  run_as_written()
+  Stdin.after(1s, "York\x1bbNew \rq")
+  expect main() == 0 and saved.decode(Fs.files["game.json"]).team_name(:visitors) == "New York"
+}
