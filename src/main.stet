@@ -22,9 +22,6 @@ Options is cli.Cli { file as "FILE" }
 const time_to_stop = 5s
 const save_interval = 250ms
 
-// The form has no use for the mouse, and without it the terminal can select text.
-const screen_options = ui.Options { uses_mouse: false, uses_alt: false }
-
 type State { app: App, file: GameFile }
 
 fn save_changes(edit state: State) {
@@ -45,7 +42,7 @@ fn save_changes(edit state: State) {
 // Takes over the terminal, runs the view until it ends, and then puts the terminal back.
 fn run_on_screen(edit state: State) -> ui.Ending {
   (ending, received) = terminal.full_screen(time_to_stop, screen => with ScreenIo = screen.io() {
-    ui.run(edit state, screen_options, (edit draft, edit provider) => with ui.View = edit provider {
+    ui.run(edit state, view.options, (edit draft, edit provider) => with ui.View = edit provider {
       view.show(edit draft.app)
 
       // A save that fails is tried again, for as long as the form is open.

@@ -10,6 +10,9 @@ import ./help
 import ./readings { letter }
 import ./sheet { Move, Name }
 
+// The form has no use for the mouse, and without it the terminal can select text.
+pub const options = ui.Options { uses_mouse: false, uses_alt: false }
+
 const pane_height = 6
 
 // This runs again after every key, so the state may change only inside a handler.

@@ -24,7 +24,7 @@ fn Desk.frame(edit self) -> tui.Frame {
 }
 
 fn Desk.type_keys(edit self, keys: Str) {
-  @session.send_keys(keys, uses_alt: false)
+  @session.send_keys(keys, uses_alt: options.uses_alt)
   _ = @frame()
 }
 
@@ -1330,5 +1330,57 @@ test "a word at the start of any line names it, or on the totals adds a last bat
     expect desk.app.review.game == expected and desk.app.cursor == cursor
     desk.type_keys("u")
     expect desk.app.review.game == game and desk.app.cursor == cursor
+  }
+}
+
+// Every key with Alt, in both of the ways that terminals send it. Esc is left out, since Alt-Esc
+// can't be told from two presses of Esc.
+fn alt_keys() -> List<Text> {
+  var keys: List<Text> = ["\x1bé", "\x1b王"]
+  for byte in 0..128 {
+    if byte != 0x1b { keys.push("\x1b{Char(u8(byte))}") }
+  }
+
+  for last in "ABCDFHZ".chars { keys += ["\x1b\x1b[{last}", "\x1b[1;3{last}"] }
+  for code in [2, 3, 5, 6, 15] { keys += ["\x1b\x1b[{code}~", "\x1b[{code};3~"] }
+  keys
+}
+
+test "in a name or the date and paper, a key with Alt edits as in a shell, or does nothing" {
+  set_time_limit(120s)
+  var desk = unsmudged_chicago_at_boston()
+  desk.type_keys(each("ntC", "\x1b[HC", "\tC", "\t{down.repeat(9)}C"))
+  before = copy desk.app
+  for key in alt_keys() {
+    // Ctrl-E and Ctrl-U clear the text, and the | shows where the key left the caret.
+    desk.type_keys("\x05\x15Chicago Tribnue{left.repeat(3)}{key}")
+    desk.type_keys("|")
+    expect (desk.app.mode, desk.app.cursor) == (before.mode, before.cursor)
+    expect desk.app.review.game == before.review.game and not desk.session.has_quit()
+    expected = match key {
+      "\x1b\x7f" => "Chicago |nue"
+      "\x1bd" => "Chicago Trib|"
+      "\x1bb" | "\x1b\x1b[D" | "\x1b[1;3D" => "Chicago |Tribnue"
+      "\x1bf" | "\x1b\x1b[C" | "\x1b[1;3C" => "Chicago Tribnue|"
+      else => "Chicago Trib|nue"
+    }
+
+    expect (key, desk.app.draft) == (key, expected)
+  }
+}
+
+test "anywhere else, a key with Alt does nothing, even to a message" {
+  set_time_limit(120s)
+  var desk = unsmudged_chicago_at_boston()
+
+  // A figure, a half-typed one, the x, a name, the Totals label, the corrections and the help.
+  desk.type_keys(each("n", "n3", left + left, "\t", "\t{down.repeat(9)}", "c", "?"))
+  desk.paste("refused")
+  before = copy desk.app
+  screen = desk.frame().text()
+  for key in alt_keys() {
+    desk.type_keys(key)
+    expect desk.frame().text() == screen and desk.app.cursor == before.cursor
+    expect desk.app.review.game == before.review.game and not desk.session.has_quit()
   }
 }
