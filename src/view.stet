@@ -10,8 +10,9 @@ import ./help
 import ./readings { letter }
 import ./sheet { Move, Name }
 
-// The form has no use for the mouse, and without it the terminal can select text.
-pub const options = ui.Options { uses_mouse: false, uses_alt: false }
+// The form has no use for the mouse, and without it the terminal can select text. Without
+// `uses_alt`, a key with Alt would come as Esc, which closes a field, and then as a command.
+pub const options = ui.Options { uses_mouse: false, uses_alt: true }
 
 const pane_height = 6
 
@@ -19,6 +20,9 @@ const pane_height = 6
 pub fn show(edit app: App) {
   header(app)
   if app.saving is :failed(reason) { ui.text("Not saved: {reason}", style: grid.suspect_style) }
+
+  // A key with Alt is only for editing text.
+  ui.intercept_keys(event => event is :key(_, mods) and mods.has_alt and app.mode is not :naming(_))
   match app.mode {
     :figures => {
       tables(app)
