@@ -1384,3 +1384,13 @@ test "anywhere else, a key with Alt does nothing, even to a message" {
     expect desk.app.review.game == before.review.game and not desk.session.has_quit()
   }
 }
+
+test "where Backspace sends Ctrl-H, 8, Backspace, 3 is a printed 3" {
+  var desk = Desk.new()
+  desk.type_keys("Chicaf\x08go\r8\x083 ")
+  expect saved.decode(saved.file_contents(desk.app.review)).value(:inning(:visitors, 0)) == 3
+  expect saved.encode(desk.app.review).contains(`{"origin":"printed","value":3}`)
+  expect desk.shows("Chicago 3 ·")
+  desk.type_keys("{left}\x08")
+  expect desk.selected() == "·" and desk.app.review.game.entries.is_empty()
+}
