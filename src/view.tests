@@ -1394,3 +1394,19 @@ test "where Backspace sends Ctrl-H, 8, Backspace, 3 is a printed 3" {
   desk.type_keys("{left}\x08")
   expect desk.selected() == "·" and desk.app.review.game.entries.is_empty()
 }
+
+test "the same keys do the same, whichever byte a terminal's Backspace sends" (seed: u64) {
+  set_time_limit(120s)
+  game = in_several_papers(seed)
+  var rng = random.new(seed), usual = Desk.new(game), with_ctrl_h = Desk.new(game)
+  keys = any_keys + ["?", "\x1b[H", "2/3 "]
+  for key in rng.sample(keys, 10) {
+    usual.type_keys(key)
+    with_ctrl_h.type_keys(key)
+    if rng.chance(0.3) { continue }
+    usual.type_keys("\x7f")
+    with_ctrl_h.type_keys("\x08")
+    expect with_ctrl_h.app.review.game == usual.app.review.game
+    expect with_ctrl_h.frame().text() == usual.frame().text()
+  }
+}
