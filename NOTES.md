@@ -46,6 +46,7 @@
 - While a name, or the date and paper, is being edited, Alt with Backspace or D cuts a word, and with B,
   F, Left or Right moves by one. Any other key with Alt does nothing, and nor does any elsewhere. A key
   that comes within 50 ms of Esc counts as one with Alt, since a terminal sends them alike.
+- Ctrl-H is Backspace everywhere.
 - A game has one to four papers, A to D. They share the names, lines, innings and x, so removing a line
   or an inning removes every paper's readings of it. Each has its own date and paper. The form opens on A.
 - `+` adds an empty paper at the end and shows it. `w` withdraws the one on show and shows A, and later

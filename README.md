@@ -163,7 +163,8 @@ misprints rest on that.
   which cell the cursor is on. That typing, naming, erasing, adding and removing take effect at all,
   since their proofs only limit what they may change.
 - That a paste is refused and changes nothing, unless a name is being edited.
-- That a key with Alt does nothing but edit the text of a name, or of the date and paper.
+- That a key with Alt does nothing but edit the text of a name, or of the date and paper, and that Ctrl-H
+  does just what Backspace does.
 - That each figure is drawn for the paper on show, with the right digits, in its own row and column, and
   never in part. That each line of the corrections describes the one that Enter accepts there.
 - That from 80 columns up, each line of the details and the corrections shows all of its numbers,

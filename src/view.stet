@@ -28,7 +28,7 @@ pub fn show(edit app: App) {
       tables(app)
       details_pane(app)
       status_line(app)
-      ui.on_event(event => event is :key(key, mods) and press(edit app, key, mods))
+      ui.on_event(event => key_of(event) is some((key, mods)) and press(edit app, key, mods))
       refuse_pastes(edit app)
     }
     :naming(name) => {
@@ -44,7 +44,7 @@ pub fn show(edit app: App) {
     :help => {
       help.show()
       ui.on_event(event => {
-        if event is not :key(_, :plain) { return false }
+        if key_of(event) is not some((_, :plain)) { return false }
         app.back_to_figures()
         true
       })
@@ -157,6 +157,15 @@ fn refuse_pastes(edit app: App) {
     app.notice = "The paste was refused. Text can only be pasted while a name is being edited."
     true
   })
+}
+
+// Some terminals send Backspace as Ctrl-H. A text input knows that already.
+fn key_of(event: tui.Event) -> (tui.Key, tui.Mods)? {
+  match event {
+    :key(:char('h'), :ctrl) => (:backspace, :plain)
+    :key(key, mods) => (key, mods)
+    else => none
+  }
 }
 
 table move_for(key: tui.Key, mods: tui.Mods) -> Move? {
