@@ -1410,3 +1410,27 @@ test "the same keys do the same, whichever byte a terminal's Backspace sends" (s
     expect with_ctrl_h.frame().text() == usual.frame().text()
   }
 }
+
+test "with several papers, a figure over the x is refused until the x is erased from them all" {
+  var desk = on_empty_paper_b(boston_ninth)
+  desk.type_keys(each("", "p") + "0 ")
+  expect desk.app.review.game.home_skips_last_inning and desk.app.cursor == boston_ninth
+  expect desk.shows("refused") and desk.shows("erase the x first.")
+  for key in ["\x1b", "p", "p"] {
+    desk.type_keys(key)
+    expect desk.selected() == "x"
+  }
+
+  desk.type_keys(each("\x1b[3~", "\x7f"))
+  expect desk.shows("The x went from every paper.")
+  desk.type_keys("0 p")
+  expect desk.look_at(boston_ninth) == "(0)"
+}
+
+test "with one paper, a figure or Delete takes the x away at once, with no message" {
+  (keys, figure) = each(("0 ", "0"), ("\x1b[3~", "·"))
+  var desk = unsmudged_chicago_at_boston()
+  desk.go_to(boston_ninth)
+  desk.type_keys(keys)
+  expect desk.app.notice.is_empty() and desk.look_at(boston_ninth) == figure
+}
