@@ -51,6 +51,11 @@ pub type App {
     @review.game.differs_only_on((old @review).game, old @paper)
   }
 
+  // An x that several papers share only goes if it's erased, with an inning, or by undo.
+  claim every pub method except [erase, delete, undo] {
+    if (old @review).game.has_shared_x() { @review.game.home_skips_last_inning }
+  }
+
   // No figure is corrected, and so no dispute is settled, unasked.
   claim every pub method except [accept_correction, undo] {
     @review.game.has_no_new_correction((old @review).game)
@@ -199,6 +204,8 @@ pub fn App.finish_typing(edit self) -> Bool {
 // Takes back a digit, or else leaves the figure blank.
 pub fn App.erase(edit self) {
   claim @review.game.differs_only_at((old @review).game, (old self).place())
+  claim @review.game.home_skips_last_inning == (old @review).game.home_skips_last_inning
+    or ((old self).cell() == :unbatted and (old @typed).is_empty())
 
   if @typed.pop() is not none { return }
   match @cell() {

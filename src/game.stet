@@ -313,6 +313,8 @@ pub fn Game.innings_batted(self, side: Side) -> Size {
   if side == :home and @home_skips_last_inning { @innings - 1 } else { @innings }
 }
 
+pub spec fn Game.has_shared_x(self) -> Bool { @home_skips_last_inning and @titles.size > 1 }
+
 pub fn Game.add_inning(edit self) { @innings += 1 }
 
 // Removes the last inning, unless it's the only one. An x moves back to the inning before, unless
