@@ -31,6 +31,7 @@
 15. Copying a line never changes or removes a reading that any paper already has, and adds none outside
     that line and the paper on show.
 16. One `u` takes back a whole copy. An `=` that copies nothing leaves nothing to undo.
+17. With several papers, entering a figure never removes the x.
 
 ## Other rules that a user would notice
 - The form takes the usual columns of an old box score, and uses only checks that every game obeys,
@@ -57,6 +58,8 @@
 - A half-typed figure is entered before `=` copies, and is undone separately. If it's refused, or there's
   only one paper, nothing is copied and the cursor stays.
 - An x is refused while another paper has a reading there.
+- With several papers, a figure over the x is refused on any of them, with a message that says to erase
+  the x first. Erasing it says that it went from every paper. With one paper, a figure replaces the x.
 - Readings that all agree count as printed. If any differ, the figure is disputed, however many agree.
   The checks treat it as a blank, but it's never filled, and it isn't a contradiction.
 - Typing over a figure is a new reading of the paper on show, even if the number is the same. Any new,

@@ -33,7 +33,8 @@ adds one), even if it can't be read, since the totals are shared among the lines
 
 ## Comparing papers
 A game can have up to four papers, A to D, which share its names, lines and innings. `+` adds one, `p`
-turns to the next, `w` withdraws the one on show, and `t` gives it its date and name.
+turns to the next, `w` withdraws the one on show, and `t` gives it its date and name. They share the x
+too, so to put a figure in its place, first erase it, which takes it from every paper.
 
 Say that another paper gives Boston 3 in the sixth. Press `r` to take the correction back, `+` for
 paper B, and type `3`. Then press `n`, which goes to the next dispute or suspect:
@@ -111,8 +112,9 @@ src/scoring.stet is that list as the prover reads it.
 - Only accepting a correction, or undo, can correct a figure or mark a dispute as settled.
 - Every offer is for a disputed figure, and meets its checks just as a suggestion does. That's checked
   for each offer as the list is opened.
-- No key on the form changes another paper's readings, except `d`, `u` and `w`. An x isn't a reading:
-  the papers share it, so typing over it or erasing it on one removes it from all.
+- No key on the form changes another paper's readings, except `d`, `u` and `w`.
+- With several papers, entering a figure never removes the x that they share. Only erasing it, `d` or
+  undo can.
 - Withdrawing a paper keeps the others' titles and readings, in order, and drops the corrections of
   just the figures that it printed.
 - With several papers, copying a line gives the one on show each reading in that line that it lacks and

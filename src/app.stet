@@ -181,6 +181,12 @@ pub fn App.finish_typing(edit self) -> Bool {
 
   if @typed.is_empty() { return true }
   place = @place() else panic("only figures are typed")
+  is_over_x = @review.game.home_skips_last_inning and place == last_half_inning(@review.game)
+  if is_over_x and @review.game.paper_count() > 1 {
+    @say("That was refused, as the papers share the x. Press Esc, and erase the x first.")
+    return false
+  }
+
   printed = place.parse(@typed) else {
     expected = if place.is_in_thirds() {
       "innings and thirds, as in 8.2"
@@ -210,7 +216,10 @@ pub fn App.erase(edit self) {
   if @typed.pop() is not none { return }
   match @cell() {
     :figure(place) => @change_reading(place, (game, paper) => game.erase(place, paper))
-    :unbatted => @change(game => game.set_home_skips_last_inning(false))
+    :unbatted => {
+      @change(game => game.set_home_skips_last_inning(false))
+      if @review.game.paper_count() > 1 { @say("The x went from every paper.") }
+    }
     :name(_) => {}
   }
 }
