@@ -1099,20 +1099,28 @@ test "= doesn't make a deduced figure a printed one" {
   expect desk.shows("Chicago 0 0 1 0 [2] 0 0 1 0 4") and desk.shows("9 figures were copied.")
 }
 
-test "= copies a corrected figure as it was printed, and says that the correction was dropped" {
-  var desk = chicago_at_boston()
+test "= leaves a corrected figure alone, with its correction, and says so" {
+  var desk = unsmudged_chicago_at_boston()
   desk.type_keys("c\r+=")
-  expect desk.shows("9 figures were copied. 1 correction was dropped.")
-  expect desk.look_at(boston_sixth) == "8!"
+  expect desk.app.notice == "8 figures were copied. 1 corrected figure was left."
+  desk.go_to(boston_first)
+  expect desk.shows("Boston 2 0 0 0 0 →3 0 0 x 5 ") and not desk.shows("contradiction")
+  expect saved.decode(saved.file_contents(desk.app.review)).entries[:inning(:home, 5)]
+    == Entry { readings: Readings.only_in_a(8), correction: 3 }
+  desk.type_keys("p")
+  expect desk.look_at(boston_sixth) == "8→3"
+
+  desk.type_keys("p=")
+  expect desk.shows("None was copied. 1 corrected figure was left.")
   desk.type_keys("u")
-  expect desk.selected() == "→3"
+  expect desk.shows("Boston (2) (0) (0) (0) (0) →3 (0) (0) x (5)")
 }
 
 test "= leaves a dispute alone, settled or not" {
-  (keys, figure) = each(("", "?"), ("c\r", "→3"))
+  (keys, figure, note) = each(("", "?", ""), ("c\r", "→3", " 1 corrected figure was left."))
   var desk = on_empty_paper_b(boston_sixth)
   desk.type_keys("3{keys}+=")
-  expect desk.shows("8 figures were copied.") and not desk.shows("dropped")
+  expect desk.shows("8 figures were copied.") and desk.app.notice.ends_with("copied.{note}")
   expect desk.look_at(boston_sixth) == figure
 }
 
