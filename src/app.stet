@@ -273,6 +273,12 @@ pub fn App.copy_line(edit self) {
     @review.game.readings(place).agreed() == before.readings(place).agreed()
   }
 
+  // No correction is changed or dropped, and the checks get the same numbers as before.
+  claim every place: Place {
+    @review.game.correction(place) == before.correction(place)
+      and @review.game.value(place) == before.value(place)
+  }
+
   // If nothing is copied, there's nothing more to undo.
   claim if @review.game.has_figures_of(before) { identical(@history, old @history) }
 

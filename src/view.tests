@@ -1166,14 +1166,19 @@ fn Pile.press(edit self, key: Str, place: Place) {
   }
 }
 
-// Does what = does in a line that has these figures.
-fn Pile.copy_line(edit self, line: [Place]) {
+// Does what = does in a line that has these figures. Returns how many corrected ones it left.
+fn Pile.copy_line(edit self, line: [Place]) -> Int {
+  var corrected = 0
   for place in line {
-    if not @sheets[@shown].has(place) and @printed(place) is [agreed] {
+    if @sheets[@shown].has(place) { continue }
+    if @corrections.has(place) {
+      corrected += 1
+    } else if @printed(place) is [agreed] {
       @sheets[@shown][place] = agreed
-      _ = @corrections.swap_remove(place)
     }
   }
+
+  corrected
 }
 
 // The different numbers that were printed for a figure.
@@ -1250,7 +1255,7 @@ test "on any cell of any table, = does just what it does to a plain pile" (seed:
   before = Pile { ..Pile.of(game), shown: desk.app.paper }
   for (cursor, place) in rng.sample(figure_cells(game), 3) {
     var pile = copy before
-    pile.copy_line(
+    corrected = pile.copy_line(
       game.places().filter(other => first_in_line(game, other) == first_in_line(game, place))
     )
     count = pile.sheets[pile.shown].size - before.sheets[pile.shown].size
@@ -1263,9 +1268,18 @@ test "on any cell of any table, = does just what it does to a plain pile" (seed:
     desk.type_keys("=")
     expect Pile { ..Pile.of(desk.app.review.game), shown: desk.app.paper } == pile
     expect desk.app.cursor == next_line
-    expect desk.app.notice.starts_with(
-      if count == 0 { "That line had no" } else { "{count} figure" }
-    )
+    (first, second) = desk.app.notice.cut_text(". ")
+    expect first.starts_with(match (count, corrected) {
+      (0, 0) => "That line had no"
+      (0, _) => "None was copied"
+      else => "{count} figure"
+    })
+
+    expect second == match corrected {
+      0 => none
+      1 => "1 corrected figure was left."
+      else => "{corrected} corrected figures were left."
+    }
 
     desk.type_keys("u")
     expect desk.app.review.game == game and desk.shows("nothing to undo") == (count == 0)
