@@ -1,12 +1,7 @@
 # Notes
 
 ## Open questions about the spec
-- What does `=` copy where "the number that the game already has" isn't simply what the papers print?
-  For now it copies only a number that all of a figure's readings agree on, since any other would pass
-  for printed, against rules 3 and 14. So a deduced figure is left alone, and so is a dispute, even one
-  that's settled. Of a figure that's corrected as `8→3`, it copies the 8.
-- Should a correction outlast a copy of its printed figure? For now it's dropped, with a message, just
-  as if that figure had been typed.
+None.
 
 ## Rules that must always hold
 1. A blank is filled only when the checks leave one whole number possible.
@@ -32,6 +27,7 @@
     that line and the paper on show.
 16. One `u` takes back a whole copy. An `=` that copies nothing leaves nothing to undo.
 17. With several papers, entering a figure never removes the x.
+18. Copying a line never changes or drops a correction.
 
 ## Other rules that a user would notice
 - The form takes the usual columns of an old box score, and uses only checks that every game obeys,
@@ -55,6 +51,8 @@
 - `=`, on any cell of a line, gives the paper on show a reading of each figure there that it lacks and
   the other papers agree on. A message says how many, or that there was none. Either way, the cursor goes
   to the first figure of the next line, or an x in its place, and from the last line round to the first.
+- `=` never copies a deduction, a dispute or a corrected figure. If this paper lacks any corrected figures
+  in the line, settled disputes included, the message also says how many were left.
 - A half-typed figure is entered before `=` copies, and is undone separately. If it's refused, or there's
   only one paper, nothing is copied and the cursor stays.
 - An x is refused while another paper has a reading there.
@@ -63,7 +61,7 @@
 - Readings that all agree count as printed. If any differ, the figure is disputed, however many agree.
   The checks treat it as a blank, but it's never filled, and it isn't a contradiction.
 - Typing over a figure is a new reading of the paper on show, even if the number is the same. Any new,
-  copied, erased or withdrawn reading drops the figure's correction, with a message. Erasing on a paper
+  erased or withdrawn reading drops the figure's correction, with a message. Erasing on a paper
   that lacks the figure does nothing. Only a suggestion or an offer can become a correction.
 - A dispute is offered each reading that the checks allow. If none fits and they leave just one number,
   of at most 999, that's offered as "in no paper".

@@ -64,8 +64,9 @@ lacks becomes its own reading, and the cursor goes to the next line, so you can 
 Type any figure that differs first: `3=` on Boston's sixth gives paper B `2 0 0 0 0 3? 0 0 x 5`. One `u`
 takes back the whole copy.
 
-Only what the other papers agree on is copied, and never a deduction or a dispute, even a settled one.
-A corrected figure is copied as it was printed, which drops its correction, as any new reading does.
+Only what the other papers agree on is copied, and never a deduction, a dispute or a corrected figure.
+The message says how many corrected figures were left, counting settled disputes. You can still type this
+paper's reading of one, which drops its correction.
 
 With several papers, the file gives each reading under its letter, as in
 `{"origin": "disputed", "readings": {"A": 8, "B": 3}}`.
@@ -118,7 +119,8 @@ src/scoring.stet is that list as the prover reads it.
 - Withdrawing a paper keeps the others' titles and readings, in order, and drops the corrections of
   just the figures that it printed.
 - With several papers, copying a line gives the one on show each reading in that line that it lacks and
-  the others agree on, and adds no other. It changes or removes no reading, and starts no dispute.
+  the others agree on, unless the figure is corrected, and adds no other. It changes or removes no
+  reading or correction, and starts no dispute.
 - One undo takes back a whole copy. If nothing was copied, there's nothing more to undo.
 
 **Printed values:**
@@ -159,7 +161,8 @@ misprints rest on that.
   which of them are said to look like the printed figure.
 - That every reading that fits is offered, when a number that's in no paper is, the order of the offers,
   and which papers the offers and the details name.
-- Which paper is on show after each key, and the messages for a refusal, a copy or a dropped correction.
+- Which paper is on show after each key, and the messages for a refusal, a copy, an erased x or a
+  dropped correction.
 - That the line which `=` copies holds just the figures of that player, team or totals.
 - Which action each key asks for, apart from a letter that begins a name, which keys the screen offers, and
   which cell the cursor is on. That typing, naming, erasing, adding and removing take effect at all,

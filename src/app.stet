@@ -289,22 +289,24 @@ pub fn App.copy_line(edit self) {
   paper = @paper
   line = @cursor.line(@review.game)
   copied = line.filter(place => @review.game.reading_to_copy(place, paper) is not none)
-  dropped = copied.count(place => @review.game.correction(place) is not none)
+  left = line.count(place => {
+    @review.game.reading(place, paper) is none and @review.game.correction(place) is not none
+  })
+
   @change(game => game.copy_readings(line, paper))
-  if copied.is_empty() {
-    @say("That line had no figures to copy, so none was copied.")
-  } else {
+  if not copied.is_empty() {
     @say("{copied.size.with_noun("figure was", "figures were")} copied.")
+  } else if left > 0 {
+    @say("None was copied.")
+  } else {
+    @say("That line had no figures to copy, so none was copied.")
   }
 
-  @say_dropped(dropped)
+  if left > 0 {
+    @say("{left.with_noun("corrected figure was", "corrected figures were")} left.")
+  }
+
   @cursor = Cursor { ..@cursor.moved(:next_row, @review.game), column: 1 }
-}
-
-fn App.say_dropped(edit self, corrections: Size) {
-  if corrections > 0 {
-    @say("{corrections.with_noun("correction was", "corrections were")} dropped.")
-  }
 }
 
 pub fn App.withdraw_paper(edit self) {
@@ -324,7 +326,10 @@ pub fn App.withdraw_paper(edit self) {
   @change(game => game.withdraw_paper(paper))
   @paper = paper_a
   @say("Withdrew paper {letter(paper)}.")
-  @say_dropped(dropped)
+  if dropped > 0 {
+    @say("{dropped.with_noun("correction was", "corrections were")} dropped.")
+  }
+
   @say("Press u to undo.")
 }
 

@@ -389,10 +389,11 @@ pub fn Game.enter(edit self, place: Place, printed: Number, paper: Paper = paper
   @set_readings(place, @readings(place).replacing(paper, printed))
 }
 
-// What the other papers agree that a figure was printed as, if this one lacks it. That's never a
-// correction, which would then pass for printed.
+// What the other papers agree that a figure was printed as, if this one lacks it. A corrected
+// figure isn't copied, since a new reading would drop its correction.
 pub fn Game.reading_to_copy(self, place: Place, paper: Paper) -> Number? {
-  if @reading(place, paper) is none { @readings(place).agreed() } else { none }
+  if @reading(place, paper) is not none or @correction(place) is not none { return none }
+  @readings(place).agreed()
 }
 
 // Records that a paper prints these figures as the others do.
@@ -406,11 +407,14 @@ pub fn Game.copy_readings(edit self, places: [Place], paper: Paper) {
 }
 
 // Wherever the paper lacked one of these figures, it has the reading that the others agreed on, if
-// they did. No other figure has changed.
+// they did and it had no correction. No other figure has changed.
 pub spec fn Game.is_copied_from(self, earlier: Game, places: [Place], paper: Paper) -> Bool {
   every place: Place {
     had = earlier.readings(place)
-    if places.has(place) and had.by_paper[paper] is none and had.agreed() is some(printed) {
+    if places.has(place)
+        and had.by_paper[paper] is none
+        and earlier.correction(place) is none
+        and had.agreed() is some(printed) {
       @entries.get(place) == Entry { readings: had.replacing(paper, printed) }
     } else {
       @entries.get(place) == earlier.entries.get(place)

@@ -9,7 +9,7 @@ const keys: List<(Text, Text)> = [
   ("Space Enter", "next cell, next line; skip what you can't read"),
   ("arrows Tab", "move about, next table (also Shift-Tab, Home and End)"),
   ("A-Z a-z", "on a name, type it (Enter edits it); on Totals, add a batter"),
-  ("=", "on any cell, copy the rest of the line from the other papers"),
+  ("=", "on any cell, copy a line's uncorrected figures from other papers"),
 ]
 
 const commands: List<(Text, Text)> = [

@@ -219,7 +219,7 @@ test "the help fits the screen, and the key that closes it does nothing else" {
   expect desk.shows("[3] deduced") and not desk.frame().text().contains("…")
   expect desk.shows("Commands, on any cell but a name or Totals")
   expect desk.shows("on Totals, add a batter") and desk.shows("+ p w add a paper")
-  expect desk.shows("= on any cell, copy the rest of the line from the other papers")
+  expect desk.shows("= on any cell, copy a line's uncorrected figures from other papers")
   for mark in ["(3)", "8?", " ? ", "3✓", " →3"] { expect desk.shows(mark) }
   expect desk.shows("NPO outs with no putout credited") and desk.shows("force wrong figures.")
   desk.type_keys("d")
