@@ -92,6 +92,15 @@ fn copy_the_line_score() {
   form.quit()
 }
 
+fn edit_with_alt_and_ctrl_h() {
+  var form = Form.open()
+  form.press("Yorj\x08k\x1bbNew \r8\x083 ", "New York 3 ·")
+  form.press("\x1b[DtChicago Tribnue\x1b\x7fTribune", "Date and paper: Chicago Tribune")
+  form.press("\x1b", "q quit")
+  form.press("\x1b\x7f\x1bd 1", "8 9 R H E New York 3 1_")
+  form.quit()
+}
+
 fn paste_among_long_names() {
   var form = Form.open()
   form.press("d\x1b[200~{"e".repeat(10_000)}\x1b[201~\r7", "7_")
@@ -126,6 +135,7 @@ fn copy_a_huge_game() {
 
   // Paper B has the rest of their last four lines, and the totals, as A does.
   form.press("p\t{"\x1b[A".repeat(5)}=====\x1b[A", "Totals 240 59 [60]")
+  form.press("\x1b[HBrown\r0 0 0 ", "Brown 0 0 0")
   form.quit()
 }
 
@@ -133,6 +143,8 @@ fn main() {
   fill_a_blank_and_correct_a_misprint()
   settle_a_dispute()
   copy_the_line_score()
+  io.remove("game.json")
+  edit_with_alt_and_ctrl_h()
   io.remove("game.json")
   paste_among_long_names()
   io.remove("game.json")
