@@ -2,6 +2,7 @@
 import sockets { FakeSignals }
 import system { FakeDisk, FakeEnv, FakeLog, FakeStdin, FakeStdout }
 import unix { FakeTerminal }
+import ./form_tests/desk { sample_game_keys }
 
 with Env = FakeEnv { vars: Map(), arguments: ["game.json"] },
   Fs, Disk = FakeDisk.new(),
@@ -73,7 +74,7 @@ test "it says so if there's no terminal" {
 
 test "Alt-Backspace and Alt-D, in the date and paper or on a figure, lose no figure or inning" {
   run_as_written()
-  Stdin.after(1s, "Chicago\r0 0 1 0 2 0 0 1 0 4\rBoston\r2 0 0 0 0 8 0 0 x 5 ntChicago Tribnue")
+  Stdin.after(1s, sample_game_keys(is_smudged: false) + "ntChicago Tribnue")
   Stdin.after(2s, "\x1b\x7f\x1bb\x1bd")
   Stdin.after(3s, "\x1b")
   Stdin.after(4s, "\x1b\x7f\x1bd")

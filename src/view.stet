@@ -14,7 +14,7 @@ import ./sheet { Move, Name }
 // `uses_alt`, a key with Alt would come as Esc, which closes a field, and then as a command.
 pub const options = ui.Options { uses_mouse: false, uses_alt: true }
 
-const pane_height = 6
+pub const pane_height = 6
 
 // This runs again after every key, so the state may change only inside a handler.
 pub fn show(edit app: App) {

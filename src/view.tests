@@ -1,4 +1,4 @@
-// A Session runs the view with no terminal.
+// How the form is drawn. The tests of what its keys do are in form_tests/.
 import random
 import ./ballpark { played_game, printed_at, scribbled, smudged, with_more_papers }
 import ./game { Entry, Game, Number, Role, Side, Stat }
@@ -6,34 +6,11 @@ import ./readings { Readings, paper_a }
 import ./review { Review }
 import ./saved
 import ./sheet { Cursor, figure_cells }
-
-const up = "\x1b[A"
-const down = "\x1b[B"
-const right = "\x1b[C"
-const left = "\x1b[D"
-const end = "\x1b[F"
-
-type Desk { app: App, session: ui.Session }
-
-fn Desk.new(game: Game = Game.new(), size: (Int, Int) = (80, 24)) -> Desk {
-  Desk { app: App.new(game), session: ui.Session.new(size) }
+import ./form_tests/desk {
+  Desk, any_keys, boston_first, boston_ninth, boston_runs, boston_sixth, chicago_at_bats,
+  chicago_at_boston, chicago_fifth, chicago_runs, chicago_third, command_letters, down, end, home,
+  left, odd_names, on_empty_paper_b, right, shift_tab, totals_label, up,
 }
-
-fn Desk.frame(edit self) -> tui.Frame {
-  @session.render((edit provider) => with ui.View = edit provider { show(edit @app) })
-}
-
-fn Desk.type_keys(edit self, keys: Str) {
-  @session.send_keys(keys, uses_alt: options.uses_alt)
-  _ = @frame()
-}
-
-// Returns whether some line has these words, however they're spaced.
-fn Desk.shows(edit self, words: Str) -> Bool {
-  @frame().text().lines().any(line => line.words().list().join(" ").contains(words))
-}
-
-fn Desk.selected(edit self) -> Text { ui.highlighted_text(@frame()).trim() }
 
 test "printed, deduced, corrected, suspect and blank figures each have their own mark" {
   var game = Game.new()
@@ -193,12 +170,6 @@ test "it says so when there's nothing to suggest" {
   expect desk.shows("No single figure mends this")
 }
 
-const any_keys: List<Text> = [
-  "0", "1", "7", "30", ".", " ", " ", "\r", "\t", "\x7f", "\x1b", "\x1b[A", "\x1b[B", "\x1b[C",
-  "\x1b[D", "\x1b[F", "x", "i", "d", "t", "n", "c", "c\r", "r", "u", "Z", "3 ", "12 ", "+", "p",
-  "w", "=",
-]
-
 test "any keys can be pressed on a screen of any size, and then undone" (
   seed: u64,
   choices: List<u8>,
@@ -231,11 +202,6 @@ test "the screen always starts with a table's headings" {
   desk.type_keys("\t".repeat(each(1..6)))
   top = desk.frame().text().lines()[1]
   expect top.contains("batting") or top.contains("pitching")
-}
-
-fn Desk.go_to(edit self, cursor: Cursor) {
-  tabs = (Int(cursor.section) - Int(@app.cursor.section) - 1).floor_mod(6) + 1
-  @type_keys("\t".repeat(tabs) + down.repeat(cursor.row) + right.repeat(cursor.column))
 }
 
 type Action = retype | erase | accept | restore | insert | delete | undo
@@ -429,16 +395,6 @@ test "a narrow screen shows a figure with its whole mark, or not at all" (seed: 
   }
 }
 
-// A file can hold names that no key would give.
-const odd_names: List<Text> = [
-  "",
-  " ",
-  "\x1b[2J",
-  "a\nb\t",
-  "e\u{301}\u{200d}",
-  "王貞治王貞治王貞治王貞治",
-]
-
 test "no keys cause a panic among misprints and odd names, and the game can then be reopened" (
   seed: u64,
   name: Text,
@@ -452,7 +408,7 @@ test "no keys cause a panic among misprints and odd names, and the game can then
   for player in copy game.players { game.name_player(player.id, rng.sample(names, 1)[0]) }
 
   var desk = Desk.new(game, (rng.below(100), rng.below(40)))
-  keys = any_keys + ["c\r", "c{down}\r", "nr", "n999 ", "n333 ", "\x1b[H", "\x1b[Z", "?"]
+  keys = any_keys + ["c\r", "c{down}\r", "nr", "n999 ", "n333 ", home, shift_tab, "?"]
   for _ in 0..25 { desk.type_keys(rng.sample(keys, 1)[0]) }
 
   contents = saved.file_contents(desk.app.review)
@@ -486,7 +442,7 @@ test "a figure is entered just as it was typed, or else refused, whatever strays
 
   // These are the characters that the help doesn't list, on a keyboard and in an old paper.
   strays = (List.filled_by(94, at => Char(u8(33 + at))) + "⅓⅔½–·é".char_list()).filter(
-    char => not "0123456789.xidtncru?q+pw=".char_list().has(char)
+    char => not "0123456789.{command_letters}+=?".char_list().has(char)
   )
   var text = ""
   for _ in 0..rng.between(1, 4) {
@@ -564,13 +520,14 @@ test "a name that begins with any letter changes only that name, and can be undo
 
 test "a name offers the way to the letter commands, and never one of them" (seed: u64) {
   var rng = random.new(seed), desk = Desk.new(scribbled(seed))
-  keys = any_keys + ["\x1b[H", " d", " i", " u"]
+  keys = any_keys + [home, " d", " i", " u"]
   for _ in 0..15 {
     if desk.app.cell() is :name(_) {
       bottom = desk.frame().text().lines().last_items(pane_height + 1).join(" ")
       (hints, _) = bottom.cut_text("Name:")
       expect hints.contains("commands")
-      expect hints.words().filter(word => word.size == 1 and "xidtncruq+pw".contains(word)) == []
+      expect hints.words().filter(word => word.size == 1 and "{command_letters}+".contains(word))
+        == []
     }
 
     desk.type_keys(rng.sample(keys, 1)[0])
@@ -578,9 +535,9 @@ test "a name offers the way to the letter commands, and never one of them" (seed
 }
 
 // A form on which the teams and all of the players have these names.
-fn named(take game: Game, visitors: Str, home: Str, player: Str) -> Game {
+fn named(take game: Game, visitors: Str, home_team: Str, player: Str) -> Game {
   game.name_team(:visitors, visitors)
-  game.name_team(:home, home)
+  game.name_team(:home, home_team)
   for each in copy game.players { game.name_player(each.id, player) }
   game
 }
@@ -604,12 +561,6 @@ test "the advice for a contradiction that no single figure mends fits the screen
   desk.type_keys("{end}{left}1\t   3\r   3{down.repeat(8)}1 n")
   expect desk.selected().ends_with("!")
   expect desk.shows("no single figure mends. Check it against the paper.")
-}
-
-// The rows of the details, or of the corrections, on a screen of this width.
-fn Desk.pane(edit self, columns: Int) -> List<Text> {
-  @session.resize((columns, 24))
-  @frame().text().lines()[23 - pane_height..23].map(line => "{line}")
 }
 
 // The 2 in one of `odd_names` is part of that name, and can be cut with it.
@@ -671,8 +622,6 @@ test "from 80 columns up, no line of the details or the corrections loses a numb
   }
 }
 
-fn Desk.paste(edit self, text: Str) { @type_keys("\x1b[200~{text}\x1b[201~") }
-
 test "a paste is refused in the middle of a figure, and taken in a name that's being edited" {
   var desk = Desk.new()
   desk.type_keys(" 1")
@@ -697,7 +646,7 @@ test "any paste on any cell changes nothing, and says so until the next key" (
   desk.go_to(rng.sample(figure_cells(desk.app.review.game), 1)[0].0)
 
   // Stay on the figure, start to type it, go to its line's label, or open the corrections.
-  desk.type_keys(each("", "1", "\x1b[H", "c"))
+  desk.type_keys(each("", "1", home, "c"))
   before = copy desk.app
   desk.session.send_event(:paste(rng.sample(any_keys, 3).join("") + text))
   expect desk.shows("The paste was refused.") and not desk.session.has_quit()
@@ -712,9 +661,9 @@ test "any paste on any cell changes nothing, and says so until the next key" (
 // Corrects Boston's printed 8 in the sixth to 3, types over its runs, and reads down the list of
 // corrections.
 fn corrections_with_runs(runs: Int) -> List<Text> {
-  var desk = Desk.new(), lines = List<Text>()
-  desk.type_keys("Chicago\r0 0 1 0 2 0 0 1 0 4\rBoston\r2 0 0 0 0 8 0 0 x 5 c\r")
-  desk.type_keys("{right.repeat(4)}{runs}c\x1b[H")
+  var desk = chicago_at_boston(), lines = List<Text>()
+  desk.type_keys("c\r")
+  desk.type_keys("{right.repeat(4)}{runs}c{home}")
   for _ in 0..desk.app.review.suggestions.size {
     // The last column has the scroll bar.
     for line in desk.pane(80)[1..] { lines.push_unique(unicode.first_graphemes(line, 79).trim()) }
@@ -739,43 +688,12 @@ test "r is offered after a correction, unless that went back to the printed figu
   var desk = desk_with_misprint()
   desk.type_keys("c\r")
   expect desk.selected() == "8→3" and desk.shows("r restores it")
-  desk.type_keys("{down.repeat(6)}19c\x1b[H\r")
+  desk.type_keys("{down.repeat(6)}19c{home}\r")
   expect desk.selected() == "8" and not desk.shows("r restores it")
 }
 
-const chicago_fifth = Cursor { column: 5 }
-const chicago_runs = Cursor { column: 10 }
-const boston_sixth = Cursor { row: 1, column: 6 }
-const boston_ninth = Cursor { row: 1, column: 9 }
-const boston_runs = Cursor { row: 1, column: 10 }
-
-// The game in README.md, in which Boston's 8 and 5 contradict each other.
-fn chicago_at_boston() -> Desk {
-  var desk = Desk.new()
-  desk.type_keys("Chicago\r0 0 1 0  0 0 1 0 4\rBoston\r2 0 0 0 0 8 0 0 x 5 ")
-  desk
-}
-
-// Goes to a cell, and returns its text.
-fn Desk.look_at(edit self, cursor: Cursor) -> Text {
-  @go_to(cursor)
-  @selected()
-}
-
-// Enters a figure on the paper on show, and stays on it.
-fn Desk.give(edit self, cursor: Cursor, printed: Number) {
-  @go_to(cursor)
-  @type_keys("{printed} {left}")
-}
-
-// Opens the corrections at the top, and returns those that are in view.
-fn Desk.open_corrections(edit self) -> List<Text> {
-  @type_keys("c\x1b[H")
-  @pane(80)[1..].map(line => "{line.trim()}").filter(line => not line.is_empty())
-}
-
 test "a paper that's added shows the others' figures in parentheses, until it has its own" {
-  var desk = chicago_at_boston()
+  var desk = chicago_at_boston(is_smudged: true)
   expect not desk.shows("Paper A")
   desk.type_keys("+")
   expect desk.shows("Paper B") and desk.look_at(chicago_runs) == "(4)"
@@ -793,7 +711,7 @@ test "a paper that's added shows the others' figures in parentheses, until it ha
 }
 
 test "two papers don't outvote a third, and there's no fifth paper" {
-  var desk = chicago_at_boston()
+  var desk = chicago_at_boston(is_smudged: true)
   desk.go_to(boston_sixth)
   desk.type_keys("+8+3p")
   expect desk.selected() == "8?" and desk.shows("1 disputed") and not desk.shows("contradiction")
@@ -813,7 +731,7 @@ test "two papers don't outvote a third, and there's no fifth paper" {
 }
 
 test "each paper has its own title, and undo shows the paper where a change was made" {
-  var desk = chicago_at_boston()
+  var desk = chicago_at_boston(is_smudged: true)
   desk.type_keys("tTribune\r+tGlobe\r7p")
   expect desk.shows("Tribune Paper A") and desk.selected() == "(7)"
   desk.type_keys("u")
@@ -823,7 +741,7 @@ test "each paper has its own title, and undo shows the paper where a change was 
 }
 
 test "a new reading drops a correction with a message, whichever key enters it" {
-  var desk = chicago_at_boston()
+  var desk = chicago_at_boston(is_smudged: true)
   desk.type_keys("c\r+\x7f")
   expect desk.selected() == "→3" and not desk.shows("dropped")
   desk.type_keys("8{each(" ", "\r", "p", "+", "r", "i", "c")}")
@@ -843,7 +761,7 @@ test "erasing a reading, or an x over it, drops its correction with a message" {
 }
 
 test "an x is refused while another paper has a reading there" {
-  var desk = chicago_at_boston()
+  var desk = chicago_at_boston(is_smudged: true)
   desk.go_to(boston_ninth)
   desk.type_keys("0+")
   expect desk.selected() == "(0)"
@@ -860,7 +778,7 @@ test "on a name, + adds no paper" {
 }
 
 test "withdrawing the first paper leaves the second's readings, and all that they shared" {
-  var desk = chicago_at_boston()
+  var desk = chicago_at_boston(is_smudged: true)
   desk.go_to(boston_sixth)
   desk.type_keys("+3tGlobe\rptTribune\rw")
   expect desk.shows("Withdrew paper A. Press u") and desk.shows("Globe") and not desk.shows("Paper")
@@ -887,7 +805,7 @@ test "withdrawing a paper drops the corrections of just the figures that it prin
 }
 
 test "n goes round the disputes and the suspects together" {
-  var desk = chicago_at_boston()
+  var desk = chicago_at_boston(is_smudged: true)
   desk.type_keys("+")
   desk.give(chicago_runs, 6)
   for figure in ["(8)!", "(5)!", "6?"] {
@@ -897,7 +815,7 @@ test "n goes round the disputes and the suspects together" {
 }
 
 test "a dispute is settled when its offer is accepted, stays so in the file, and can be restored" {
-  var desk = chicago_at_boston()
+  var desk = chicago_at_boston(is_smudged: true)
   desk.type_keys("+")
   desk.give(boston_sixth, 3)
   expect desk.selected() == "3?" and desk.shows("x (5)")
@@ -915,7 +833,7 @@ test "a dispute is settled when its offer is accepted, stays so in the file, and
 }
 
 test "a second paper can bear out a figure that was corrected, and dispute the other" {
-  var desk = chicago_at_boston()
+  var desk = chicago_at_boston(is_smudged: true)
   desk.type_keys("c\r+")
   desk.give(boston_sixth, 8)
   expect desk.selected() == "8!"
@@ -926,7 +844,7 @@ test "a second paper can bear out a figure that was corrected, and dispute the o
 }
 
 test "a number in no paper can settle a dispute, and goes with a paper that's withdrawn" {
-  var desk = chicago_at_boston()
+  var desk = chicago_at_boston(is_smudged: true)
   desk.type_keys("+")
   desk.give(boston_sixth, 6)
   expect desk.open_corrections() == ["? → 3  Boston, runs in inning 6; in no paper"]
@@ -935,7 +853,8 @@ test "a number in no paper can settle a dispute, and goes with a paper that's wi
   desk.type_keys("p")
   expect desk.selected() == "8→3"
   desk.type_keys("pw")
-  expect desk.app.review.game == chicago_at_boston().app.review.game and desk.shows("8! 0 0 x 5!")
+  expect desk.app.review.game == chicago_at_boston(is_smudged: true).app.review.game
+    and desk.shows("8! 0 0 x 5!")
   desk.type_keys("w")
   expect desk.shows("can't be withdrawn")
   desk.type_keys("u")
@@ -943,7 +862,7 @@ test "a number in no paper can settle a dispute, and goes with a paper that's wi
 }
 
 test "a dispute with one offer comes first, and a line is deleted from every paper" {
-  var desk = chicago_at_boston()
+  var desk = chicago_at_boston(is_smudged: true)
   first_batter = Cursor { section: :visitors_batting, column: 1 }
   desk.go_to(first_batter)
   desk.type_keys("4{down}5+5{up}3 ")
@@ -974,7 +893,7 @@ test "a dispute with one offer comes first, and a line is deleted from every pap
 }
 
 test "offers come before suggestions, and a settled figure can fall under suspicion" {
-  var desk = chicago_at_boston()
+  var desk = chicago_at_boston(is_smudged: true)
   desk.go_to(boston_sixth)
   desk.type_keys("+3c\r")
   desk.give(chicago_runs, 1)
@@ -995,30 +914,11 @@ test "offers come before suggestions, and a settled figure can fall under suspic
 }
 
 test "it says so when no reading of a dispute fits" {
-  var desk = chicago_at_boston()
+  var desk = chicago_at_boston(is_smudged: true)
   desk.type_keys("c\r")
   desk.go_to(chicago_runs)
   desk.type_keys("0+1c")
   expect desk.shows("No reading fits.") and desk.shows("the checks allow 2 or more")
-}
-
-const chicago_third = Cursor { column: 3 }
-const boston_first = Cursor { row: 1, column: 1 }
-
-fn chicago_at_bats(row: Size) -> Cursor { Cursor { section: :visitors_batting, row, column: 1 } }
-
-// The same game, from a paper in which every inning can be read.
-fn unsmudged_chicago_at_boston() -> Desk {
-  var desk = Desk.new()
-  desk.type_keys("Chicago\r0 0 1 0 2 0 0 1 0 4\rBoston\r2 0 0 0 0 8 0 0 x 5 ")
-  desk
-}
-
-fn on_empty_paper_b(cursor: Cursor) -> Desk {
-  var desk = unsmudged_chicago_at_boston()
-  desk.type_keys("+")
-  desk.go_to(cursor)
-  desk
 }
 
 test "= copies the whole line and goes to the next, and one u takes it back" {
@@ -1052,7 +952,7 @@ test "a figure that differs is typed before =, and is kept, and undone separatel
 }
 
 test "= goes down a table, and one that copies nothing leaves nothing to undo" {
-  var desk = unsmudged_chicago_at_boston()
+  var desk = chicago_at_boston()
   desk.type_keys("\t 4 1 2\r 5 0 1+")
   desk.go_to(chicago_at_bats(0))
   for message in ["3 figures were copied.", "3 figures were copied.", "none was copied."] {
@@ -1077,7 +977,7 @@ test "a copied reading is the paper's own, whatever becomes of the one that it c
 }
 
 test "= is refused with one paper or after a refused figure, and is text in a title or a name" {
-  var desk = unsmudged_chicago_at_boston()
+  var desk = chicago_at_boston()
   figures = copy desk.app.review.game.entries
   desk.type_keys("=")
   expect desk.shows("The copy was refused") and desk.app.place() == :line_score(:home, :hits)
@@ -1086,21 +986,21 @@ test "= is refused with one paper or after a refused figure, and is text in a ti
   desk.type_keys("2/3=")
   expect desk.shows("2/3 isn't") and desk.shows("Boston (2)") and desk.app.cursor == boston_sixth
   desk.type_keys("\x1b")
-  desk.type_keys("tGlobe=Post\r\x1b[HN=Y\r")
+  desk.type_keys("tGlobe=Post\r{home}N=Y\r")
   game = desk.app.review.game
   expect game.titles[1] == "Globe=Post" and game.team_name(:home) == "N=Y"
   expect game.entries == figures
 }
 
 test "= doesn't make a deduced figure a printed one" {
-  var desk = chicago_at_boston()
+  var desk = chicago_at_boston(is_smudged: true)
   desk.go_to(chicago_fifth)
   desk.type_keys("+=")
   expect desk.shows("Chicago 0 0 1 0 [2] 0 0 1 0 4") and desk.shows("9 figures were copied.")
 }
 
 test "= leaves a corrected figure alone, with its correction, and says so" {
-  var desk = unsmudged_chicago_at_boston()
+  var desk = chicago_at_boston()
   desk.type_keys("c\r+=")
   expect desk.app.notice == "8 figures were copied. 1 corrected figure was left."
   desk.go_to(boston_first)
@@ -1286,12 +1186,6 @@ test "on any cell of any table, = does just what it does to a plain pile" (seed:
   }
 }
 
-fn totals_label(batters: Size) -> Cursor { Cursor { section: :visitors_batting, row: batters } }
-
-fn Desk.visiting_batters(self) -> List<Text> {
-  @app.review.game.lineup(:visitors, :batter).map(player => player.name)
-}
-
 test "names that are typed on past the ninth batter add a tenth and an eleventh" {
   var desk = Desk.new()
   desk.type_keys("\t{"Lange\r4 1 2\r".repeat(9)}Burns\r3 0 1\rSmith\r1 0 0\r")
@@ -1301,7 +1195,7 @@ test "names that are typed on past the ninth batter add a tenth and an eleventh"
 }
 
 test "Brown on the Totals label withdraws no paper, and one u takes back his line and name" {
-  var desk = unsmudged_chicago_at_boston()
+  var desk = chicago_at_boston()
   figures = copy desk.app.review.game.entries
   desk.type_keys("+p\t{down.repeat(9)}Brown\r")
   expect desk.app.review.game.paper_count() == 2
@@ -1314,7 +1208,7 @@ test "Brown on the Totals label withdraws no paper, and one u takes back his lin
 }
 
 test "the Totals label says what letters do, and Esc there adds nothing" {
-  var desk = unsmudged_chicago_at_boston()
+  var desk = chicago_at_boston()
   desk.type_keys("\t{down.repeat(9)}")
   expect not desk.frame().text().lines()[23].words().any(word => word is "c" | "u" | "q")
   expect desk.shows("Any letter here begins a new batter's name.") and not desk.shows("…")
@@ -1329,7 +1223,7 @@ test "a word at the start of any line names it, or on the totals adds a last bat
   set_time_limit(120s)
   game = in_several_papers(seed)
   var rng = random.new(seed), desk = Desk.new(game)
-  letters = "xidtpwncruqBé王".char_list()
+  letters = "{command_letters}Bé王".char_list()
   line_starts = figure_cells(game).filter(((cursor, _)) => cursor.column == 1)
   for (cursor, place) in rng.sample(line_starts, 4) {
     text = (rng.sample(letters, 1) + rng.sample(letters + "+=?7.".char_list(), 5))
@@ -1370,8 +1264,8 @@ fn alt_keys() -> List<Text> {
 
 test "in a name or the date and paper, a key with Alt edits as in a shell, or does nothing" {
   set_time_limit(120s)
-  var desk = unsmudged_chicago_at_boston()
-  desk.type_keys(each("ntC", "\x1b[HC", "\tC", "\t{down.repeat(9)}C"))
+  var desk = chicago_at_boston()
+  desk.type_keys(each("ntC", "{home}C", "\tC", "\t{down.repeat(9)}C"))
   before = copy desk.app
   for key in alt_keys() {
     // Ctrl-E and Ctrl-U clear the text, and the | shows where the key left the caret.
@@ -1393,7 +1287,7 @@ test "in a name or the date and paper, a key with Alt edits as in a shell, or do
 
 test "anywhere else, a key with Alt does nothing, even to a message" {
   set_time_limit(120s)
-  var desk = unsmudged_chicago_at_boston()
+  var desk = chicago_at_boston()
 
   // A figure, a half-typed one, the x, a name, the Totals label, the corrections and the help.
   desk.type_keys(each("n", "n3", left + left, "\t", "\t{down.repeat(9)}", "c", "?"))
@@ -1421,7 +1315,7 @@ test "the same keys do the same, whichever byte a terminal's Backspace sends" (s
   set_time_limit(120s)
   game = in_several_papers(seed)
   var rng = random.new(seed), usual = Desk.new(game), with_ctrl_h = Desk.new(game)
-  keys = any_keys + ["?", "\x1b[H", "2/3 "]
+  keys = any_keys + ["?", home, "2/3 "]
   for key in rng.sample(keys, 10) {
     usual.type_keys(key)
     with_ctrl_h.type_keys(key)
@@ -1451,7 +1345,7 @@ test "with several papers, a figure over the x is refused until the x is erased 
 
 test "with one paper, a figure or Delete takes the x away at once, with no message" {
   (keys, figure) = each(("0 ", "0"), ("\x1b[3~", "·"))
-  var desk = unsmudged_chicago_at_boston()
+  var desk = chicago_at_boston()
   desk.go_to(boston_ninth)
   desk.type_keys(keys)
   expect desk.app.notice.is_empty() and desk.look_at(boston_ninth) == figure
