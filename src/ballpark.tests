@@ -42,6 +42,11 @@ pub fn printed_at(game: Game, place: Place) -> Number {
   game.reading(place, paper_a) else panic("paper A prints it")
 }
 
+// One figure of the home team's batter in this row.
+pub fn home_batter(game: Game, row: Size, stat: Stat) -> Place {
+  :player(game.lineup(:home, :batter)[row].id, stat)
+}
+
 fn Ballpark.count(edit self, place: Place) { @game.enter(place, printed_at(@game, place) + 1) }
 
 fn Ballpark.credit(edit self, id: PlayerId, stat: Stat) {
@@ -167,5 +172,27 @@ pub fn with_more_papers(take game: Game, seed: u64) -> Game {
     }
   }
 
+  game
+}
+
+// Gives each figure this chance of being corrected, to a number that's under `limit`.
+pub fn correct_at_random(edit game: Game, edit rng: Rng, chance: F64, limit: Number) {
+  for place in game.entries.keys() {
+    if rng.chance(chance) { game.correct(place, rng.below(limit)) }
+  }
+}
+
+// A small game with figures of every origin, in which every name is one word.
+pub fn marked_up(seed: u64) -> Game {
+  var rng = random.new(seed), game = scribbled(seed)
+  correct_at_random(edit game, edit rng, chance: 0.2, limit: 12)
+  for player in copy game.players { game.name_player(player.id, "P{Int(player.id)}") }
+  game
+}
+
+// A small game in several papers, with some of its disputes settled.
+pub fn in_several_papers(seed: u64) -> Game {
+  var rng = random.new(seed), game = with_more_papers(scribbled(seed), seed)
+  correct_at_random(edit game, edit rng, chance: 0.2, limit: 6)
   game
 }

@@ -1,5 +1,7 @@
 import random
-import ./ballpark { played_game, printed_at, scribbled, smudged, with_more_papers }
+import ./ballpark {
+  correct_at_random, home_batter, played_game, printed_at, scribbled, smudged, with_more_papers,
+}
 import ./checks { checks_for }
 import ./details
 import ./game { Game, Stat }
@@ -11,13 +13,9 @@ fn changes(game: Game) -> List<(Place, Number)> {
   suggestions_for(game).map(suggestion => (suggestion.place, suggestion.value))
 }
 
-fn batter(game: Game, row: Size, stat: Stat) -> Place {
-  :player(game.lineup(:home, :batter)[row].id, stat)
-}
-
 fn with_column(stat: Stat, figures: [Number], total: Number) -> Game {
   var game = Game.new()
-  for row, figure in figures { game.enter(batter(game, row, stat), figure) }
+  for row, figure in figures { game.enter(home_batter(game, row, stat), figure) }
   game.enter(:total(:home, stat), total)
   game
 }
@@ -38,8 +36,8 @@ test "a total that disagrees with everything is the only suggestion" {
 test "digits that look alike come first, and no figure goes below 0" {
   game = with_column(:assists, [0, 7, 1, 8, 0, 2, 0, 0, 1], 14)
   expect changes(game) == [
-    (batter(game, 3, :assists), 3),
-    (batter(game, 1, :assists), 2),
+    (home_batter(game, 3, :assists), 3),
+    (home_batter(game, 1, :assists), 2),
     (Place.total(:home, :assists), 19),
   ]
 }
@@ -48,18 +46,18 @@ test "a change that mends one check and breaks another isn't suggested" {
   var game = with_column(:hits, [1, 1, 0, 0, 0, 0, 0, 0, 0], 3)
   game.enter(:line_score(:home, :hits), 3)
   for row in 0..9 {
-    game.enter(batter(game, row, :at_bats), if row == 1 { 4 } else { 0 })
+    game.enter(home_batter(game, row, :at_bats), if row == 1 { 4 } else { 0 })
   }
 
-  game.enter(batter(game, 0, :at_bats), 1)
-  expect changes(game) == [(batter(game, 1, :hits), 2)]
+  game.enter(home_batter(game, 0, :at_bats), 1)
+  expect changes(game) == [(home_batter(game, 1, :hits), 2)]
 }
 
 test "two misprints that are linked by blanks each get suggestions" {
   var game = Game.new()
   for row in 0..2 {
-    game.enter(batter(game, row, :at_bats), 1)
-    game.enter(batter(game, row, :hits), 4)
+    game.enter(home_batter(game, row, :at_bats), 1)
+    game.enter(home_batter(game, row, :hits), 4)
   }
 
   expect changes(game).size == 4
@@ -148,9 +146,7 @@ test "with several papers, fewer readings come first, and likeness goes by any o
   seed: u64,
 ) {
   var rng = random.new(seed), game = with_more_papers(scribbled(seed), seed)
-  for place in game.entries.keys() {
-    if rng.chance(0.5) { game.correct(place, rng.below(10)) }
-  }
+  correct_at_random(edit game, edit rng, chance: 0.5, limit: 10)
 
   review = Review.of(game)
   var ranks = List<(Int, Int, Bool, Bool, Bool)>()

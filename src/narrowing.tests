@@ -1,15 +1,11 @@
 import random
-import ./ballpark { played_game }
+import ./ballpark { home_batter, played_game }
 import ./checks { checks_for }
-import ./game { Game, Stat }
+import ./game { Game }
 
 fn limits(game: Game, blank: Place) -> (Int, Int?) {
   range = narrow(checks_for(game), game.known_values(), [blank]).ranges[blank]
   (range.low, range.high)
-}
-
-fn batter(game: Game, row: Size, stat: Stat) -> Place {
-  :player(game.lineup(:home, :batter)[row].id, stat)
 }
 
 test "two blanks share what's left of a total, and one is forced" {
@@ -26,12 +22,12 @@ test "a blank can be forced by several checks, though no one of them forces it" 
   var game = Game.new()
   game.enter(:total(:home, :at_bats), 30)
   game.enter(:total(:home, :hits), 6)
-  for row in 2..9 { game.enter(batter(game, row, :hits), 0) }
-  for row in 3..9 { game.enter(batter(game, row, :at_bats), 4) }
+  for row in 2..9 { game.enter(home_batter(game, row, :hits), 0) }
+  for row in 3..9 { game.enter(home_batter(game, row, :at_bats), 4) }
 
   // The first two batters made six hits, which takes all six of the at-bats that are left.
-  expect limits(game, batter(game, 0, :at_bats)) == (0, 6)
-  expect limits(game, batter(game, 2, :at_bats)) == (0, 0)
+  expect limits(game, home_batter(game, 0, :at_bats)) == (0, 6)
+  expect limits(game, home_batter(game, 2, :at_bats)) == (0, 0)
 }
 
 test "a blank that would have to be negative is a contradiction" {

@@ -1,5 +1,5 @@
 import random
-import ./ballpark { played_game, scribbled, smudged, with_more_papers }
+import ./ballpark { correct_at_random, played_game, scribbled, smudged, with_more_papers }
 import ./sheet { Cursor, figure_cells }
 
 // Players get new ids when they're read, so games are compared by what stands in each cell.
@@ -104,9 +104,7 @@ test "a figure that's left out is blank, and a correction to the printed value i
 test "every paper comes back, with each reading and correction" (seed: u64, title: Text) {
   var rng = random.new(seed), game = with_more_papers(scribbled(seed), seed)
   game.name_paper(rng.below(game.paper_count()), title)
-  for place in game.entries.keys() {
-    if rng.chance(0.3) { game.correct(place, rng.below(6)) }
-  }
+  correct_at_random(edit game, edit rng, chance: 0.3, limit: 6)
 
   loaded = decode(file_contents(Review.of(game)))
   expect contents(loaded) == contents(game) and loaded.titles == game.titles

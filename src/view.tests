@@ -1,6 +1,8 @@
 // How the form is drawn. The tests of what its keys do are in form_tests/.
 import random
-import ./ballpark { played_game, printed_at, scribbled, smudged, with_more_papers }
+import ./ballpark {
+  in_several_papers, marked_up, played_game, printed_at, scribbled, smudged, with_more_papers,
+}
 import ./game { Entry, Game, Number, Role, Side, Stat }
 import ./readings { Readings, paper_a }
 import ./review { Review }
@@ -294,27 +296,6 @@ fn marked(review: Review, place: Place) -> Text {
     :blank(low, some(high)) => "{place.format(low)}-{place.format(high)}"
     :printed(_) | :corrected(_, _) | :disputed(_, _) => panic("nothing was entered there")
   }
-}
-
-// A small game with figures of every origin, in which every name is one word.
-fn marked_up(seed: u64) -> Game {
-  var rng = random.new(seed), game = scribbled(seed)
-  for place in game.entries.keys() {
-    if rng.chance(0.2) { game.correct(place, rng.below(12)) }
-  }
-
-  for player in copy game.players { game.name_player(player.id, "P{Int(player.id)}") }
-  game
-}
-
-// A small game in several papers, with some of its disputes settled.
-fn in_several_papers(seed: u64) -> Game {
-  var rng = random.new(seed), game = with_more_papers(scribbled(seed), seed)
-  for place in game.entries.keys() {
-    if rng.chance(0.2) { game.correct(place, rng.below(6)) }
-  }
-
-  game
 }
 
 // Writes the form out without the help of sheet.stet or grid.stet.
