@@ -25,26 +25,6 @@ test "a table keeps its only line, and a game its only inning" {
   expect not game.remove_inning() and game.innings == 1
 }
 
-test "an inning that wasn't batted holds no figure" {
-  var game = Game.new()
-  for inning in 6..9 { game.enter(:inning(:home, inning), 1) }
-  game.set_home_skips_last_inning(true)
-  expect game.innings_batted(:home) == 8 and game.entries.size == 2
-  game.erase(:inning(:home, 7))
-  expect game.remove_inning() and game.innings_batted(:home) == 7
-  expect game.entries.keys() == [:inning(:home, 6)]
-}
-
-test "an x goes with its inning, rather than move back over a figure" {
-  var game = Game.new()
-  game.enter(:inning(:home, 7), 8)
-  game.correct(:inning(:home, 7), 3)
-  game.set_home_skips_last_inning(true)
-  expect game.remove_inning() and game.innings_batted(:home) == 8
-  expect game.entries.get(:inning(:home, 7))
-    == Entry { readings: Readings.only_in_a(8), correction: 3 }
-}
-
 test "a correction keeps the printed value, and can be taken back" {
   var game = Game.new()
   place = Place.total(:home, :runs)

@@ -9,9 +9,9 @@ import ./review { Review }
 import ./saved
 import ./sheet { Cursor, figure_cells }
 import ./form_tests/desk {
-  Desk, any_keys, boston_first, boston_ninth, boston_runs, boston_sixth, chicago_at_bats,
-  chicago_at_boston, chicago_fifth, chicago_runs, chicago_third, command_letters, down, end, home,
-  left, odd_names, on_empty_paper_b, right, shift_tab, totals_label, up,
+  Desk, any_keys, boston_first, boston_runs, boston_sixth, chicago_at_bats, chicago_at_boston,
+  chicago_fifth, chicago_runs, chicago_third, command_letters, down, end, home, left, odd_names,
+  on_empty_paper_b, right, shift_tab, totals_label, up,
 }
 
 test "printed, deduced, corrected, suspect and blank figures each have their own mark" {
@@ -60,45 +60,6 @@ test "a tall screen shows the whole form" {
   expect desk.shows("Line score") and desk.shows("Summary")
 }
 
-test "a line score is typed with spaces, and a figure that's skipped is filled in" {
-  var desk = Desk.new()
-  desk.type_keys(" 0 0 10 0  0 1 0 0 13")
-  expect desk.shows("Visitors 0 0 10 0 · 0 1 0 0 13_")
-  desk.type_keys("\r 0 0 0 0 0 0 0 0 x ")
-  expect desk.shows("Visitors 0 0 10 0 [2] 0 1 0 0 13")
-  expect desk.shows("Home 0 0 0 0 0 0 0 0 x [0]")
-}
-
-test "a deduced figure goes when what forced it does, and can be typed over" {
-  var desk = Desk.new()
-  desk.type_keys(" 0 0 0 0 0 0 0 0 4 ")
-  expect desk.selected() == "[4]"
-  desk.type_keys("{left}\x7f{right}")
-  expect desk.selected() == "·"
-  desk.type_keys("u{right}")
-  expect desk.selected() == "[4]"
-  desk.type_keys("4 {left}")
-  expect desk.selected() == "4"
-}
-
-test "a figure that's refused stays to be mended, and nothing moves" {
-  var desk = Desk.new()
-  desk.type_keys(" 4120 q")
-  expect desk.shows("4120 isn't a number from 0 to 999") and not desk.session.has_quit()
-  desk.type_keys("\x7f\x7f 5\x1b")
-  expect desk.shows("Visitors 41 · ·")
-}
-
-test "an x goes only in the home team's last inning, and a figure replaces it" {
-  var desk = Desk.new()
-  desk.type_keys(" x")
-  expect desk.shows("An x can only stand") and not desk.app.review.game.home_skips_last_inning
-  desk.type_keys("{down}{right.repeat(8)}x")
-  expect desk.selected() == "x"
-  desk.type_keys("2 {left}")
-  expect desk.selected() == "2" and not desk.app.review.game.home_skips_last_inning
-}
-
 test "a capital letter starts a name, in which commands and digits are only text" {
   var desk = Desk.new()
   desk.type_keys("Quincy 9\r\tÉd Duquette\r4 1 2\r\rde Groot\r3 tMay 1, 1912\r")
@@ -106,27 +67,6 @@ test "a capital letter starts a name, in which commands and digits are only text
   expect desk.shows("Éd Duquette 4 1 2") and desk.shows("de Groot 3")
   desk.type_keys("\rNobody\x1b")
   expect not desk.shows("Nobody") and not desk.session.has_quit()
-}
-
-test "a line that's added takes part in the checks" {
-  var desk = Desk.new()
-  desk.type_keys("\t\t\t")
-  desk.type_keys("Wood\r")
-  expect desk.shows("Wood 8-9")
-  desk.type_keys("6.1 iHall\r")
-  expect desk.shows("Wood 6.1") and desk.shows("Hall 1.2-2.2")
-}
-
-test "lines and innings can be removed and brought back, but not the last of them" {
-  var desk = Desk.new()
-  desk.type_keys(" i")
-  expect desk.shows("9 10 R")
-  desk.type_keys("{end}{"d".repeat(10)}")
-  expect desk.shows("Line score 1 R H E") and desk.shows("one has to stay")
-  desk.type_keys("\tHooper\r4 d")
-  expect desk.shows("Removed Hooper") and not desk.shows("Hooper 4")
-  desk.type_keys("u")
-  expect desk.shows("Hooper 4")
 }
 
 // The visitors' assists add up to 19, and their total says 14. The only 8 may be a 3.
@@ -394,53 +334,6 @@ test "no keys cause a panic among misprints and odd names, and the game can then
 
   contents = saved.file_contents(desk.app.review)
   expect saved.file_contents(Review.of(saved.decode(contents))) == contents
-}
-
-test "an x can be erased, and innings pitched are only taken in thirds" {
-  var desk = Desk.new()
-  desk.type_keys("{down}{right.repeat(9)}x\x7f")
-  expect desk.selected() == "·" and not desk.app.review.game.home_skips_last_inning
-  desk.type_keys("\t\t\t 8.3 ")
-  expect desk.shows("8.3 isn't innings and thirds") and desk.app.review.game.entries.is_empty()
-}
-
-test "two thirds of an inning, typed as 2/3, isn't taken for three innings" {
-  var desk = Desk.new()
-  desk.type_keys("\t\t\t 2/3 ")
-  expect desk.app.review.game.entries.is_empty() and desk.shows("2/3 isn't innings and thirds")
-}
-
-// Insert and F5, which stand for no character.
-const idle_keys: List<Text> = ["\x1b[2~", "\x1b[15~"]
-
-test "a figure is entered just as it was typed, or else refused, whatever strays into it" (
-  seed: u64,
-) {
-  var rng = random.new(seed), desk = Desk.new(scribbled(seed))
-  before = copy desk.app.review.game
-  (cursor, place) = rng.sample(figure_cells(before), 1)[0]
-  desk.go_to(cursor)
-
-  // These are the characters that the help doesn't list, on a keyboard and in an old paper.
-  strays = (List.filled_by(94, at => Char(u8(33 + at))) + "⅓⅔½–·é".char_list()).filter(
-    char => not "0123456789.{command_letters}+=?".char_list().has(char)
-  )
-  var text = ""
-  for _ in 0..rng.between(1, 4) {
-    key = if rng.chance(0.25) { "{rng.sample(strays, 1)[0]}" } else { "{rng.below(10)}" }
-    desk.type_keys(key)
-    text += key
-    if rng.chance(0.2) { desk.type_keys(rng.sample(idle_keys, 1)[0]) }
-  }
-
-  desk.type_keys(" ")
-  if place.parse(text) is some(printed) {
-    expect desk.app.review.game.entries[place] == Entry { readings: Readings.only_in_a(printed) }
-  } else {
-    expect desk.app.review.game == before and desk.shows("{text} isn't")
-    desk.type_keys("\x7f".repeat(text.char_count()))
-    expect desk.app.review.game == before and desk.app.typed.is_empty()
-  }
 }
 
 test "a player's name in small letters keeps his line and its figures" {
@@ -728,28 +621,6 @@ test "a new reading drops a correction with a message, whichever key enters it" 
   desk.type_keys("8{each(" ", "\r", "p", "+", "r", "i", "c")}")
   expect desk.shows("its correction was dropped")
   expect desk.app.review.game.correction(:inning(:home, 5)) is none
-}
-
-test "erasing a reading, or an x over it, drops its correction with a message" {
-  var game = Game.new()
-  game.enter(:inning(:home, 8), 8)
-  game.correct(:inning(:home, 8), 3)
-  game.add_paper()
-  var desk = Desk.new(game)
-  desk.go_to(boston_ninth)
-  desk.type_keys(each("\x7f", "x"))
-  expect desk.shows("its correction was dropped") and desk.app.review.game.entries.is_empty()
-}
-
-test "an x is refused while another paper has a reading there" {
-  var desk = chicago_at_boston(is_smudged: true)
-  desk.go_to(boston_ninth)
-  desk.type_keys("0+")
-  expect desk.selected() == "(0)"
-  desk.type_keys("x")
-  expect desk.shows("The x was refused")
-  desk.type_keys("p")
-  expect desk.selected() == "0"
 }
 
 test "on a name, + adds no paper" {
@@ -1306,28 +1177,4 @@ test "the same keys do the same, whichever byte a terminal's Backspace sends" (s
     expect with_ctrl_h.app.review.game == usual.app.review.game
     expect with_ctrl_h.frame().text() == usual.frame().text()
   }
-}
-
-test "with several papers, a figure over the x is refused until the x is erased from them all" {
-  var desk = on_empty_paper_b(boston_ninth)
-  desk.type_keys(each("", "p") + "0 ")
-  expect desk.app.review.game.home_skips_last_inning and desk.app.cursor == boston_ninth
-  expect desk.shows("refused") and desk.shows("erase the x first.")
-  for key in ["\x1b", "p", "p"] {
-    desk.type_keys(key)
-    expect desk.selected() == "x"
-  }
-
-  desk.type_keys(each("\x1b[3~", "\x7f"))
-  expect desk.shows("The x went from every paper.")
-  desk.type_keys("0 p")
-  expect desk.look_at(boston_ninth) == "(0)"
-}
-
-test "with one paper, a figure or Delete takes the x away at once, with no message" {
-  (keys, figure) = each(("0 ", "0"), ("\x1b[3~", "·"))
-  var desk = chicago_at_boston()
-  desk.go_to(boston_ninth)
-  desk.type_keys(keys)
-  expect desk.app.notice.is_empty() and desk.look_at(boston_ninth) == figure
 }

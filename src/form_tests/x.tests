@@ -1,0 +1,87 @@
+// The x, which stands in the home team's last inning if they didn't bat in it.
+import ../game { Entry, Game }
+import ../readings { Readings }
+import ./desk { Desk, boston_ninth, chicago_at_boston, down, left, on_empty_paper_b, right }
+
+test "an x goes only in the home team's last inning, and a figure replaces it" {
+  var desk = Desk.new()
+  desk.type_keys(" x")
+  expect desk.shows("An x can only stand") and not desk.app.review.game.home_skips_last_inning
+  desk.type_keys("{down}{right.repeat(8)}x")
+  expect desk.selected() == "x"
+  desk.type_keys("2 {left}")
+  expect desk.selected() == "2" and not desk.app.review.game.home_skips_last_inning
+}
+
+test "an x can be erased" {
+  var desk = Desk.new()
+  desk.type_keys("{down}{right.repeat(9)}x\x7f")
+  expect desk.selected() == "·" and not desk.app.review.game.home_skips_last_inning
+  expect desk.app.review.game.entries.is_empty()
+}
+
+test "with one paper, a figure or Delete takes the x away at once, with no message" {
+  (keys, figure) = each(("0 ", "0"), ("\x1b[3~", "·"))
+  var desk = chicago_at_boston()
+  desk.go_to(boston_ninth)
+  desk.type_keys(keys)
+  expect desk.app.notice.is_empty() and desk.look_at(boston_ninth) == figure
+}
+
+test "an x is refused while another paper has a reading there" {
+  var desk = chicago_at_boston(is_smudged: true)
+  desk.go_to(boston_ninth)
+  desk.type_keys("0+")
+  expect desk.selected() == "(0)"
+  desk.type_keys("x")
+  expect desk.shows("The x was refused")
+  desk.type_keys("p")
+  expect desk.selected() == "0"
+}
+
+test "with several papers, a figure over the x is refused until the x is erased from them all" {
+  var desk = on_empty_paper_b(boston_ninth)
+  desk.type_keys(each("", "p") + "0 ")
+  expect desk.app.review.game.home_skips_last_inning and desk.app.cursor == boston_ninth
+  expect desk.shows("refused") and desk.shows("erase the x first.")
+  for key in ["\x1b", "p", "p"] {
+    desk.type_keys(key)
+    expect desk.selected() == "x"
+  }
+
+  desk.type_keys(each("\x1b[3~", "\x7f"))
+  expect desk.shows("The x went from every paper.")
+  desk.type_keys("0 p")
+  expect desk.look_at(boston_ninth) == "(0)"
+}
+
+test "erasing a reading, or an x over it, drops its correction with a message" {
+  var game = Game.new()
+  game.enter(:inning(:home, 8), 8)
+  game.correct(:inning(:home, 8), 3)
+  game.add_paper()
+  var desk = Desk.new(game)
+  desk.go_to(boston_ninth)
+  desk.type_keys(each("\x7f", "x"))
+  expect desk.shows("its correction was dropped") and desk.app.review.game.entries.is_empty()
+}
+
+test "an inning that wasn't batted holds no figure" {
+  var game = Game.new()
+  for inning in 6..9 { game.enter(:inning(:home, inning), 1) }
+  game.set_home_skips_last_inning(true)
+  expect game.innings_batted(:home) == 8 and game.entries.size == 2
+  game.erase(:inning(:home, 7))
+  expect game.remove_inning() and game.innings_batted(:home) == 7
+  expect game.entries.keys() == [:inning(:home, 6)]
+}
+
+test "an x goes with its inning, rather than move back over a figure" {
+  var game = Game.new()
+  game.enter(:inning(:home, 7), 8)
+  game.correct(:inning(:home, 7), 3)
+  game.set_home_skips_last_inning(true)
+  expect game.remove_inning() and game.innings_batted(:home) == 8
+  expect game.entries.get(:inning(:home, 7))
+    == Entry { readings: Readings.only_in_a(8), correction: 3 }
+}
