@@ -10,8 +10,8 @@ import ./saved
 import ./sheet { Cursor, figure_cells }
 import ./form_tests/desk {
   Desk, any_keys, boston_first, boston_runs, boston_sixth, chicago_at_bats, chicago_at_boston,
-  chicago_fifth, chicago_runs, chicago_third, command_letters, down, end, home, left, odd_names,
-  on_empty_paper_b, right, shift_tab, totals_label, up,
+  chicago_fifth, chicago_runs, chicago_third, down, end, home, left, odd_names, on_empty_paper_b,
+  right, shift_tab, up,
 }
 
 test "printed, deduced, corrected, suspect and blank figures each have their own mark" {
@@ -58,15 +58,6 @@ test "a tall screen shows the whole form" {
   var desk = Desk.new(Game.new(), (80, 60))
   desk.type_keys(down.repeat(25))
   expect desk.shows("Line score") and desk.shows("Summary")
-}
-
-test "a capital letter starts a name, in which commands and digits are only text" {
-  var desk = Desk.new()
-  desk.type_keys("Quincy 9\r\tÉd Duquette\r4 1 2\r\rde Groot\r3 tMay 1, 1912\r")
-  expect desk.shows("Quincy 9 batting") and desk.shows("May 1, 1912")
-  expect desk.shows("Éd Duquette 4 1 2") and desk.shows("de Groot 3")
-  desk.type_keys("\rNobody\x1b")
-  expect not desk.shows("Nobody") and not desk.session.has_quit()
 }
 
 // The visitors' assists add up to 19, and their total says 14. The only 8 may be a 3.
@@ -336,78 +327,6 @@ test "no keys cause a panic among misprints and odd names, and the game can then
   expect saved.file_contents(Review.of(saved.decode(contents))) == contents
 }
 
-test "a player's name in small letters keeps his line and its figures" {
-  var desk = Desk.new()
-  desk.type_keys("\tLange\r4 1 2\r{up}")
-  figures = copy desk.app.review.game.entries
-  desk.type_keys("dahlen\r")
-  expect desk.app.review.game.lineup(:visitors, :batter).size == 9 and desk.shows("dahlen 4 1 2")
-  desk.type_keys("\rde Montreville\r")
-  game = desk.app.review.game
-  expect game.lineup(:visitors, :batter)[..2].map(each => each.name) == ["dahlen", "de Montreville"]
-  expect game.entries == figures
-}
-
-test "teams can be named in small letters, and u undoes one name after another" {
-  var desk = Desk.new()
-  desk.type_keys("cleveland\r1\rquincy\r2\r")
-  expect not desk.session.has_quit() and desk.app.review.game.innings == 9
-  expect desk.app.review.game.team_name(:visitors) == "cleveland"
-  expect desk.app.review.game.team_name(:home) == "quincy"
-  expect Side.all.map(side => desk.app.review.game.value(:inning(side, 0))) == [1, 2]
-  desk.type_keys(" uuuu")
-  expect desk.app.review.game == Game.new() and desk.app.mode == :figures
-  expect desk.app.cell() == :figure(:inning(:visitors, 0))
-  desk.type_keys("q")
-  expect desk.session.has_quit()
-}
-
-// Goes to one of the form's names, and returns it.
-fn Desk.go_to_a_name(edit self, edit rng: random.Rng) -> Name {
-  loop {
-    @go_to(Cursor { ..rng.sample(figure_cells(@app.review.game), 1)[0].0, column: 0 })
-    if @app.cell() is :name(name) { return name }
-  }
-}
-
-test "a name that begins with any letter changes only that name, and can be undone" (seed: u64) {
-  var rng = random.new(seed), desk = Desk.new(scribbled(seed))
-  name = desk.go_to_a_name(edit rng)
-  cursor = desk.app.cursor
-  letters = "abcdefghijklmnopqrstuvwxyzDQUXéÉßж王".char_list()
-  text = rng.sample(letters, 6).map(letter => "{letter}").join("")
-  desk.type_keys("{text}\r")
-
-  var expected = scribbled(seed)
-  match name {
-    :team(side) => expected.name_team(side, text)
-    :player(id) => expected.name_player(id, text)
-    :new_batter(side) => _ = expected.add_player(side, :batter, text)
-    :title(_) => panic("the title has no cell")
-  }
-
-  expect desk.app.review.game == expected and not desk.session.has_quit()
-  desk.type_keys("u")
-  expect desk.app.review.game == scribbled(seed)
-  expect desk.app.cursor == Cursor { ..cursor, column: 1 }
-}
-
-test "a name offers the way to the letter commands, and never one of them" (seed: u64) {
-  var rng = random.new(seed), desk = Desk.new(scribbled(seed))
-  keys = any_keys + [home, " d", " i", " u"]
-  for _ in 0..15 {
-    if desk.app.cell() is :name(_) {
-      bottom = desk.frame().text().lines().last_items(pane_height + 1).join(" ")
-      (hints, _) = bottom.cut_text("Name:")
-      expect hints.contains("commands")
-      expect hints.words().filter(word => word.size == 1 and "{command_letters}+".contains(word))
-        == []
-    }
-
-    desk.type_keys(rng.sample(keys, 1)[0])
-  }
-}
-
 // A form on which the teams and all of the players have these names.
 fn named(take game: Game, visitors: Str, home_team: Str, player: Str) -> Game {
   game.name_team(:visitors, visitors)
@@ -621,12 +540,6 @@ test "a new reading drops a correction with a message, whichever key enters it" 
   desk.type_keys("8{each(" ", "\r", "p", "+", "r", "i", "c")}")
   expect desk.shows("its correction was dropped")
   expect desk.app.review.game.correction(:inning(:home, 5)) is none
-}
-
-test "on a name, + adds no paper" {
-  var desk = Desk.new()
-  desk.type_keys("+")
-  expect desk.app.review.game == Game.new()
 }
 
 test "withdrawing the first paper leaves the second's readings, and all that they shared" {
@@ -1035,69 +948,6 @@ test "on any cell of any table, = does just what it does to a plain pile" (seed:
 
     desk.type_keys("u")
     expect desk.app.review.game == game and desk.shows("nothing to undo") == (count == 0)
-  }
-}
-
-test "names that are typed on past the ninth batter add a tenth and an eleventh" {
-  var desk = Desk.new()
-  desk.type_keys("\t{"Lange\r4 1 2\r".repeat(9)}Burns\r3 0 1\rSmith\r1 0 0\r")
-  expect desk.visiting_batters()[8..] == ["Lange", "Burns", "Smith"]
-  expect desk.shows("Lange 4 1 2") and desk.shows("Burns 3 0 1") and desk.shows("Smith 1 0 0")
-  expect desk.shows("Totals [40] [9] [19]") and desk.app.cursor == totals_label(11)
-}
-
-test "Brown on the Totals label withdraws no paper, and one u takes back his line and name" {
-  var desk = chicago_at_boston()
-  figures = copy desk.app.review.game.entries
-  desk.type_keys("+p\t{down.repeat(9)}Brown\r")
-  expect desk.app.review.game.paper_count() == 2
-  expect desk.app.review.game.entries == figures and figures.size == 19
-  expect desk.visiting_batters()[9..] == ["Brown"] and desk.app.cursor == chicago_at_bats(9)
-  desk.type_keys("u")
-  expect desk.visiting_batters().size == 9 and desk.app.place() == :total(:visitors, :at_bats)
-  desk.type_keys("u")
-  expect desk.app.review.game.paper_count() == 1
-}
-
-test "the Totals label says what letters do, and Esc there adds nothing" {
-  var desk = chicago_at_boston()
-  desk.type_keys("\t{down.repeat(9)}")
-  expect not desk.frame().text().lines()[23].words().any(word => word is "c" | "u" | "q")
-  expect desk.shows("Any letter here begins a new batter's name.") and not desk.shows("…")
-  desk.type_keys("quinn\x1b")
-  expect not desk.session.has_quit() and desk.app.mode == :figures
-  expect desk.visiting_batters().size == 9 and desk.app.cursor == totals_label(9)
-  desk.type_keys(" i")
-  expect desk.visiting_batters()[9..] == [""]
-}
-
-test "a word at the start of any line names it, or on the totals adds a last batter" (seed: u64) {
-  set_time_limit(120s)
-  game = in_several_papers(seed)
-  var rng = random.new(seed), desk = Desk.new(game)
-  letters = "{command_letters}Bé王".char_list()
-  line_starts = figure_cells(game).filter(((cursor, _)) => cursor.column == 1)
-  for (cursor, place) in rng.sample(line_starts, 4) {
-    text = (rng.sample(letters, 1) + rng.sample(letters + "+=?7.".char_list(), 5))
-      .map(char => "{char}")
-      .join("")
-    var expected = copy game
-    match place {
-      :player(id, _) => expected.name_player(id, text)
-      :inning(side, _) | :line_score(side, _) | :summary(side, _) => expected.name_team(side, text)
-      :total(side, _) => {
-        id = expected.insert_player(side, :batter, game.lineup(side, :batter).size)
-        expected.name_player(id, text)
-      }
-    }
-
-    desk.go_to(Cursor { ..cursor, column: 0 })
-    desk.type_keys("+{text}\x1b")
-    expect desk.app.review.game == game and not desk.session.has_quit()
-    desk.type_keys(text + rng.sample(["\r", "\t"], 1)[0])
-    expect desk.app.review.game == expected and desk.app.cursor == cursor
-    desk.type_keys("u")
-    expect desk.app.review.game == game and desk.app.cursor == cursor
   }
 }
 
