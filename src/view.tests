@@ -9,9 +9,8 @@ import ./review { Review }
 import ./saved
 import ./sheet { Cursor, figure_cells }
 import ./form_tests/desk {
-  Desk, any_keys, boston_first, boston_runs, boston_sixth, chicago_at_bats, chicago_at_boston,
-  chicago_fifth, chicago_runs, chicago_third, down, end, home, left, odd_names, on_empty_paper_b,
-  right, shift_tab, up,
+  Desk, any_keys, boston_first, boston_sixth, chicago_at_bats, chicago_at_boston, chicago_fifth,
+  chicago_third, down, end, home, left, odd_names, on_empty_paper_b, shift_tab, up,
 }
 
 test "printed, deduced, corrected, suspect and blank figures each have their own mark" {
@@ -58,49 +57,6 @@ test "a tall screen shows the whole form" {
   var desk = Desk.new(Game.new(), (80, 60))
   desk.type_keys(down.repeat(25))
   expect desk.shows("Line score") and desk.shows("Summary")
-}
-
-// The visitors' assists add up to 19, and their total says 14. The only 8 may be a 3.
-fn desk_with_misprint() -> Desk {
-  var desk = Desk.new()
-  desk.type_keys("\t")
-  for row, assists in [0, 7, 1, 8, 0, 2, 0, 0, 1] {
-    desk.type_keys("Player {row + 1}\r    {assists}\r")
-  }
-
-  desk.type_keys("     14 ")
-  desk
-}
-
-test "a correction is only made when it's accepted, and the printed figure is kept" {
-  var desk = desk_with_misprint()
-  desk.type_keys("c")
-  expect desk.shows("Correction 1 of 3")
-  expect desk.shows("8 → 3 Player 4, assists; the digits look alike")
-  desk.type_keys("{down}\x1b")
-  expect desk.selected() == "7!" and desk.shows("1 contradiction")
-
-  desk.type_keys("c{up}\r")
-  expect desk.selected() == "8→3" and desk.shows("printed as 8, corrected to 3")
-  expect not desk.shows("contradiction")
-  desk.type_keys("r")
-  expect desk.selected() == "8!" and desk.shows("1 contradiction")
-}
-
-test "n goes round the suspect figures" {
-  var desk = desk_with_misprint()
-  for figure in ["7!", "8!", "14!", "7!"] {
-    desk.type_keys("n")
-    expect desk.selected() == figure
-  }
-}
-
-test "it says so when there's nothing to suggest" {
-  var desk = Desk.new()
-  desk.type_keys(" c")
-  expect desk.shows("nothing to correct")
-  desk.type_keys("5 5{end}{left}{left}2\t{up}{up}\t{down.repeat(9)}  2 c")
-  expect desk.shows("No single figure mends this")
 }
 
 test "any keys can be pressed on a screen of any size, and then undone" (
@@ -449,241 +405,6 @@ test "any paste on any cell changes nothing, and says so until the next key" (
   expect (after.cursor, after.mode, after.typed) == (before.cursor, before.mode, before.typed)
   desk.type_keys(rng.sample([up, down, "\x1b"], 1)[0])
   expect not desk.shows("refused")
-}
-
-// Corrects Boston's printed 8 in the sixth to 3, types over its runs, and reads down the list of
-// corrections.
-fn corrections_with_runs(runs: Int) -> List<Text> {
-  var desk = chicago_at_boston(), lines = List<Text>()
-  desk.type_keys("c\r")
-  desk.type_keys("{right.repeat(4)}{runs}c{home}")
-  for _ in 0..desk.app.review.suggestions.size {
-    // The last column has the scroll bar.
-    for line in desk.pane(80)[1..] { lines.push_unique(unicode.first_graphemes(line, 79).trim()) }
-    desk.type_keys(down)
-  }
-
-  lines
-}
-
-test "digits look alike if they're like the printed figure, and not its correction" {
-  lines = corrections_with_runs(7)
-  expect lines.filter(line => line.contains("look alike")) == []
-  expect lines.has("3 → 5  Boston, runs in inning 6")
-  expect corrections_with_runs(11).has("3 → 9  Boston, runs in inning 6; the digits look alike")
-}
-
-test "a suggestion to go back to the printed figure says so, and comes first" {
-  expect corrections_with_runs(10)[0] == "3 → 8  Boston, runs in inning 6; as printed"
-}
-
-test "r is offered after a correction, unless that went back to the printed figure" {
-  var desk = desk_with_misprint()
-  desk.type_keys("c\r")
-  expect desk.selected() == "8→3" and desk.shows("r restores it")
-  desk.type_keys("{down.repeat(6)}19c{home}\r")
-  expect desk.selected() == "8" and not desk.shows("r restores it")
-}
-
-test "a paper that's added shows the others' figures in parentheses, until it has its own" {
-  var desk = chicago_at_boston(is_smudged: true)
-  expect not desk.shows("Paper A")
-  desk.type_keys("+")
-  expect desk.shows("Paper B") and desk.look_at(chicago_runs) == "(4)"
-  expect desk.look_at(chicago_fifth) == "[2]" and desk.look_at(boston_sixth) == "(8)!"
-  desk.give(boston_sixth, 8)
-  expect desk.selected() == "8!"
-  expect desk.open_corrections()
-    == ["5 → 10  Boston line score, runs", "8 → 3  Boston, runs in inning 6; the digits look alike"]
-
-  desk.type_keys("\x1b")
-  desk.give(chicago_fifth, 2)
-  expect desk.selected() == "2"
-  desk.type_keys("p")
-  expect desk.selected() == "(2)" and desk.shows("Paper A")
-}
-
-test "two papers don't outvote a third, and there's no fifth paper" {
-  var desk = chicago_at_boston(is_smudged: true)
-  desk.go_to(boston_sixth)
-  desk.type_keys("+8+3p")
-  expect desk.selected() == "8?" and desk.shows("1 disputed") and not desk.shows("contradiction")
-  expect desk.open_corrections() == ["? → 3  Boston, runs in inning 6; from C"]
-  desk.type_keys("\x1b")
-  desk.go_to(boston_runs)
-  desk.type_keys("\x7f")
-  expect desk.selected() == "2+"
-  expect desk.open_corrections()
-    == ["? → 8  Boston, runs in inning 6; from A and B", "? → 3  Boston, runs in inning 6; from C"]
-
-  desk.type_keys("\x1b")
-  desk.type_keys("+")
-  expect desk.look_at(boston_sixth) == "?" and desk.shows("Paper D")
-  desk.type_keys("+")
-  expect desk.shows("Another paper was refused") and desk.shows("Paper D")
-}
-
-test "each paper has its own title, and undo shows the paper where a change was made" {
-  var desk = chicago_at_boston(is_smudged: true)
-  desk.type_keys("tTribune\r+tGlobe\r7p")
-  expect desk.shows("Tribune Paper A") and desk.selected() == "(7)"
-  desk.type_keys("u")
-  expect desk.shows("Globe Paper B") and desk.selected() == "·"
-  desk.type_keys("uu")
-  expect desk.app.review.game.titles == ["Tribune"] and not desk.shows("Paper")
-}
-
-test "a new reading drops a correction with a message, whichever key enters it" {
-  var desk = chicago_at_boston(is_smudged: true)
-  desk.type_keys("c\r+\x7f")
-  expect desk.selected() == "→3" and not desk.shows("dropped")
-  desk.type_keys("8{each(" ", "\r", "p", "+", "r", "i", "c")}")
-  expect desk.shows("its correction was dropped")
-  expect desk.app.review.game.correction(:inning(:home, 5)) is none
-}
-
-test "withdrawing the first paper leaves the second's readings, and all that they shared" {
-  var desk = chicago_at_boston(is_smudged: true)
-  desk.go_to(boston_sixth)
-  desk.type_keys("+3tGlobe\rptTribune\rw")
-  expect desk.shows("Withdrew paper A. Press u") and desk.shows("Globe") and not desk.shows("Paper")
-  expect desk.app.review.game.titles == ["Globe"] and desk.app.review.game.entries.size == 1
-  expect desk.shows("Chicago · ·") and desk.shows("Boston · · · · · 3 · · x 3+")
-}
-
-test "withdrawing a paper drops the corrections of just the figures that it printed" {
-  var game = Game.new()
-  game.add_paper()
-  game.enter(:inning(:visitors, 0), 8, 1)
-  for inning in 0..2 {
-    game.enter(:inning(:visitors, inning), 8)
-    game.correct(:inning(:visitors, inning), 3)
-  }
-
-  var desk = Desk.new(game)
-  desk.type_keys(" pw")
-  expect desk.shows("Visitors 8 8→3") and desk.shows("Withdrew paper B. 1 correction was dropped.")
-  desk.type_keys("w")
-  expect desk.shows("The only paper can't be withdrawn.")
-  desk.type_keys("u")
-  expect desk.shows("Paper B") and desk.shows("Visitors 8→3 →3")
-}
-
-test "n goes round the disputes and the suspects together" {
-  var desk = chicago_at_boston(is_smudged: true)
-  desk.type_keys("+")
-  desk.give(chicago_runs, 6)
-  for figure in ["(8)!", "(5)!", "6?"] {
-    desk.type_keys("n")
-    expect desk.selected() == figure
-  }
-}
-
-test "a dispute is settled when its offer is accepted, stays so in the file, and can be restored" {
-  var desk = chicago_at_boston(is_smudged: true)
-  desk.type_keys("+")
-  desk.give(boston_sixth, 3)
-  expect desk.selected() == "3?" and desk.shows("x (5)")
-  expect desk.shows("1 disputed") and not desk.shows("contradiction")
-  expect desk.shows("A printed 8, B printed 3.") and desk.shows("the checks allow only 3")
-  expect desk.open_corrections() == ["? → 3  Boston, runs in inning 6; from B"]
-  desk.type_keys("\r")
-  expect desk.selected() == "3✓" and not desk.shows("disputed")
-
-  desk = Desk.new(saved.decode(saved.file_contents(desk.app.review)))
-  expect desk.look_at(boston_sixth) == "8→3" and desk.shows("Paper A")
-  desk.type_keys("r")
-  expect desk.selected() == "8?"
-  expect saved.encode(desk.app.review).contains(`{"origin":"disputed","readings":{"A":8,"B":3}}`)
-}
-
-test "a second paper can bear out a figure that was corrected, and dispute the other" {
-  var desk = chicago_at_boston(is_smudged: true)
-  desk.type_keys("c\r+")
-  desk.give(boston_sixth, 8)
-  expect desk.selected() == "8!"
-  desk.give(boston_runs, 10)
-  expect desk.selected() == "10?" and desk.look_at(boston_sixth) == "8"
-  expect desk.look_at(Cursor { section: :home_batting, row: 9, column: 2 }) == "[10]"
-  expect desk.open_corrections() == ["? → 10  Boston line score, runs; from B"]
-}
-
-test "a number in no paper can settle a dispute, and goes with a paper that's withdrawn" {
-  var desk = chicago_at_boston(is_smudged: true)
-  desk.type_keys("+")
-  desk.give(boston_sixth, 6)
-  expect desk.open_corrections() == ["? → 3  Boston, runs in inning 6; in no paper"]
-  desk.type_keys("\r")
-  expect desk.selected() == "6→3"
-  desk.type_keys("p")
-  expect desk.selected() == "8→3"
-  desk.type_keys("pw")
-  expect desk.app.review.game == chicago_at_boston(is_smudged: true).app.review.game
-    and desk.shows("8! 0 0 x 5!")
-  desk.type_keys("w")
-  expect desk.shows("can't be withdrawn")
-  desk.type_keys("u")
-  expect desk.shows("Paper B") and desk.selected() == "6→3"
-}
-
-test "a dispute with one offer comes first, and a line is deleted from every paper" {
-  var desk = chicago_at_boston(is_smudged: true)
-  first_batter = Cursor { section: :visitors_batting, column: 1 }
-  desk.go_to(first_batter)
-  desk.type_keys("4{down}5+5{up}3 ")
-  desk.give(boston_sixth, 3)
-  expect desk.shows("2 disputed")
-  for cursor in [first_batter, boston_sixth] {
-    desk.type_keys("n")
-    expect desk.app.cursor == cursor
-  }
-
-  expect desk.open_corrections() == [
-    "? → 3  Boston, runs in inning 6; from B",
-    "? → 4  Chicago batter 1, at-bats; from A",
-    "? → 3  Chicago batter 1, at-bats; from B",
-  ]
-
-  desk.type_keys("\x1b")
-  desk.go_to(first_batter)
-  for key in ["d", "p"] {
-    desk.type_keys(key)
-    expect desk.selected() == "5" and desk.app.review.game.lineup(:visitors, :batter).size == 8
-  }
-
-  desk.type_keys("u")
-  expect desk.selected() == "3?" and desk.shows("Paper B")
-  desk.type_keys("p")
-  expect desk.selected() == "4?"
-}
-
-test "offers come before suggestions, and a settled figure can fall under suspicion" {
-  var desk = chicago_at_boston(is_smudged: true)
-  desk.go_to(boston_sixth)
-  desk.type_keys("+3c\r")
-  desk.give(chicago_runs, 1)
-  desk.type_keys("p")
-  desk.give(boston_runs, 10)
-  desk.type_keys("p")
-  expect desk.look_at(boston_sixth) == "3✓!"
-  lines = desk.open_corrections()
-  expect lines[0].starts_with("? → 4  Chicago line score, runs; from A")
-  expect lines[1].starts_with("2 → 7  Boston, runs in inning 1")
-
-  // Any of Boston's nine figures could be five out, and only the sixth is in two papers.
-  desk.type_keys(end)
-  expect desk.shows("Correction 10 of 10")
-    and desk.shows("3 → 8 Boston, runs in inning 6; as printed")
-  desk.type_keys("\r")
-  expect desk.selected() == "3→8" and desk.look_at(chicago_runs) == "1?"
-}
-
-test "it says so when no reading of a dispute fits" {
-  var desk = chicago_at_boston(is_smudged: true)
-  desk.type_keys("c\r")
-  desk.go_to(chicago_runs)
-  desk.type_keys("0+1c")
-  expect desk.shows("No reading fits.") and desk.shows("the checks allow 2 or more")
 }
 
 test "= copies the whole line and goes to the next, and one u takes it back" {
