@@ -1,8 +1,8 @@
 // Naming teams and players, and adding a batter from the Totals label.
 import random
 import ../ballpark { in_several_papers, scribbled }
-import ../game { Game, Side }
-import ../sheet { Cursor, Name, figure_cells }
+import ../game { Game, Place, Side }
+import ../sheet { Cursor, figure_cells }
 import ../view
 import ./desk {
   Desk, any_keys, chicago_at_bats, chicago_at_boston, command_letters, down, home, totals_label, up,
@@ -98,62 +98,52 @@ test "the Totals label says what letters do, and Esc there adds nothing" {
   expect desk.visiting_batters()[9..] == [""]
 }
 
-// Goes to one of the form's names, and returns it.
-fn Desk.go_to_a_name(edit self, edit rng: random.Rng) -> Name {
-  loop {
-    @go_to(Cursor { ..rng.sample(figure_cells(@app.review.game), 1)[0].0, column: 0 })
-    if @app.cell() is :name(name) { return name }
-  }
-}
-
-test "a name that begins with any letter changes only that name, and can be undone" (seed: u64) {
-  var rng = random.new(seed), desk = Desk.new(scribbled(seed))
-  name = desk.go_to_a_name(edit rng)
-  cursor = desk.app.cursor
+// One word is of any letters, and the other is thick with commands.
+fn odd_words(edit rng: random.Rng) -> List<Text> {
   letters = "abcdefghijklmnopqrstuvwxyzDQUXéÉßж王".char_list()
-  text = rng.sample(letters, 6).map(letter => "{letter}").join("")
-  desk.type_keys("{text}\r")
+  commands = "{command_letters}Bé王".char_list()
+  words = [
+    rng.sample(letters, 6),
+    rng.sample(commands, 1) + rng.sample(commands + "+=?7.".char_list(), 5),
+  ]
 
-  var expected = scribbled(seed)
-  match name {
-    :team(side) => expected.name_team(side, text)
-    :player(id) => expected.name_player(id, text)
-    :new_batter(side) => _ = expected.add_player(side, :batter, text)
-    :title(_) => panic("the title has no cell")
-  }
-
-  expect desk.app.review.game == expected and not desk.session.has_quit()
-  desk.type_keys("u")
-  expect desk.app.review.game == scribbled(seed)
-  expect desk.app.cursor == Cursor { ..cursor, column: 1 }
+  words.map(chars => chars.map(char => "{char}").join(""))
 }
 
-test "a word at the start of any line names it, or on the totals adds a last batter" (seed: u64) {
-  set_time_limit(120s)
-  game = in_several_papers(seed)
-  var rng = random.new(seed), desk = Desk.new(game)
-  letters = "{command_letters}Bé王".char_list()
-  line_starts = figure_cells(game).filter(((cursor, _)) => cursor.column == 1)
-  for (cursor, place) in rng.sample(line_starts, 4) {
-    text = (rng.sample(letters, 1) + rng.sample(letters + "+=?7.".char_list(), 5))
-      .map(char => "{char}")
-      .join("")
-    var expected = copy game
-    match place {
-      :player(id, _) => expected.name_player(id, text)
-      :inning(side, _) | :line_score(side, _) | :summary(side, _) => expected.name_team(side, text)
-      :total(side, _) => {
-        id = expected.insert_player(side, :batter, game.lineup(side, :batter).size)
-        expected.name_player(id, text)
-      }
+// Names the line that has this figure. For the totals, that adds a last batter.
+fn with_line_named(take game: Game, place: Place, name: Str) -> Game {
+  match place {
+    :player(id, _) => game.name_player(id, name)
+    :inning(side, _) | :line_score(side, _) | :summary(side, _) => game.name_team(side, name)
+    :total(side, _) => {
+      id = game.insert_player(side, :batter, game.lineup(side, :batter).size)
+      game.name_player(id, name)
     }
+  }
 
-    desk.go_to(Cursor { ..cursor, column: 0 })
-    desk.type_keys("+{text}\x1b")
-    expect desk.app.review.game == game and not desk.session.has_quit()
-    desk.type_keys(text + rng.sample(["\r", "\t"], 1)[0])
-    expect desk.app.review.game == expected and desk.app.cursor == cursor
-    desk.type_keys("u")
-    expect desk.app.review.game == game and desk.app.cursor == cursor
+  game
+}
+
+test "a word at the start of any line only names it, or adds a last batter, and can be undone" (
+  seed: u64,
+) {
+  set_time_limit(120s)
+  game = each(scribbled(seed), in_several_papers(seed))
+  var rng = random.new(seed), desk = Desk.new(game)
+  for _ in 0..2 {
+    for word in odd_words(edit rng) {
+      (cursor, place) = rng.sample(figure_cells(game), 1)[0]
+      (label, first_figure) = (Cursor { ..cursor, column: 0 }, Cursor { ..cursor, column: 1 })
+      desk.go_to(label)
+      desk.type_keys(word + rng.sample(["\r", "\t"], 1)[0])
+      expect desk.app.review.game == with_line_named(game, place, word)
+      expect desk.app.cursor == first_figure
+      desk.type_keys("u")
+      expect desk.app.review.game == game and desk.app.cursor == first_figure
+
+      desk.type_keys("{home}+{word}\x1b")
+      expect desk.app.review.game == game and desk.app.cursor == label
+      expect not desk.session.has_quit()
+    }
   }
 }
