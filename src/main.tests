@@ -2,7 +2,7 @@
 import sockets { FakeSignals }
 import system { FakeDisk, FakeEnv, FakeLog, FakeStdin, FakeStdout }
 import unix { FakeTerminal }
-import ./form_tests/desk { sample_game_keys }
+import ./form_tests/desk { sample_game_keys, shift_tab }
 
 with Env = FakeEnv { vars: Map(), arguments: ["game.json"] },
   Fs, Disk = FakeDisk.new(),
@@ -31,6 +31,12 @@ test "q saves and quits, and the next run carries on" {
 test "looking at a form saves nothing" {
   run_as_written()
   Stdin.after(1s, "\t q")
+  expect main() == 0 and not Fs.files.has("game.json")
+}
+
+test "keys that have nothing to do save nothing" {
+  run_as_written()
+  Stdin.after(1s, "7 prn{shift_tab} iq")
   expect main() == 0 and not Fs.files.has("game.json")
 }
 

@@ -1,5 +1,6 @@
 // Finding a suspect, and accepting a suggestion for it.
 import unicode
+import ../saved
 import ./desk { Desk, chicago_at_boston, down, end, home, left, right, up }
 
 // The visitors' assists add up to 19, and their total says 14. The only 8 may be a 3.
@@ -43,6 +44,14 @@ test "r is offered after a correction, unless that went back to the printed figu
   expect desk.selected() == "8→3" and desk.shows("r restores it")
   desk.type_keys("{down.repeat(6)}19c{home}\r")
   expect desk.selected() == "8" and not desk.shows("r restores it")
+}
+
+test "a figure that's corrected back is saved as printed" {
+  var desk = chicago_at_boston()
+  desk.type_keys("c\r{right.repeat(4)}10c{home}\r")
+  expect desk.message() == "Corrected back to the printed figure."
+  expect desk.shows("Boston 2 0 0 0 0 8 0 0 x 10 ")
+  expect saved.encode(desk.app.review).contains(`{"origin":"printed","value":8}`)
 }
 
 test "it says so when there's nothing to suggest" {

@@ -1,5 +1,4 @@
-// What the form's tests share: a desk at which to press keys and read the screen, and a sample
-// game.
+// A desk at which the form's tests press keys and read the screen, and a sample game for them.
 import extra/term_ui as ui
 import extra/tui
 import ../app { App }
@@ -69,6 +68,9 @@ pub fn Desk.shows(edit self, words: Str) -> Bool {
 }
 
 pub fn Desk.selected(edit self) -> Text { ui.highlighted_text(@frame()).trim() }
+
+// The bottom line of the screen.
+pub fn Desk.message(edit self) -> Text { @frame().text().lines()[23].trim() }
 
 // Goes to a cell, and returns its text.
 pub fn Desk.look_at(edit self, cursor: Cursor) -> Text {

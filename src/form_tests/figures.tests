@@ -4,7 +4,7 @@ import ../ballpark { scribbled }
 import ../game { Entry }
 import ../readings { Readings }
 import ../sheet { figure_cells }
-import ./desk { Desk, command_letters, left, right }
+import ./desk { Desk, command_letters, left, right, shift_tab }
 
 test "a line score is typed with spaces, and a figure that's skipped is filled in" {
   var desk = Desk.new()
@@ -33,6 +33,23 @@ test "a figure that's refused stays to be mended, and nothing moves" {
   expect desk.shows("4120 isn't a number from 0 to 999") and not desk.session.has_quit()
   desk.type_keys("\x7f\x7f 5\x1b")
   expect desk.shows("Visitors 41 · ·")
+}
+
+test "on a new game, each key that has nothing to do says why" {
+  var desk = Desk.new()
+  for (keys, message) in [
+    ("7", "Figures go to the right. Press Space to get there."),
+    (" p", "There's only one paper. Press + to add another."),
+    ("r", "There's no correction here."),
+    ("n", "Nothing contradicts."),
+  ] {
+    desk.type_keys(keys)
+    expect desk.message() == message
+  }
+
+  desk.type_keys("{shift_tab} i")
+  expect desk.message()
+    == "Lines can be added to the batting and pitching, and innings to the line score."
 }
 
 test "innings pitched are only taken in thirds" {

@@ -98,6 +98,17 @@ test "the Totals label says what letters do, and Esc there adds nothing" {
   expect desk.visiting_batters()[9..] == [""]
 }
 
+test "a new batter's name that's rubbed out adds his line, and Enter on the Totals label doesn't" {
+  var desk = chicago_at_boston()
+  desk.type_keys("\t{down.repeat(9)}B\x7f\r")
+  expect desk.visiting_batters()[9..] == [""] and desk.app.cursor == chicago_at_bats(9)
+  desk.type_keys("u")
+  expect desk.visiting_batters().size == 9
+  desk.type_keys("{home}\r")
+  expect desk.visiting_batters().size == 9 and desk.app.mode == :figures
+  expect desk.app.cursor == Cursor { section: :home_batting }
+}
+
 // One word is of any letters, and the other is thick with commands.
 fn odd_words(edit rng: random.Rng) -> List<Text> {
   letters = "abcdefghijklmnopqrstuvwxyzDQUXéÉßж王".char_list()

@@ -1,4 +1,4 @@
-// Fitting the details and the corrections to the screen's width.
+// Fitting the details and the corrections to the screen.
 import random
 import unicode
 import extra/tui
@@ -34,6 +34,14 @@ test "the advice for a contradiction that no single figure mends fits the screen
   desk.type_keys("{end}{left}1\t   3\r   3{down.repeat(8)}1 n")
   expect desk.selected().ends_with("!")
   expect desk.shows("no single figure mends. Check it against the paper.")
+}
+
+test "the checks that don't fit in the details are counted" {
+  var desk = Desk.new()
+  desk.type_keys("\t{"Lange\r4\r".repeat(9)}   ")
+  lines = desk.pane(80).map(line => "{line.trim()}")
+  expect lines[0] == "Visitors total, hits: blank, and could be 0 to 36"
+  expect lines[1..5].all(line => line.starts_with("· ")) and lines[5] == "and 8 more checks"
 }
 
 // The 2 in one of `odd_names` is part of that name, and can be cut with it.

@@ -60,6 +60,17 @@ test "a number in no paper can settle a dispute, and goes with a paper that's wi
   expect desk.shows("Paper B") and desk.selected() == "6→3"
 }
 
+test "an offer names all of its papers, and withdrawing the one that differs ends the dispute" {
+  var desk = chicago_at_boston()
+  desk.type_keys("n+3+3+3")
+  expect desk.open_corrections() == ["? → 3  Boston, runs in inning 6; from B, C and D"]
+  desk.type_keys("\r")
+  expect desk.message() == "Settled. Every paper's reading is kept, and r restores the dispute."
+  desk.type_keys("pw")
+  expect desk.message() == "Withdrew paper A. 1 correction was dropped. Press u to undo."
+  expect desk.look_at(boston_sixth) == "3" and desk.shows("A printed 3, B printed 3, C printed 3.")
+}
+
 test "a dispute with one offer comes first, and a line is deleted from every paper" {
   var desk = chicago_at_boston(is_smudged: true)
   first_batter = Cursor { section: :visitors_batting, column: 1 }

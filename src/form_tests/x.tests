@@ -55,6 +55,18 @@ test "with several papers, a figure over the x is refused until the x is erased 
   expect desk.look_at(boston_ninth) == "(0)"
 }
 
+test "= copies nothing after a figure over a shared x, and otherwise leaves the x alone" {
+  var desk = on_empty_paper_b(boston_ninth)
+  before = copy desk.app.review.game
+  desk.type_keys("0=")
+  expect desk.message()
+    == "That was refused, as the papers share the x. Press Esc, and erase the x first."
+  expect desk.selected() == "0_" and desk.app.review.game == before
+  desk.type_keys("\x1b")
+  desk.type_keys("=")
+  expect desk.message() == "9 figures were copied." and desk.look_at(boston_ninth) == "x"
+}
+
 test "erasing a reading, or an x over it, drops its correction with a message" {
   var game = Game.new()
   game.enter(:inning(:home, 8), 8)
@@ -64,6 +76,19 @@ test "erasing a reading, or an x over it, drops its correction with a message" {
   desk.go_to(boston_ninth)
   desk.type_keys(each("\x7f", "x"))
   expect desk.shows("its correction was dropped") and desk.app.review.game.entries.is_empty()
+}
+
+test "the x moves with the last inning, and goes rather than cover a figure" {
+  var desk = chicago_at_boston()
+  desk.type_keys("i")
+  expect desk.shows("Boston 2 0 0 0 0 8! 0 0 · x") and desk.shows("Chicago 0 0 1 0 2 0 0 1 0 [0] 4")
+  desk.type_keys("d")
+  expect desk.message() == "Removed inning 10. Press u to undo."
+  expect desk.shows("Boston 2 0 0 0 0 8! 0 0 x 5!")
+  desk.type_keys("d")
+  expect desk.shows("7 8 R H E") and desk.shows("Boston 2 0 0 0 0 8! 0 0 5!")
+  desk.type_keys("u")
+  expect desk.shows("Boston 2 0 0 0 0 8! 0 0 x 5!") and desk.shows("Chicago 0 0 1 0 2 0 0 1 0 4")
 }
 
 test "an inning that wasn't batted holds no figure" {
