@@ -15,7 +15,7 @@ pub fn played_game(seed: u64) -> Game {
   }
 
   game.set_home_skips_last_inning(rng.chance(0.4))
-  for place in game.places() { game.enter(place, 0) }
+  for place in game.places() { game.enter(place, 0, paper_a) }
 
   var park = Ballpark { game, rng }
   last_half = game.innings + game.innings_batted(:home) - 1
@@ -32,7 +32,7 @@ pub fn played_game(seed: u64) -> Game {
 pub fn smudged(game: Game, seed: u64, chance: F64) -> Game {
   var rng = random.new(seed), blurry = copy game
   for place in game.places() {
-    if rng.chance(chance) { blurry.erase(place) }
+    if rng.chance(chance) { blurry.erase(place, paper_a) }
   }
 
   blurry
@@ -47,7 +47,9 @@ pub fn home_batter(game: Game, row: Size, stat: Stat) -> Place {
   :player(game.lineup(:home, :batter)[row].id, stat)
 }
 
-fn Ballpark.count(edit self, place: Place) { @game.enter(place, printed_at(@game, place) + 1) }
+fn Ballpark.count(edit self, place: Place) {
+  @game.enter(place, printed_at(@game, place) + 1, paper_a)
+}
 
 fn Ballpark.credit(edit self, id: PlayerId, stat: Stat) {
   side = @game.player(id).side
@@ -150,7 +152,7 @@ pub fn scribbled(seed: u64) -> Game {
   most = rng.between(1, 6)
   for place in game.places() {
     if not rng.chance(legible) { continue }
-    game.enter(place, if rng.chance(0.02) { 999 } else { rng.between(0, most) })
+    game.enter(place, if rng.chance(0.02) { 999 } else { rng.between(0, most) }, paper_a)
   }
 
   game

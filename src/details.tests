@@ -1,6 +1,7 @@
 import ./ballpark { blank_form }
 import ./game { Number, Side }
 import ./narrowing { Contradiction, Range }
+import ./readings { paper_a }
 
 fn explanation(game: Game, place: Place) -> List<Text> {
   explain(Review.of(game), :figure(place), 80).map(line => line.text)
@@ -10,8 +11,8 @@ fn explanation(game: Game, place: Place) -> List<Text> {
 fn boston_game() -> Game {
   var game = Game.new()
   game.name_team(:home, "Boston")
-  for inning in 0..7 { game.enter(:inning(:home, inning), 1) }
-  game.enter(:total(:home, :runs), 9)
+  for inning in 0..7 { game.enter(:inning(:home, inning), 1, paper_a) }
+  game.enter(:total(:home, :runs), 9, paper_a)
   game
 }
 
@@ -25,7 +26,7 @@ test "a blank shows its range, and the checks that narrow it" {
 
 test "a deduced figure shows what forces it, and whether that was corrected" {
   var game = boston_game()
-  game.enter(:inning(:home, 7), 3)
+  game.enter(:inning(:home, 7), 3, paper_a)
   game.correct(:inning(:home, 7), 0)
   expect explanation(game, :inning(:home, 8)) == [
     "Boston, runs in inning 9: deduced as 2 given a correction, because",
@@ -36,7 +37,7 @@ test "a deduced figure shows what forces it, and whether that was corrected" {
 
 test "a suspect figure shows its correction, and then the checks that it breaks" {
   var game = boston_game()
-  game.enter(:line_score(:home, :runs), 8)
+  game.enter(:line_score(:home, :runs), 8, paper_a)
   expect explanation(game, :line_score(:home, :runs)) == [
     "Boston line score, runs: printed as 8",
     "It may be a misprint for 9.",
@@ -57,9 +58,9 @@ test "the longest name gives way first, and an unnamed player keeps his number" 
 
 test "a line that's too long for any name is reworded, and keeps its range and its correction" {
   var game = boston_game()
-  game.enter(:summary(:home, :left_on_base), 3)
+  game.enter(:summary(:home, :left_on_base), 3, paper_a)
   game.correct(:summary(:home, :left_on_base), 8)
-  game.enter(:total(:home, :at_bats), 30)
+  game.enter(:total(:home, :at_bats), 30, paper_a)
   expect explanation(game, :summary(:home, :sacrifices))[0]
     == "Boston, sacrifice hits and flies: blank, and could be 0 to 14 given a correction"
   expect explanation(game, :summary(:home, :interference))[0]
@@ -73,7 +74,7 @@ test "a line that's too long for any name is reworded, and keeps its range and i
 test "the longest correction of any figure fits beside the scroll bar, at 80 columns" {
   var game = blank_form(33, 10, 10, false)
   for side in Side.all { game.name_team(side, "W".repeat(100)) }
-  for place in game.places() { game.enter(place, 904) }
+  for place in game.places() { game.enter(place, 904, paper_a) }
   review = Review.of(game)
   for place in game.places() {
     // Contradictions have no check in common, so a figure can mend one for each of its checks.
@@ -91,7 +92,7 @@ test "a dispute shows every paper's reading, and what the checks allow" {
   var game = boston_game()
   (eighth, ninth) = (Place.inning(:home, 7), Place.inning(:home, 8))
   for _ in 0..2 { game.add_paper() }
-  game.enter(ninth, 8)
+  game.enter(ninth, 8, paper_a)
   game.enter(ninth, 2, 2)
   expect explanation(game, ninth) == [
     "Boston, runs in inning 9: disputed, and the checks allow 0 to 2",

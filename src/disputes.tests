@@ -1,7 +1,7 @@
 import random
 import ./ballpark { played_game, printed_at, scribbled, smudged, with_more_papers }
 import ./game { Game }
-import ./readings { max_papers }
+import ./readings { max_papers, paper_a }
 
 const first = Place.inning(:home, 0)
 const line = Place.line_score(:home, :runs)
@@ -12,7 +12,7 @@ const total = Place.total(:home, :runs)
 fn game_with(figures: [(Place, List<Number>)]) -> Game {
   var game = Game.new()
   for _ in 1..max_papers { game.add_paper() }
-  for inning in 1..9 { game.enter(:inning(:home, inning), 0) }
+  for inning in 1..9 { game.enter(:inning(:home, inning), 0, paper_a) }
   for (place, readings) in figures {
     for paper, printed in readings { game.enter(place, printed, paper) }
   }

@@ -1,7 +1,7 @@
 // A game as it was copied from the papers: who played, and the figures that could be read. Nothing
 // that was deduced is ever stored here.
 import ./phrase { Phrase }
-import ./readings { Paper, Readings, max_papers, paper_a }
+import ./readings { Paper, Readings, max_papers }
 
 // Three digits are more than any figure in a box score has.
 pub type Number = Int where 0 <= it <= 999
@@ -385,7 +385,7 @@ pub fn Game.set_readings(edit self, place: Place, readings: Readings) {
 }
 
 // Records what a paper says, in place of its earlier reading and any correction.
-pub fn Game.enter(edit self, place: Place, printed: Number, paper: Paper = paper_a) {
+pub fn Game.enter(edit self, place: Place, printed: Number, paper: Paper) {
   @set_readings(place, @readings(place).replacing(paper, printed))
 }
 
@@ -423,7 +423,7 @@ pub spec fn Game.is_copied_from(self, earlier: Game, places: [Place], paper: Pap
 }
 
 // If this paper lacks the figure then no reading changes, so a correction stays.
-pub fn Game.erase(edit self, place: Place, paper: Paper = paper_a) {
+pub fn Game.erase(edit self, place: Place, paper: Paper) {
   if @reading(place, paper) is none { return }
   @set_readings(place, @readings(place).replacing(paper, none))
 }

@@ -1,3 +1,5 @@
+import ./readings { paper_a }
+
 test "a new form has nine innings, and nine batters and a pitcher on each side" {
   game = Game.new()
   side = each(Side.all)
@@ -9,8 +11,8 @@ test "a new form has nine innings, and nine batters and a pitcher on each side" 
 test "figures stay with their player as lines come and go" {
   var game = Game.new()
   [first, second, ..] = game.lineup(:home, :batter) else panic("there are nine")
-  game.enter(:player(first.id, :hits), 1)
-  game.enter(:player(second.id, :hits), 2)
+  game.enter(:player(first.id, :hits), 1, paper_a)
+  game.enter(:player(second.id, :hits), 2, paper_a)
 
   added = game.insert_player(:home, :batter, 1)
   expect game.remove_player(first.id)
@@ -28,7 +30,7 @@ test "a table keeps its only line, and a game its only inning" {
 test "a correction keeps the printed value, and can be taken back" {
   var game = Game.new()
   place = Place.total(:home, :runs)
-  game.enter(place, 3)
+  game.enter(place, 3, paper_a)
   game.correct(place, 8)
   game.correct(place, 5)
   expect game.entries[place] == Entry { readings: Readings.only_in_a(3), correction: 5 }
@@ -52,7 +54,7 @@ test "a new or erased reading drops the correction, and leaves the other papers 
   var game = Game.new()
   place = Place.total(:home, :runs)
   game.add_paper()
-  game.enter(place, 8)
+  game.enter(place, 8, paper_a)
   game.correct(place, 3)
   game.erase(place, 1)
   expect game.correction(place) == 3
@@ -70,7 +72,7 @@ test "a reading is copied only where the paper lacks one and the others agree" {
   [_blank, agreed, own, disputed, elsewhere] = places else panic("there are five")
   for place in [agreed, own, disputed, elsewhere] { game.enter(place, 8, 2) }
   game.enter(own, 3, 1)
-  game.enter(disputed, 3)
+  game.enter(disputed, 3, paper_a)
 
   var expected = copy game
   expected.enter(agreed, 8, 1)

@@ -5,6 +5,7 @@ import ./ballpark {
 import ./checks { checks_for }
 import ./details
 import ./game { Game, Stat }
+import ./readings { paper_a }
 import ./review { Review }
 
 fn suggestions_for(game: Game) -> List<Suggestion> { Review.of(game).suggestions }
@@ -15,8 +16,8 @@ fn changes(game: Game) -> List<(Place, Number)> {
 
 fn with_column(stat: Stat, figures: [Number], total: Number) -> Game {
   var game = Game.new()
-  for row, figure in figures { game.enter(home_batter(game, row, stat), figure) }
-  game.enter(:total(:home, stat), total)
+  for row, figure in figures { game.enter(home_batter(game, row, stat), figure, paper_a) }
+  game.enter(:total(:home, stat), total, paper_a)
   game
 }
 
@@ -29,7 +30,7 @@ test "a total that disagrees with everything is the only suggestion" {
   var game = played_game(1)
   total = Place.total(:visitors, :runs)
   runs = printed_at(game, total)
-  game.enter(total, runs + 1)
+  game.enter(total, runs + 1, paper_a)
   expect changes(game) == [(total, runs)]
 }
 
@@ -44,20 +45,20 @@ test "digits that look alike come first, and no figure goes below 0" {
 
 test "a change that mends one check and breaks another isn't suggested" {
   var game = with_column(:hits, [1, 1, 0, 0, 0, 0, 0, 0, 0], 3)
-  game.enter(:line_score(:home, :hits), 3)
+  game.enter(:line_score(:home, :hits), 3, paper_a)
   for row in 0..9 {
-    game.enter(home_batter(game, row, :at_bats), if row == 1 { 4 } else { 0 })
+    game.enter(home_batter(game, row, :at_bats), if row == 1 { 4 } else { 0 }, paper_a)
   }
 
-  game.enter(home_batter(game, 0, :at_bats), 1)
+  game.enter(home_batter(game, 0, :at_bats), 1, paper_a)
   expect changes(game) == [(home_batter(game, 1, :hits), 2)]
 }
 
 test "two misprints that are linked by blanks each get suggestions" {
   var game = Game.new()
   for row in 0..2 {
-    game.enter(home_batter(game, row, :at_bats), 1)
-    game.enter(home_batter(game, row, :hits), 4)
+    game.enter(home_batter(game, row, :at_bats), 1, paper_a)
+    game.enter(home_batter(game, row, :hits), 4, paper_a)
   }
 
   expect changes(game).size == 4
@@ -66,10 +67,10 @@ test "two misprints that are linked by blanks each get suggestions" {
 
 test "nothing is suggested if no single figure mends the checks" {
   var game = Game.new()
-  game.enter(:inning(:home, 0), 5)
-  game.enter(:inning(:home, 1), 5)
-  game.enter(:line_score(:home, :runs), 2)
-  game.enter(:total(:home, :runs), 2)
+  game.enter(:inning(:home, 0), 5, paper_a)
+  game.enter(:inning(:home, 1), 5, paper_a)
+  game.enter(:line_score(:home, :runs), 2, paper_a)
+  game.enter(:total(:home, :runs), 2, paper_a)
   expect find_contradictions(checks_for(game), game.known_values()).size == 1
   expect changes(game).is_empty()
 }
@@ -83,7 +84,7 @@ test "a lone misprint is among the suggestions, and any of them mends the game" 
   played = played_game(seed)
   var rng = random.new(seed), game = smudged(played, seed, 0.4 * rng.float())
   place = rng.sample(game.places(), 1)[0]
-  game.enter(place, rng.below(10))
+  game.enter(place, rng.below(10), paper_a)
   checks = checks_for(game)
   if find_contradictions(checks, game.known_values()).is_empty() { return }
 
@@ -119,7 +120,7 @@ test "suggestions are described and ordered by what was printed, however it was 
   uncorrected = scribbled(seed)
   var rng = random.new(seed), game = copy uncorrected
   for place, _ in uncorrected.entries {
-    game.enter(place, rng.below(10))
+    game.enter(place, rng.below(10), paper_a)
     game.correct(place, printed_at(uncorrected, place))
   }
 

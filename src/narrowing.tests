@@ -2,6 +2,7 @@ import random
 import ./ballpark { home_batter, played_game }
 import ./checks { checks_for }
 import ./game { Game }
+import ./readings { paper_a }
 
 fn limits(game: Game, blank: Place) -> (Int, Int?) {
   range = narrow(checks_for(game), game.known_values(), [blank]).ranges[blank]
@@ -10,20 +11,20 @@ fn limits(game: Game, blank: Place) -> (Int, Int?) {
 
 test "two blanks share what's left of a total, and one is forced" {
   var game = Game.new()
-  for inning in 0..7 { game.enter(:inning(:home, inning), 1) }
+  for inning in 0..7 { game.enter(:inning(:home, inning), 1, paper_a) }
   expect limits(game, :total(:home, :runs)) == (7, none)
-  game.enter(:player(game.lineup(:visitors, :pitcher)[0].id, :runs), 9)
+  game.enter(:player(game.lineup(:visitors, :pitcher)[0].id, :runs), 9, paper_a)
   expect limits(game, :inning(:home, 8)) == (0, 2)
-  game.enter(:inning(:home, 7), 0)
+  game.enter(:inning(:home, 7), 0, paper_a)
   expect limits(game, :inning(:home, 8)) == (2, 2)
 }
 
 test "a blank can be forced by several checks, though no one of them forces it" {
   var game = Game.new()
-  game.enter(:total(:home, :at_bats), 30)
-  game.enter(:total(:home, :hits), 6)
-  for row in 2..9 { game.enter(home_batter(game, row, :hits), 0) }
-  for row in 3..9 { game.enter(home_batter(game, row, :at_bats), 4) }
+  game.enter(:total(:home, :at_bats), 30, paper_a)
+  game.enter(:total(:home, :hits), 6, paper_a)
+  for row in 2..9 { game.enter(home_batter(game, row, :hits), 0, paper_a) }
+  for row in 3..9 { game.enter(home_batter(game, row, :at_bats), 4, paper_a) }
 
   // The first two batters made six hits, which takes all six of the at-bats that are left.
   expect limits(game, home_batter(game, 0, :at_bats)) == (0, 6)
@@ -32,8 +33,8 @@ test "a blank can be forced by several checks, though no one of them forces it" 
 
 test "a blank that would have to be negative is a contradiction" {
   var game = Game.new()
-  game.enter(:inning(:home, 0), 3)
-  game.enter(:total(:home, :runs), 2)
+  game.enter(:inning(:home, 0), 3, paper_a)
+  game.enter(:total(:home, :runs), 2, paper_a)
   expect limits(game, :inning(:home, 1)) fails Contradiction { .. }
 }
 

@@ -1,6 +1,7 @@
 import random
 import ./ballpark { blank_form, played_game, printed_at, scribbled, smudged, with_more_papers }
 import ./phrase { in_full }
+import ./readings { paper_a }
 
 const eighth = Place.inning(:visitors, 7)
 const line = Place.line_score(:visitors, :runs)
@@ -8,9 +9,9 @@ const line = Place.line_score(:visitors, :runs)
 // The visitors scored one run in each inning, and the eighth can't be read.
 fn with_smudged_inning(runs: Number) -> Game {
   var game = Game.new()
-  for inning in 0..9 { game.enter(:inning(:visitors, inning), 1) }
-  game.erase(eighth)
-  game.enter(line, runs)
+  for inning in 0..9 { game.enter(:inning(:visitors, inning), 1, paper_a) }
+  game.erase(eighth, paper_a)
+  game.enter(line, runs, paper_a)
   game
 }
 
@@ -26,8 +27,8 @@ test "a figure is printed, deduced or blank, and a deduction has its reasons" {
 
 test "a blank waits while a figure that it needs is in doubt, and is filled once that's corrected" {
   var game = with_smudged_inning(14)
-  game.enter(:total(:visitors, :runs), 9)
-  game.enter(:total(:visitors, :hits), 7)
+  game.enter(:total(:visitors, :runs), 9, paper_a)
+  game.enter(:total(:visitors, :hits), 7, paper_a)
   doubtful = Review.of(game)
   expect doubtful.suspects == Set.of([line, Place.total(:visitors, :runs)])
   expect doubtful.figure(eighth) == :blank(0, none)
@@ -44,7 +45,7 @@ test "any one figure that a sum holds is recovered" {
   played = played_game(7)
   place = each(played.places())
   var game = copy played
-  game.erase(place)
+  game.erase(place, paper_a)
   truth = printed_at(played, place)
   if place is :player(_, :earned_runs) {
     expect allows(Review.of(game).figure(place), truth)
@@ -69,7 +70,7 @@ test "neither smudges nor a misprint that shows make the form rule out what happ
     expect allows(review.figure(place), printed_at(played, place))
   }
 
-  game.enter(rng.sample(game.places(), 1)[0], rng.below(10))
+  game.enter(rng.sample(game.places(), 1)[0], rng.below(10), paper_a)
   review = Review.of(game)
   if review.contradictions.is_empty() { return }
   for place in played.places() {
@@ -79,7 +80,10 @@ test "neither smudges nor a misprint that shows make the form rule out what happ
 
 test "however many misprints there are, each contradiction has a suspect" (seed: u64) {
   var rng = random.new(seed), game = smudged(played_game(seed), seed, rng.float())
-  for place in rng.sample(game.places(), Size(rng.below(25))) { game.enter(place, rng.below(30)) }
+  for place in rng.sample(game.places(), Size(rng.below(25))) {
+    game.enter(place, rng.below(30), paper_a)
+  }
+
   review = Review.of(game)
   expect review.suspects.is_empty() == review.contradictions.is_empty()
   for contradiction in review.contradictions {
@@ -106,8 +110,8 @@ test "a figure that only agreed with a suspect is set aside too" {
   var game = Game.new()
   outs = Place.summary(:visitors, :outs)
   pitched = Place.player(game.lineup(:home, :pitcher)[0].id, :outs_pitched)
-  game.enter(outs, 24)
-  game.enter(pitched, 24)
+  game.enter(outs, 24, paper_a)
+  game.enter(pitched, 24, paper_a)
   review = Review.of(game)
   expect review.contradictions.size == 1 and not review.contradictions[0].involves(pitched)
   expect review.suspects == Set.of([outs, pitched])
@@ -139,11 +143,11 @@ test "a misprint elsewhere doesn't let 28 putouts be suggested for 27 outs" {
   total = Place.total(:home, :putouts)
   batters = game.lineup(:home, :batter)
   for row, putouts in [2, 1, 9, 3, 2, 1, 2, 8, 0] {
-    game.enter(:player(batters[row].id, :putouts), putouts)
+    game.enter(:player(batters[row].id, :putouts), putouts, paper_a)
   }
 
-  game.enter(total, 27)
-  game.enter(:player(game.lineup(:home, :pitcher)[0].id, :outs_pitched), 24)
+  game.enter(total, 27, paper_a)
+  game.enter(:player(game.lineup(:home, :pitcher)[0].id, :outs_pitched), 24, paper_a)
   review = Review.of(game)
   expect review.contradictions.size == 2
   expect review.figure(:summary(:visitors, :outs)) == :deduced(27)
@@ -235,12 +239,12 @@ test "no suggestion is withheld if they all keep to the ranges that they leave" 
 test "a batter with more hits than at-bats doesn't hide a misprint in the strikeouts" {
   var game = Game.new()
   batters = game.lineup(:home, :batter)
-  game.enter(:player(batters[0].id, :at_bats), 2)
-  game.enter(:player(batters[0].id, :hits), 3)
-  for batter in batters[1..] { game.enter(:player(batter.id, :strikeouts), 0) }
+  game.enter(:player(batters[0].id, :at_bats), 2, paper_a)
+  game.enter(:player(batters[0].id, :hits), 3, paper_a)
+  for batter in batters[1..] { game.enter(:player(batter.id, :strikeouts), 0, paper_a) }
   total = Place.total(:home, :strikeouts)
-  game.enter(total, 3)
-  game.enter(:player(game.lineup(:visitors, :pitcher)[0].id, :strikeouts), 0)
+  game.enter(total, 3, paper_a)
+  game.enter(:player(game.lineup(:visitors, :pitcher)[0].id, :strikeouts), 0, paper_a)
 
   // The total is as likely to be wrong as the pitcher's figure, so nothing is filled from it.
   review = Review.of(game)
@@ -251,7 +255,7 @@ test "a batter with more hits than at-bats doesn't hide a misprint in the strike
 test "a dispute is never filled, and isn't a contradiction" {
   var game = with_smudged_inning(9)
   game.add_paper()
-  game.enter(eighth, 7)
+  game.enter(eighth, 7, paper_a)
   game.enter(eighth, each(1, 4), 1)
   review = Review.of(game)
   expect review.figure(eighth) == :disputed(1, 1) and review.contradictions.is_empty()
@@ -265,9 +269,9 @@ test "the checks make of a dispute just what they make of a blank" (seed: u64) {
   var merged = copy first, disputes = Set<Place>()
   for place, entry in game.entries {
     if Set.of(entry.readings.values()).keys() is [agreed] {
-      merged.enter(place, agreed)
+      merged.enter(place, agreed, paper_a)
     } else {
-      merged.erase(place)
+      merged.erase(place, paper_a)
       disputes.add(place)
     }
   }

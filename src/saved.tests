@@ -1,5 +1,6 @@
 import random
 import ./ballpark { correct_at_random, played_game, scribbled, smudged, with_more_papers }
+import ./readings { paper_a }
 import ./sheet { Cursor, figure_cells }
 
 // Players get new ids when they're read, so games are compared by what stands in each cell.
@@ -27,10 +28,10 @@ test "a game comes back as it was saved" (seed: u64, title: Text, team: Text, pl
 fn short_game() -> Game {
   var game = Game.new()
   for _ in 0..6 { _ = game.remove_inning() }
-  game.enter(:inning(:visitors, 0), 1)
-  game.enter(:inning(:visitors, 1), 8)
+  game.enter(:inning(:visitors, 0), 1, paper_a)
+  game.enter(:inning(:visitors, 1), 8, paper_a)
   game.correct(:inning(:visitors, 1), 3)
-  game.enter(:line_score(:visitors, :runs), 6)
+  game.enter(:line_score(:visitors, :runs), 6, paper_a)
   game
 }
 

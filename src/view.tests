@@ -2,18 +2,19 @@
 import random
 import ./ballpark { marked_up, played_game, printed_at }
 import ./game { Game, Role, Side, Stat }
+import ./readings { paper_a }
 import ./review { Review }
 import ./sheet { figure_cells }
 import ./form_tests/desk { Desk, down, end, up }
 
 test "printed, deduced, corrected, suspect and blank figures each have their own mark" {
   var game = Game.new()
-  for inning in 0..8 { game.enter(:inning(:visitors, inning), 0) }
-  game.enter(:line_score(:visitors, :runs), 3)
+  for inning in 0..8 { game.enter(:inning(:visitors, inning), 0, paper_a) }
+  game.enter(:line_score(:visitors, :runs), 3, paper_a)
   game.correct(:line_score(:visitors, :runs), 8)
-  game.enter(:line_score(:visitors, :errors), 1)
-  game.enter(:total(:visitors, :errors), 2)
-  game.enter(:inning(:home, 0), 2)
+  game.enter(:line_score(:visitors, :errors), 1, paper_a)
+  game.enter(:total(:visitors, :errors), 2, paper_a)
+  game.enter(:inning(:home, 0), 2, paper_a)
   game.set_home_skips_last_inning(true)
   var desk = Desk.new(game)
   expect desk.shows("Visitors 0 0 0 0 0 0 0 0 [8] 3→8 · 1!")
@@ -26,7 +27,7 @@ test "the cursor stays on the screen in a game that's too long and too wide for 
   var game = Game.new()
   for _ in 0..17 { game.add_inning() }
   for _ in 0..20 { _ = game.insert_player(:visitors, :batter, 0) }
-  game.enter(:line_score(:visitors, :errors), 7)
+  game.enter(:line_score(:visitors, :errors), 7, paper_a)
   var desk = Desk.new(game, each((80, 24), (40, 14)))
   expect desk.shows("›") and not desk.shows("‹")
   desk.type_keys(end)

@@ -4,6 +4,7 @@ import unicode
 import extra/tui
 import ../ballpark { in_several_papers, marked_up }
 import ../game { Game, Stat }
+import ../readings { paper_a }
 import ../sheet { Cursor, figure_cells }
 import ./desk { Desk, down, end, left, odd_names }
 
@@ -20,8 +21,8 @@ test "long names don't push a check's numbers or a blank's range off the screen"
     named(Game.new(), "Philadelphia Athletics", "Pittsburgh Alleghenys", ""),
     named(Game.new(), "V".repeat(100), "H".repeat(100), "P".repeat(100)),
   )
-  game.enter(:total(:visitors, :strikeouts), 5)
-  game.enter(:player(game.lineup(:home, :pitcher)[0].id, :strikeouts), 6)
+  game.enter(:total(:visitors, :strikeouts), 5, paper_a)
+  game.enter(:player(game.lineup(:home, :pitcher)[0].id, :strikeouts), 6, paper_a)
   var desk = Desk.new(game)
   desk.go_to(Cursor { section: :home_pitching, column: 6 })
   expect desk.shows("strikeouts by pitcher") and desk.shows("total: 6 = 5")

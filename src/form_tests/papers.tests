@@ -1,5 +1,6 @@
 // Adding, turning to and withdrawing papers.
 import ../game { Game }
+import ../readings { paper_a }
 import ./desk { Desk, boston_runs, boston_sixth, chicago_at_boston, chicago_fifth, chicago_runs }
 
 test "a paper that's added shows the others' figures in parentheses, until it has its own" {
@@ -73,7 +74,7 @@ test "withdrawing a paper drops the corrections of just the figures that it prin
   game.add_paper()
   game.enter(:inning(:visitors, 0), 8, 1)
   for inning in 0..2 {
-    game.enter(:inning(:visitors, inning), 8)
+    game.enter(:inning(:visitors, inning), 8, paper_a)
     game.correct(:inning(:visitors, inning), 3)
   }
 

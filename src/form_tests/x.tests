@@ -1,6 +1,6 @@
 // The x, which stands in the home team's last inning if they didn't bat in it.
 import ../game { Entry, Game }
-import ../readings { Readings }
+import ../readings { Readings, paper_a }
 import ./desk { Desk, boston_ninth, chicago_at_boston, down, left, on_empty_paper_b, right }
 
 test "an x goes only in the home team's last inning, and a figure replaces it" {
@@ -69,7 +69,7 @@ test "= copies nothing after a figure over a shared x, and otherwise leaves the 
 
 test "erasing a reading, or an x over it, drops its correction with a message" {
   var game = Game.new()
-  game.enter(:inning(:home, 8), 8)
+  game.enter(:inning(:home, 8), 8, paper_a)
   game.correct(:inning(:home, 8), 3)
   game.add_paper()
   var desk = Desk.new(game)
@@ -93,17 +93,17 @@ test "the x moves with the last inning, and goes rather than cover a figure" {
 
 test "an inning that wasn't batted holds no figure" {
   var game = Game.new()
-  for inning in 6..9 { game.enter(:inning(:home, inning), 1) }
+  for inning in 6..9 { game.enter(:inning(:home, inning), 1, paper_a) }
   game.set_home_skips_last_inning(true)
   expect game.innings_batted(:home) == 8 and game.entries.size == 2
-  game.erase(:inning(:home, 7))
+  game.erase(:inning(:home, 7), paper_a)
   expect game.remove_inning() and game.innings_batted(:home) == 7
   expect game.entries.keys() == [:inning(:home, 6)]
 }
 
 test "an x goes with its inning, rather than move back over a figure" {
   var game = Game.new()
-  game.enter(:inning(:home, 7), 8)
+  game.enter(:inning(:home, 7), 8, paper_a)
   game.correct(:inning(:home, 7), 3)
   game.set_home_skips_last_inning(true)
   expect game.remove_inning() and game.innings_batted(:home) == 8
