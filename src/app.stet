@@ -4,10 +4,23 @@ import ./game { Entry, Game, Number, Place }
 import ./phrase { in_full }
 import ./readings { Paper, letter, max_papers, paper_a }
 import ./review { Review }
-import ./sheet { Cell, Cursor, Move, Name, figure_cells }
+import ./sheet { Cell, Cursor, Label, Move, figure_cells }
+
+// The text that's being edited. A name that's typed on the Totals label is a new batter's, who has
+// no line until it's entered.
+pub type Field = title(Paper) | name(Label)
+
+fn Field.text(self, game: Game) -> Text {
+  match self {
+    :title(paper) => game.titles[paper]
+    :name(:team(side)) => game.team_name(side)
+    :name(:player(id)) => game.player(id).name
+    :name(:totals(_)) => ""
+  }
+}
 
 // `choosing` has the position of the correction that's selected.
-pub type Mode = figures | naming(Name) | choosing(Size) | help
+pub type Mode = figures | naming(Field) | choosing(Size) | help
 
 pub type Saving = saved | pending | failed(Text)
 
@@ -134,7 +147,7 @@ pub fn App.undo(edit self) {
   @notice.clear()
 
   // On a name, another u would begin that name.
-  if @cell() is :name(_) { @cursor.column = 1 }
+  if @cell() is :label(_) { @cursor.column = 1 }
 }
 
 pub fn App.mark_saved(edit self) { @saving = :saved }
@@ -148,7 +161,7 @@ pub fn App.place(self) -> Place? {
   match @cell() {
     :figure(place) => place
     :unbatted => last_half_inning(@review.game)
-    :name(_) => none
+    :label(_) => none
   }
 }
 
@@ -220,7 +233,7 @@ pub fn App.erase(edit self) {
       @change(game => game.set_home_skips_last_inning(false))
       if @review.game.paper_count() > 1 { @say("The x went from every paper.") }
     }
-    :name(_) => {}
+    :label(_) => {}
   }
 }
 
@@ -337,31 +350,31 @@ pub fn App.back_to_figures(edit self) { @mode = :figures }
 
 pub fn App.open_help(edit self) { @mode = :help }
 
-pub fn App.start_naming(edit self, name: Name) {
-  @mode = :naming(name)
-  @draft = name.text(@review.game)
+pub fn App.start_naming(edit self, field: Field) {
+  @mode = :naming(field)
+  @draft = field.text(@review.game)
 }
 
 pub fn App.finish_naming(edit self) {
   spec before = (old @review).game
   claim @review.game.paper_count() == before.paper_count()
-  claim if old @mode is :naming(:new_batter(side)) {
+  claim if old @mode is :naming(:name(:totals(side))) {
     @review.game.has_one_more_batter(before, side)
   } else {
     @review.game.has_lines_of(before)
   }
 
-  :naming(name) = @mode else return
+  :naming(field) = @mode else return
   text: Text = @draft.trim()
-  @change(game => match name {
+  @change(game => match field {
     :title(paper) => game.name_paper(paper, text)
-    :team(side) => game.name_team(side, text)
-    :player(id) => game.name_player(id, text)
-    :new_batter(side) => _ = game.add_player(side, :batter, text)
+    :name(:team(side)) => game.name_team(side, text)
+    :name(:player(id)) => game.name_player(id, text)
+    :name(:totals(side)) => _ = game.add_player(side, :batter, text)
   })
 
   @mode = :figures
-  if name is not :title(_) { @move(:next_cell) }
+  if field is :name(_) { @move(:next_cell) }
 }
 
 // Adds a player below the cursor, or an inning at the end of the line score.
@@ -383,14 +396,14 @@ pub fn App.delete(edit self) {
   spec before = (old @review).game
   claim every place: Place {
     @review.game.entries.get(place) == before.entries.get(place) or match place {
-      :player(id, _) => Cursor { ..old @cursor, column: 0 }.cell(before) == :name(:player(id))
+      :player(id, _) => Cursor { ..old @cursor, column: 0 }.cell(before) == :label(:player(id))
       :inning(_, inning) => (old @cursor).section == :line_score and inning == before.innings - 1
       :total(_, _) | :line_score(_, _) | :summary(_, _) => false
     }
   }
 
   var game = copy @review.game, removed: Text? = none
-  if Cursor { ..@cursor, column: 0 }.cell(game) is :name(:player(id)) {
+  if Cursor { ..@cursor, column: 0 }.cell(game) is :label(:player(id)) {
     label = in_full(game.player_label(game.player(id)))
     if game.remove_player(id) { removed = label }
   } else if @cursor.section == :line_score and game.remove_inning() {

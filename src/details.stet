@@ -51,13 +51,13 @@ fn range_words(place: Place, low: Int, high: Int?) -> Text {
 pub fn explain(review: Review, cell: Cell, columns: Size) -> List<Run> {
   match cell {
     :figure(place) => explain_figure(review, place, columns)
-    :name(:new_batter(_)) => [
+    :label(:totals(_)) => [
       Run { text: "Copy the totals as they're printed, even if they look wrong." },
       Run {
         text: "Any letter here begins a new batter's name. For the commands, move to a figure.",
       },
     ]
-    :name(_) => [
+    :label(:team(_) | :player(_)) => [
       Run { text: "Type the name, or press Enter to edit it." },
       Run { text: "Every letter here is part of the name. For the commands, move to a figure." },
     ]

@@ -66,10 +66,9 @@ fn range_text(place: Place, low: Int, high: Int?) -> Text {
 fn cell_text(review: Review, cell: Cell, paper: Paper) -> tui.Run {
   game = review.game
   match cell {
-    :name(:title(titled)) => tui.Run { text: game.titles[titled] }
-    :name(:team(side)) => name_text(game.team_name(side), game.team_label(side))
-    :name(:player(id)) => name_text(game.player(id).name, game.player(id).role.name)
-    :name(:new_batter(_)) => tui.Run { text: "Totals", style: Style { bold: true } }
+    :label(:team(side)) => name_text(game.team_name(side), game.team_label(side))
+    :label(:player(id)) => name_text(game.player(id).name, game.player(id).role.name)
+    :label(:totals(_)) => tui.Run { text: "Totals", style: Style { bold: true } }
     :figure(place) => figure_text(review, place, paper)
     :unbatted => tui.Run { text: "x " }
   }

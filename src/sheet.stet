@@ -2,7 +2,6 @@
 import ./game {
   Game, Place, PlayerId, Role, Side, Stat, batting_stats, line_score_stats, summary_stats,
 }
-import ./readings { Paper }
 
 pub type Section =
   | line_score
@@ -20,20 +19,11 @@ pub table Section.players(self) -> (Side, Role)? {
   :line_score or :summary => none
 }
 
-// Something that the user can name. A new batter has no line until the name is entered.
-pub type Name = title(Paper) | team(Side) | player(PlayerId) | new_batter(Side)
+// What a line begins with: a team's name, a player's name or "Totals".
+pub type Label = team(Side) | player(PlayerId) | totals(Side)
 
-pub fn Name.text(self, game: Game) -> Text {
-  match self {
-    :title(paper) => game.titles[paper]
-    :team(side) => game.team_name(side)
-    :player(id) => game.player(id).name
-    :new_batter(_) => ""
-  }
-}
-
-// `unbatted` is the x in a line score. The Totals label is where a new batter is named.
-pub type Cell = name(Name) | figure(Place) | unbatted
+// `unbatted` is the x in a line score.
+pub type Cell = label(Label) | figure(Place) | unbatted
 
 // There's a heading for each column, the first of which says what the table is.
 pub data Table { headings: List<Text>, rows: List<List<Cell>> }
@@ -51,7 +41,7 @@ fn line_score_table(game: Game) -> Table {
       + List.filled_by(game.innings, inning => "{inning + 1}")
       + headings(line_score_stats),
     rows: Side.all.map(side => {
-      var cells: List<Cell> = [:name(:team(side))]
+      var cells: List<Cell> = [:label(:team(side))]
       for inning in 0..game.innings {
         cells.push(
           if inning < game.innings_batted(side) {
@@ -69,13 +59,13 @@ fn line_score_table(game: Game) -> Table {
 
 fn player_table(game: Game, side: Side, role: Role) -> Table {
   var rows = game.lineup(side, role).map(player => {
-    [Cell.name(:player(player.id))]
+    [Cell.label(:player(player.id))]
       + role.stats().map(stat => Cell.figure(:player(player.id, stat)))
   })
 
   if role == :batter {
     rows.push(
-      [Cell.name(:new_batter(side))] + batting_stats.map(stat => Cell.figure(:total(side, stat)))
+      [Cell.label(:totals(side))] + batting_stats.map(stat => Cell.figure(:total(side, stat)))
     )
   }
 
@@ -87,7 +77,7 @@ fn summary_table() -> Table {
   Table {
     headings: ["Summary, at bat"] + headings(summary_stats),
     rows: Side.all.map(side => {
-      [Cell.name(:team(side))] + summary_stats.map(stat => Cell.figure(:summary(side, stat)))
+      [Cell.label(:team(side))] + summary_stats.map(stat => Cell.figure(:summary(side, stat)))
     }),
   }
 }

@@ -2,13 +2,13 @@
 import unicode
 import extra/term_ui as ui
 import extra/tui { Style }
-import ./app { App, last_half_inning }
+import ./app { App, Field, last_half_inning }
 import ./details
 import ./game { Place }
 import ./grid
 import ./help
 import ./readings { letter }
-import ./sheet { Move, Name }
+import ./sheet { Move }
 
 // The form has no use for the mouse, and without it the terminal can select text. Without
 // `uses_alt`, a key with Alt would come as Esc, which closes a field, and then as a command.
@@ -31,10 +31,10 @@ pub fn show(edit app: App) {
       ui.on_event(event => key_of(event) is some((key, mods)) and press(edit app, key, mods))
       refuse_pastes(edit app)
     }
-    :naming(name) => {
+    :naming(field) => {
       tables(app)
       details_pane(app)
-      name_input(edit app, name)
+      name_input(edit app, field)
     }
     :choosing(selected) => {
       tables(app)
@@ -95,9 +95,9 @@ fn details_pane(app: App) {
   })
 }
 
-fn name_input(edit app: App, name: Name) {
+fn name_input(edit app: App, field: Field) {
   ui.row(gap: 1, () => {
-    ui.label(if name is :title(_) { "Date and paper:" } else { "Name:" }, style: Style {
+    ui.label(if field is :title(_) { "Date and paper:" } else { "Name:" }, style: Style {
       bold: true,
     })
 
@@ -136,9 +136,10 @@ fn header(app: App) {
 fn status_line(app: App) {
   if app.notice.is_empty() {
     keys = match app.cell() {
-      :name(:new_batter(_)) =>
+      :label(:totals(_)) =>
         "Space to the figures and commands  Letters name a new batter  Tab table  ? help"
-      :name(_) => "Space to the figures and commands  Enter edit name  Tab table  ? help"
+      :label(:team(_) | :player(_)) =>
+        "Space to the figures and commands  Enter edit name  Tab table  ? help"
       :figure(_) | :unbatted =>
         "Space next  Enter next line  Tab table  c corrections  u undo  ? help  q quit"
     }
@@ -247,8 +248,8 @@ fn press(edit app: App, key: tui.Key, mods: tui.Mods) -> Bool {
       and unicode.is_letter(char)
       and mods == :plain {
     identical(app.review, before.review)
-      and before.cell() is :name(name)
-      and app.mode == :naming(name)
+      and before.cell() is :label(label)
+      and app.mode == :naming(:name(label))
       and app.draft == "{char}"
   }
 
@@ -257,16 +258,17 @@ fn press(edit app: App, key: tui.Key, mods: tui.Mods) -> Bool {
   if move is none and mods != :plain { return false }
   app.notice.clear()
   match key {
-    :char(char) if can_begin_name(char) and app.cell() is :name(name) => {
-      app.start_naming(name)
+    :char(char) if can_begin_name(char) and app.cell() is :label(label) => {
+      app.start_naming(:name(label))
       app.draft = "{char}"
     }
     :char(char) if char is '0'..='9' | '.' => app.type_char(char)
     :backspace | :delete => app.erase()
     :escape => app.cancel_typing()
-    :enter if app.cell() is :name(name) and name is not :new_batter(_) => app.start_naming(name)
+    :enter if app.cell() is :label(label) and label is not :totals(_) =>
+      app.start_naming(:name(label))
     // This isn't a letter, but it works only where the letter commands do.
-    :char('+') if app.cell() is :name(_) => return false
+    :char('+') if app.cell() is :label(_) => return false
     _ if move is some(wanted) => if app.finish_typing() { app.move(wanted) }
     _ if command is some(wanted) => if app.finish_typing() { run(edit app, wanted) }
     // Any other character is part of the figure, so that 2/3 is refused rather than read as 3.

@@ -53,7 +53,7 @@ test "a name offers the way to the letter commands, and never one of them" (seed
   var rng = random.new(seed), desk = Desk.new(scribbled(seed))
   keys = any_keys + [home, " d", " i", " u"]
   for _ in 0..15 {
-    if desk.app.cell() is :name(_) {
+    if desk.app.cell() is :label(_) {
       bottom = desk.frame().text().lines().last_items(view.pane_height + 1).join(" ")
       (hints, _) = bottom.cut_text("Name:")
       expect hints.contains("commands")
