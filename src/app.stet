@@ -50,7 +50,7 @@ pub type App {
   claim every pub method except [
     finish_typing,
     erase,
-    mark_unbatted,
+    enter_x,
     copy_line,
     withdraw_paper,
     delete,
@@ -66,7 +66,7 @@ pub type App {
 
   // An x that several papers share only goes if it's erased, with an inning, or by undo.
   claim every pub method except [erase, delete, undo] {
-    if (old @review).game.has_shared_x() { @review.game.home_skips_last_inning }
+    if (old @review).game.has_shared_x() { @review.game.has_x }
   }
 
   // No figure is corrected, and so no dispute is settled, unasked.
@@ -160,12 +160,10 @@ pub fn App.move(edit self, move: Move) { @cursor = @cursor.moved(move, @review.g
 pub fn App.place(self) -> Place? {
   match @cell() {
     :figure(place) => place
-    :unbatted => last_half_inning(@review.game)
+    :x => @review.game.x_place()
     :label(_) => none
   }
 }
-
-pub fn last_half_inning(game: Game) -> Place { :inning(:home, game.innings - 1) }
 
 pub fn App.type_char(edit self, char: Char) {
   if @place() is none {
@@ -193,55 +191,66 @@ pub fn App.finish_typing(edit self) -> Bool {
   }
 
   if @typed.is_empty() { return true }
-  place = @place() else panic("only figures are typed")
-  is_over_x = @review.game.home_skips_last_inning and place == last_half_inning(@review.game)
-  if is_over_x and @review.game.paper_count() > 1 {
-    @say("That was refused, as the papers share the x. Press Esc, and erase the x first.")
-    return false
-  }
-
-  printed = place.parse(@typed) else {
-    expected = if place.is_in_thirds() {
-      "innings and thirds, as in 8.2"
-    } else {
-      "a number from 0 to 999"
-    }
-
-    @say("{@typed} isn't {expected}. Press Backspace or Esc.")
+  printed = @typed_figure() catch refusal {
+    @say(refusal.message(@typed))
     return false
   }
 
   @typed.clear()
-  @change_reading(place, (game, paper) => {
-    if place == last_half_inning(game) { game.set_home_skips_last_inning(false) }
-    game.enter(place, printed, paper)
-  })
-
+  @enter_figure(printed)
   true
+}
+
+type Refusal = shared_x | not_in_thirds | not_a_number
+
+fn Refusal.message(self, typed: Str) -> Text {
+  match self {
+    :shared_x => "That was refused, as the papers share the x. Press Esc, and erase the x first."
+    :not_in_thirds => "{typed} isn't innings and thirds, as in 8.2. Press Backspace or Esc."
+    :not_a_number => "{typed} isn't a number from 0 to 999. Press Backspace or Esc."
+  }
+}
+
+fn App.typed_figure(self) -> Number {
+  if @cell() == :x and @review.game.paper_count() > 1 { fail Refusal.shared_x }
+  place = @place() else panic("only figures are typed")
+  if place.parse(@typed) is some(printed) { return printed }
+  fail if place.is_in_thirds() { Refusal.not_in_thirds } else { Refusal.not_a_number }
+}
+
+fn App.enter_figure(edit self, printed: Number) {
+  match @cell() {
+    :figure(place) => @change_reading(place, (game, paper) => game.enter(place, printed, paper))
+    :x => @change_reading(@review.game.x_place(), (game, paper) => {
+      game.remove_x()
+      game.enter(game.x_place(), printed, paper)
+    })
+    :label(_) => panic("only figures are typed")
+  }
 }
 
 // Takes back a digit, or else leaves the figure blank.
 pub fn App.erase(edit self) {
   claim @review.game.differs_only_at((old @review).game, (old self).place())
-  claim @review.game.home_skips_last_inning == (old @review).game.home_skips_last_inning
-    or ((old self).cell() == :unbatted and (old @typed).is_empty())
+  claim @review.game.has_x == (old @review).game.has_x
+    or ((old self).cell() == :x and (old @typed).is_empty())
 
   if @typed.pop() is not none { return }
   match @cell() {
     :figure(place) => @change_reading(place, (game, paper) => game.erase(place, paper))
-    :unbatted => {
-      @change(game => game.set_home_skips_last_inning(false))
+    :x => {
+      @change(game => game.remove_x())
       if @review.game.paper_count() > 1 { @say("The x went from every paper.") }
     }
     :label(_) => {}
   }
 }
 
-pub fn App.mark_unbatted(edit self) {
+pub fn App.enter_x(edit self) {
   claim @review.game.differs_only_at((old @review).game, (old self).place())
-  claim @review.game.differs_only_at((old @review).game, last_half_inning((old @review).game))
+  claim @review.game.differs_only_at((old @review).game, (old @review).game.x_place())
 
-  place = last_half_inning(@review.game)
+  place = @review.game.x_place()
   if @place() != place {
     @say("An x can only stand in the home team's last inning.")
     return
@@ -252,7 +261,7 @@ pub fn App.mark_unbatted(edit self) {
     return
   }
 
-  @change_reading(place, (game, _) => game.set_home_skips_last_inning(true))
+  @change_reading(place, (game, _) => game.overwrite_with_x())
 }
 
 pub fn App.add_paper(edit self) {

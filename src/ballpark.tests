@@ -14,7 +14,7 @@ pub fn played_game(seed: u64) -> Game {
     for row in 0..rng.between(1, 3) { _ = game.insert_player(side, :pitcher, row) }
   }
 
-  game.set_home_skips_last_inning(rng.chance(0.4))
+  if rng.chance(0.4) { game.overwrite_with_x() }
   for place in game.places() { game.enter(place, 0, paper_a) }
 
   var park = Ballpark { game, rng }
@@ -140,7 +140,7 @@ pub fn blank_form(innings: Innings, batters: Int, pitchers: Int, has_x: Bool) ->
     for row in 0..pitchers { _ = game.insert_player(side, :pitcher, row) }
   }
 
-  game.set_home_skips_last_inning(has_x)
+  if has_x { game.overwrite_with_x() }
   game
 }
 

@@ -230,7 +230,7 @@ fn outs_by_inning_checks(game: Game, side: Side) -> List<Check> {
   team = game.team_label(side)
   outs: List<Place> = [:summary(side, :outs)]
   all_outs = 3 * game.innings_batted(side)
-  batted_last: Side = if game.home_skips_last_inning { :visitors } else { :home }
+  batted_last: Side = if game.has_x { :visitors } else { :home }
   if side != batted_last {
     return [
       Check {

@@ -36,10 +36,10 @@ test "a team's runs are linked by player, by inning and by pitcher" {
 
 test "only the last half-inning may have fewer than three outs" {
   var game = Game.new()
-  game.set_home_skips_last_inning(each(false, true))
+  if each(false, true) { game.overwrite_with_x() }
   side = each(Side.all)
   allowed = range_of_outs(game, side)
-  expect allowed == match (side, game.home_skips_last_inning) {
+  expect allowed == match (side, game.has_x) {
     (:visitors, false) => [27]
     (:home, true) => [24]
     else => [24, 25, 26, 27]

@@ -61,7 +61,7 @@ pub fn explain(review: Review, cell: Cell, columns: Size) -> List<Run> {
       Run { text: "Type the name, or press Enter to edit it." },
       Run { text: "Every letter here is part of the name. For the commands, move to a figure." },
     ]
-    :unbatted => [Run { text: "The home team didn't bat in the last inning." }]
+    :x => [Run { text: "The home team didn't bat in the last inning." }]
   }
 }
 

@@ -1,5 +1,7 @@
 // A game as it was copied from the papers: who played, and the figures that could be read. Nothing
 // that was deduced is ever stored here.
+part x
+
 import ./phrase { Phrase }
 import ./readings { Paper, Readings, max_papers }
 
@@ -139,8 +141,8 @@ pub type Game {
   visitors_name: Text = "",
   home_name: Text = "",
   pub readonly innings: Innings,
-  // This is the x at the end of a line score.
-  pub readonly home_skips_last_inning: Bool = false,
+  // The home team didn't bat in the last inning. See x.stet.
+  pub readonly has_x: Bool = false,
   pub readonly players: List<Player> = [],
   // A place that has no entry is blank.
   pub readonly entries: Map<Place, Entry> = Map(),
@@ -166,7 +168,7 @@ pub type Game {
     withdraw_paper,
     remove_player,
     remove_inning,
-    set_home_skips_last_inning,
+    overwrite_with_x,
   ] { identical(@entries, old @entries) }
 
 pub Game is Equal
@@ -309,11 +311,7 @@ pub fn Game.remove_player(edit self, id: PlayerId) -> Bool {
   true
 }
 
-pub fn Game.innings_batted(self, side: Side) -> Size {
-  if side == :home and @home_skips_last_inning { @innings - 1 } else { @innings }
-}
-
-pub spec fn Game.has_shared_x(self) -> Bool { @home_skips_last_inning and @titles.size > 1 }
+pub spec fn Game.has_shared_x(self) -> Bool { @has_x and @titles.size > 1 }
 
 pub fn Game.add_inning(edit self) { @innings += 1 }
 
@@ -331,13 +329,8 @@ pub fn Game.remove_inning(edit self) -> Bool {
   @innings -= 1
   @set_readings(:inning(:visitors, @innings), Readings {})
   @set_readings(:inning(:home, @innings), Readings {})
-  if @entries.has(:inning(:home, @innings - 1)) { @home_skips_last_inning = false }
+  if @entries.has(@x_place()) { @remove_x() }
   true
-}
-
-pub fn Game.set_home_skips_last_inning(edit self, skips: Bool) {
-  @home_skips_last_inning = skips
-  if skips { @set_readings(:inning(:home, @innings - 1), Readings {}) }
 }
 
 // Lists every place on the form.
@@ -493,13 +486,13 @@ pub spec fn Game.has_heading_of(self, other: Game) -> Bool {
     and @visitors_name == other.visitors_name
     and @home_name == other.home_name
     and @innings == other.innings
-    and @home_skips_last_inning == other.home_skips_last_inning
+    and @has_x == other.has_x
 }
 
 // The games have the same innings and the same players' lines, whatever those are named.
 pub spec fn Game.has_lines_of(self, other: Game) -> Bool {
   @innings == other.innings
-    and @home_skips_last_inning == other.home_skips_last_inning
+    and @has_x == other.has_x
     and @players.size == other.players.size
     and every at, player in @players { player == Player { ..other.players[at], name: player.name } }
 }

@@ -70,7 +70,7 @@ fn cell_text(review: Review, cell: Cell, paper: Paper) -> tui.Run {
     :label(:player(id)) => name_text(game.player(id).name, game.player(id).role.name)
     :label(:totals(_)) => tui.Run { text: "Totals", style: Style { bold: true } }
     :figure(place) => figure_text(review, place, paper)
-    :unbatted => tui.Run { text: "x " }
+    :x => tui.Run { text: "x " }
   }
 }
 

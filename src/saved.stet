@@ -273,7 +273,7 @@ fn load_game(saved: SavedGame) -> Game {
   titles = saved.titles()
     else fail NotAGame { reason: "it needs a title, or else papers lettered from A" }
   var game = Game.without_players(innings, titles)
-  game.set_home_skips_last_inning(skipped == 1)
+  if skipped == 1 { game.overwrite_with_x() }
   load_team(edit game, :visitors, saved.visitors)
   spec with_visitors = game
   load_team(edit game, :home, saved.home)

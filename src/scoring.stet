@@ -30,7 +30,7 @@ pub spec fn column_sum(game: Game, values: Values, team: Side, role: Role, stat:
 }
 
 spec fn times_at_bat(game: Game, team: Side) -> Int {
-  if team == :home and game.home_skips_last_inning { game.innings - 1 } else { game.innings }
+  if team == :home and game.has_x { game.innings - 1 } else { game.innings }
 }
 
 pub spec fn line_score_adds_up(game: Game, values: Values, team: Side) -> Bool {
@@ -97,7 +97,7 @@ pub spec fn earned_runs_fit(values: Values, pitcher: Player) -> Bool {
 
 pub spec fn outs_fit_innings(game: Game, values: Values, team: Side) -> Bool {
   outs_not_made = 3 * times_at_bat(game, team) - at(values, :summary(team, :outs))
-  bats_last = (team == :visitors) == game.home_skips_last_inning
+  bats_last = (team == :visitors) == game.has_x
   if bats_last { 0 <= outs_not_made <= 3 } else { outs_not_made == 0 }
 }
 

@@ -22,8 +22,7 @@ pub table Section.players(self) -> (Side, Role)? {
 // What a line begins with: a team's name, a player's name or "Totals".
 pub type Label = team(Side) | player(PlayerId) | totals(Side)
 
-// `unbatted` is the x in a line score.
-pub type Cell = label(Label) | figure(Place) | unbatted
+pub type Cell = label(Label) | figure(Place) | x
 
 // There's a heading for each column, the first of which says what the table is.
 pub data Table { headings: List<Text>, rows: List<List<Cell>> }
@@ -44,11 +43,7 @@ fn line_score_table(game: Game) -> Table {
       var cells: List<Cell> = [:label(:team(side))]
       for inning in 0..game.innings {
         cells.push(
-          if inning < game.innings_batted(side) {
-            :figure(:inning(side, inning))
-          } else {
-            :unbatted
-          }
+          if inning < game.innings_batted(side) { :figure(:inning(side, inning)) } else { :x }
         )
       }
 

@@ -2,7 +2,7 @@
 import unicode
 import extra/term_ui as ui
 import extra/tui { Style }
-import ./app { App, Field, last_half_inning }
+import ./app { App, Field }
 import ./details
 import ./game { Place }
 import ./grid
@@ -140,7 +140,7 @@ fn status_line(app: App) {
         "Space to the figures and commands  Letters name a new batter  Tab table  ? help"
       :label(:team(_) | :player(_)) =>
         "Space to the figures and commands  Enter edit name  Tab table  ? help"
-      :figure(_) | :unbatted =>
+      :figure(_) | :x =>
         "Space next  Enter next line  Tab table  c corrections  u undo  ? help  q quit"
     }
 
@@ -186,7 +186,7 @@ table move_for(key: tui.Key, mods: tui.Mods) -> Move? {
 }
 
 type Command =
-  | mark_unbatted
+  | enter_x
   | insert
   | delete
   | name_paper
@@ -202,7 +202,7 @@ type Command =
   | quit
 
 table command_for(key: tui.Key) -> Command? {
-  :char('x') => :mark_unbatted
+  :char('x') => :enter_x
   :char('i') => :insert
   :char('d') => :delete
   :char('t') => :name_paper
@@ -229,7 +229,7 @@ fn press(edit app: App, key: tui.Key, mods: tui.Mods) -> Bool {
   claim every place: Place {
     app.review.game.readings(place) == before.review.game.readings(place)
       or (before.place() == place and (not before.typed.is_empty() or key is :backspace | :delete))
-      or (key == :char('x') and place == last_half_inning(before.review.game))
+      or (key == :char('x') and place == before.review.game.x_place())
       or (key == :char('=')
         and app.review.game.readings(place).includes(before.review.game.readings(place)))
       or key is :char('w' | 'd' | 'u')
@@ -283,7 +283,7 @@ fn run(edit app: App, command: Command) {
   spec before = (old app).review.game
   claim every place: Place {
     app.review.game.readings(place) == before.readings(place)
-      or (command == :mark_unbatted and place == last_half_inning(before))
+      or (command == :enter_x and place == before.x_place())
       or (command == :copy_line
         and app.review.game.readings(place).includes(before.readings(place)))
       or command is :withdraw_paper | :delete | :undo
@@ -294,7 +294,7 @@ fn run(edit app: App, command: Command) {
   claim command == :undo or app.review.game.has_no_new_correction(before)
 
   match command {
-    :mark_unbatted => app.mark_unbatted()
+    :enter_x => app.enter_x()
     :insert => app.insert()
     :delete => app.delete()
     :name_paper => app.start_naming(:title(app.paper))

@@ -15,7 +15,7 @@ test "printed, deduced, corrected, suspect and blank figures each have their own
   game.enter(:line_score(:visitors, :errors), 1, paper_a)
   game.enter(:total(:visitors, :errors), 2, paper_a)
   game.enter(:inning(:home, 0), 2, paper_a)
-  game.set_home_skips_last_inning(true)
+  game.overwrite_with_x()
   var desk = Desk.new(game)
   expect desk.shows("Visitors 0 0 0 0 0 0 0 0 [8] 3→8 · 1!")
   expect desk.shows("Home 2 · · · · · · · x 2+ · ·")

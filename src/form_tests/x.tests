@@ -6,17 +6,17 @@ import ./desk { Desk, boston_ninth, chicago_at_boston, down, left, on_empty_pape
 test "an x goes only in the home team's last inning, and a figure replaces it" {
   var desk = Desk.new()
   desk.type_keys(" x")
-  expect desk.shows("An x can only stand") and not desk.app.review.game.home_skips_last_inning
+  expect desk.shows("An x can only stand") and not desk.app.review.game.has_x
   desk.type_keys("{down}{right.repeat(8)}x")
   expect desk.selected() == "x"
   desk.type_keys("2 {left}")
-  expect desk.selected() == "2" and not desk.app.review.game.home_skips_last_inning
+  expect desk.selected() == "2" and not desk.app.review.game.has_x
 }
 
 test "an x can be erased" {
   var desk = Desk.new()
   desk.type_keys("{down}{right.repeat(9)}x\x7f")
-  expect desk.selected() == "·" and not desk.app.review.game.home_skips_last_inning
+  expect desk.selected() == "·" and not desk.app.review.game.has_x
   expect desk.app.review.game.entries.is_empty()
 }
 
@@ -42,7 +42,7 @@ test "an x is refused while another paper has a reading there" {
 test "with several papers, a figure over the x is refused until the x is erased from them all" {
   var desk = on_empty_paper_b(boston_ninth)
   desk.type_keys(each("", "p") + "0 ")
-  expect desk.app.review.game.home_skips_last_inning and desk.app.cursor == boston_ninth
+  expect desk.app.review.game.has_x and desk.app.cursor == boston_ninth
   expect desk.shows("refused") and desk.shows("erase the x first.")
   for key in ["\x1b", "p", "p"] {
     desk.type_keys(key)
@@ -94,7 +94,7 @@ test "the x moves with the last inning, and goes rather than cover a figure" {
 test "an inning that wasn't batted holds no figure" {
   var game = Game.new()
   for inning in 6..9 { game.enter(:inning(:home, inning), 1, paper_a) }
-  game.set_home_skips_last_inning(true)
+  game.overwrite_with_x()
   expect game.innings_batted(:home) == 8 and game.entries.size == 2
   game.erase(:inning(:home, 7), paper_a)
   expect game.remove_inning() and game.innings_batted(:home) == 7
@@ -105,7 +105,7 @@ test "an x goes with its inning, rather than move back over a figure" {
   var game = Game.new()
   game.enter(:inning(:home, 7), 8, paper_a)
   game.correct(:inning(:home, 7), 3)
-  game.set_home_skips_last_inning(true)
+  game.overwrite_with_x()
   expect game.remove_inning() and game.innings_batted(:home) == 8
   expect game.entries.get(:inning(:home, 7))
     == Entry { readings: Readings.only_in_a(8), correction: 3 }
