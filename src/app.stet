@@ -310,14 +310,13 @@ pub fn App.copy_line(edit self) {
 
   paper = @paper
   line = @cursor.line(@review.game)
-  copied = line.filter(place => @review.game.reading_to_copy(place, paper) is not none)
-  left = line.count(place => {
-    @review.game.reading(place, paper) is none and @review.game.correction(place) is not none
-  })
+  outcomes = line.map(place => @review.game.copy_outcome(place, paper))
+  copied = outcomes.count(outcome => outcome is :copied(_))
+  left = outcomes.count(outcome => outcome is :left_corrected)
 
   @change(game => game.copy_readings(line, paper))
-  if not copied.is_empty() {
-    @say("{copied.size.with_noun("figure was", "figures were")} copied.")
+  if copied > 0 {
+    @say("{copied.with_noun("figure was", "figures were")} copied.")
   } else if left > 0 {
     @say("None was copied.")
   } else {
@@ -341,11 +340,9 @@ pub fn App.withdraw_paper(edit self) {
 
   if @review.game.paper_count() == 1 { return @say("The only paper can't be withdrawn.") }
   paper = @paper
-  dropped = @review.game.entries.count((_, entry) => {
-    entry.correction is not none and entry.readings.by_paper[paper] is not none
-  })
-
+  corrected_before = @review.game.correction_count()
   @change(game => game.withdraw_paper(paper))
+  dropped = corrected_before - @review.game.correction_count()
   @paper = paper_a
   @say("Withdrew paper {letter(paper)}.")
   if dropped > 0 {

@@ -360,6 +360,10 @@ pub fn Game.reading(self, place: Place, paper: Paper) -> Number? {
 
 pub fn Game.correction(self, place: Place) -> Number? { (try @entries.get(place)).correction }
 
+pub fn Game.correction_count(self) -> Int {
+  @entries.count((_, entry) => entry.correction is not none)
+}
+
 pub fn Game.is_disputed(self, place: Place) -> Bool {
   @entries.get(place) is some(entry) and entry.value() is none
 }
@@ -382,11 +386,15 @@ pub fn Game.enter(edit self, place: Place, printed: Number, paper: Paper) {
   @set_readings(place, @readings(place).replacing(paper, printed))
 }
 
-// What the other papers agree that a figure was printed as, if this one lacks it. A corrected
-// figure isn't copied, since a new reading would drop its correction.
-pub fn Game.reading_to_copy(self, place: Place, paper: Paper) -> Number? {
-  if @reading(place, paper) is not none or @correction(place) is not none { return none }
-  @readings(place).agreed()
+// What copying does with one figure.
+pub type CopyOutcome = copied(Number) | left_corrected | nothing_to_copy
+
+// A paper that lacks a figure gets what the others agree that it was printed as. A corrected figure
+// is left, since a new reading would drop its correction.
+pub fn Game.copy_outcome(self, place: Place, paper: Paper) -> CopyOutcome {
+  if @reading(place, paper) is not none { return :nothing_to_copy }
+  if @correction(place) is not none { return :left_corrected }
+  if @readings(place).agreed() is some(printed) { :copied(printed) } else { :nothing_to_copy }
 }
 
 // Records that a paper prints these figures as the others do.
@@ -395,7 +403,7 @@ pub fn Game.copy_readings(edit self, places: [Place], paper: Paper) {
   claim @differs_only_on(old self, paper) and @has_no_new_correction(old self)
 
   for place in places {
-    if @reading_to_copy(place, paper) is some(printed) { @enter(place, printed, paper) }
+    if @copy_outcome(place, paper) is :copied(printed) { @enter(place, printed, paper) }
   }
 }
 
