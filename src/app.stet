@@ -42,7 +42,7 @@ pub type App {
   pub draft: Text = "",
   pub readonly saving: Saving = :saved,
   // A message that's shown until the next key.
-  pub notice: Text = "",
+  pub readonly notice: Text = "",
 }
   claim every offer in @offers { offer.is_sound(@review) }
 
@@ -98,6 +98,12 @@ pub fn App.cell(self) -> Cell { @cursor.cell(@review.game) }
 fn App.say(edit self, message: Str) {
   if not @notice.is_empty() { @notice += " " }
   @notice += message
+}
+
+pub fn App.clear_notice(edit self) { @notice.clear() }
+
+pub fn App.refuse_paste(edit self) {
+  @say("The paste was refused. Text can only be pasted while a name is being edited.")
 }
 
 // Every edit goes through here, so that it's reviewed and can be undone.
@@ -408,15 +414,15 @@ pub fn App.delete(edit self) {
     }
   }
 
-  var game = copy @review.game, removed: Text? = none
-  if Cursor { ..@cursor, column: 0 }.cell(game) is :label(:player(id)) {
-    label = in_full(game.player_label(game.player(id)))
-    if game.remove_player(id) { removed = label }
-  } else if @cursor.section == :line_score and game.remove_inning() {
-    removed = "inning {game.innings + 1}"
+  var removed: Text? = none
+  if Cursor { ..@cursor, column: 0 }.cell(@review.game) is :label(:player(id)) {
+    name = in_full(@review.game.player_label(@review.game.player(id)))
+    @change(game => if game.remove_player(id) { removed = name })
+  } else if @cursor.section == :line_score {
+    inning = "inning {@review.game.innings}"
+    @change(game => if game.remove_inning() { removed = inning })
   }
 
-  @change(changed => changed = copy game)
   @say(
     if removed is some(what) {
       "Removed {what}. Press u to undo."
@@ -490,11 +496,11 @@ pub fn App.accept_correction(edit self) {
   (place, value) = @corrections()[index]
   @change(game => game.correct(place, value))
   @mode = :figures
-  @notice = match @review.figure(place) {
+  @say(match @review.figure(place) {
     :corrected(none, _) => "Settled. Every paper's reading is kept, and r restores the dispute."
     :corrected(some(_), _) => "Corrected. The printed figure is kept, and r restores it."
     else => "Corrected back to the printed figure."
-  }
+  })
 }
 
 pub fn App.restore_printed(edit self) {

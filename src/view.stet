@@ -73,7 +73,7 @@ fn correction_list(edit app: App, selected: Size) {
 
   // The list takes some keys itself, and those have to clear the notice too.
   ui.intercept_keys(event => {
-    if event is :key(_, _) { app.notice.clear() }
+    if event is :key(_, _) { app.clear_notice() }
     false
   })
 }
@@ -155,7 +155,8 @@ fn notice(app: App) { ui.text(app.notice, style: Style { bold: true }) }
 fn refuse_pastes(edit app: App) {
   ui.on_event(event => {
     if event is not :paste(_) { return false }
-    app.notice = "The paste was refused. Text can only be pasted while a name is being edited."
+    app.clear_notice()
+    app.refuse_paste()
     true
   })
 }
@@ -256,7 +257,7 @@ fn press(edit app: App, key: tui.Key, mods: tui.Mods) -> Bool {
   move = move_for(key, mods)
   command = command_for(key)
   if move is none and mods != :plain { return false }
-  app.notice.clear()
+  app.clear_notice()
   match key {
     :char(char) if can_begin_name(char) and app.cell() is :label(label) => {
       app.start_naming(:name(label))
