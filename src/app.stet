@@ -1,6 +1,7 @@
 // The state of the form, and what the user can do to it. This knows nothing of keys or the screen.
 import ./disputes { Offer }
 import ./game { Entry, Game, Number, Place }
+import ./misprints { Suggestion }
 import ./phrase { in_full }
 import ./readings { Paper, letter, max_papers, paper_a }
 import ./review { Review }
@@ -442,16 +443,31 @@ pub fn App.next_in_doubt(edit self) {
   if next is some((cursor, _)) { @cursor = cursor } else { @say("Nothing contradicts.") }
 }
 
+// A line in the list of corrections.
+pub type Correction = offer(read Offer) | suggestion(read Suggestion)
+
+pub fn Correction.place_and_value(self) -> (Place, Number) {
+  match self {
+    :offer(offer) => (offer.place, offer.value)
+    :suggestion(suggestion) => (suggestion.place, suggestion.value)
+  }
+}
+
 // The offers for the disputes come before the suggestions.
-pub fn App.corrections(self) -> List<(Place, Number)> {
+pub fn App.corrections(self) -> List<Correction> {
   claim result.size == @offers.size + @review.suggestions.size
-  claim every at, offer in @offers { result.get(at) == (offer.place, offer.value) }
-  claim every at, suggestion in @review.suggestions {
-    result.get(@offers.size + at) == (suggestion.place, suggestion.value)
+  claim every at, offer in @offers {
+    result.get(at)?.place_and_value() == (offer.place, offer.value)
   }
 
-  @offers.map(offer => (offer.place, offer.value))
-    + @review.suggestions.map(suggestion => (suggestion.place, suggestion.value))
+  claim every at, suggestion in @review.suggestions {
+    result.get(@offers.size + at)?.place_and_value() == (suggestion.place, suggestion.value)
+  }
+
+  var corrections = List<Correction>()
+  for offer in @offers { corrections.push(:offer(offer)) }
+  for suggestion in @review.suggestions { corrections.push(:suggestion(suggestion)) }
+  corrections
 }
 
 // Opens the corrections, at the first for the figure under the cursor if there is one.
@@ -460,7 +476,8 @@ pub fn App.open_corrections(edit self) {
   corrections = @corrections()
   if not corrections.is_empty() {
     here = @place()
-    return @select_correction(corrections.find_where(((place, _)) => place == here) else 0)
+    first_here = corrections.find_where(correction => correction.place_and_value().0 == here)
+    return @select_correction(first_here else 0)
   }
 
   if not @review.contradictions.is_empty() {
@@ -473,7 +490,7 @@ pub fn App.open_corrections(edit self) {
 }
 
 pub fn App.select_correction(edit self, index: Size) {
-  (wanted, _) = @corrections()[index]
+  (wanted, _) = @corrections()[index].place_and_value()
   (cursor, _) = figure_cells(@review.game).first_where(((_, place)) => place == wanted)
     else panic("every figure has a cell")
   @cursor = cursor
@@ -484,7 +501,7 @@ pub fn App.accept_correction(edit self) {
   // The selected correction's figure takes its value, and keeps what every paper printed.
   spec before = old @review
   claim if old @mode is :choosing(index) {
-    (old self).corrections().get(index) is some((place, value))
+    (old self).corrections().get(index)?.place_and_value() is some((place, value))
       and @review.game.value(place) == Int(value)
       and @review.game.readings(place) == before.game.readings(place)
       and @review.game.differs_only_at(before.game, place)
@@ -493,7 +510,7 @@ pub fn App.accept_correction(edit self) {
   }
 
   :choosing(index) = @mode else return
-  (place, value) = @corrections()[index]
+  (place, value) = @corrections()[index].place_and_value()
   @change(game => game.correct(place, value))
   @mode = :figures
   @say(match @review.figure(place) {

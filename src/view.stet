@@ -2,12 +2,13 @@
 import unicode
 import extra/term_ui as ui
 import extra/tui { Style }
-import ./app { App, Field }
+import ./app { App, Correction, Field }
 import ./details
 import ./game { Place }
 import ./grid
 import ./help
 import ./readings { letter }
+import ./review { Review }
 import ./sheet { Move }
 
 // The form has no use for the mouse, and without it the terminal can select text. Without
@@ -58,11 +59,12 @@ fn tables(app: App) {
 }
 
 fn correction_list(edit app: App, selected: Size) {
-  count = app.corrections().size
+  corrections = app.corrections()
+  count = corrections.size
   ui.label("Correction {selected + 1} of {count}, the likeliest first", style: Style { bold: true })
   chosen = ui.list("corrections", count, selected, height: :fixed(pane_height - 1), index => {
     ui.with_size(height: :fixed(1), (columns, _) => {
-      ui.label(correction_text(app, index, columns))
+      ui.label(correction_text(app.review, corrections[index], columns))
     })
   })
 
@@ -78,12 +80,11 @@ fn correction_list(edit app: App, selected: Size) {
   })
 }
 
-fn correction_text(app: App, index: Size, columns: Size) -> Text {
-  if app.offers.get(index) is some(offer) {
-    return details.offer_text(app.review.game, offer, columns)
+fn correction_text(review: Review, correction: Correction, columns: Size) -> Text {
+  match correction {
+    :offer(offer) => details.offer_text(review.game, offer, columns)
+    :suggestion(suggestion) => details.suggestion_text(review, suggestion, columns)
   }
-
-  details.suggestion_text(app.review, app.review.suggestions[index - app.offers.size], columns)
 }
 
 fn details_pane(app: App) {

@@ -3,7 +3,6 @@ import random
 import ./ballpark { marked_up, played_game, printed_at }
 import ./game { Game, Role, Side, Stat }
 import ./readings { paper_a }
-import ./review { Review }
 import ./sheet { figure_cells }
 import ./form_tests/desk { Desk, down, end, up }
 

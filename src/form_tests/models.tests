@@ -171,7 +171,7 @@ test "the keys do to the papers, and show of them, just what they do to a plain 
     desk.go_to(cursor)
     desk.type_keys(key + down)
     if desk.app.mode is :choosing(index) {
-      (corrected, value) = desk.app.corrections()[index]
+      (corrected, value) = desk.app.corrections()[index].place_and_value()
       desk.type_keys("\r")
       pile.corrections[corrected] = value
       if pile.sheets.all(sheet => (sheet.get(corrected) else value) == value) {
