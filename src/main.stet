@@ -9,6 +9,7 @@ import terminal
 import extra/term_ui as ui
 import ./app { App }
 import ./game_file { GameFile }
+import ./keys
 import ./saved
 import ./view
 
@@ -42,8 +43,9 @@ fn save_changes(edit state: State) {
 // Takes over the terminal, runs the view until it ends, and then puts the terminal back.
 fn run_on_screen(edit state: State) -> ui.Ending {
   (ending, received) = terminal.full_screen(time_to_stop, screen => with ScreenIo = screen.io() {
-    ui.run(edit state, view.options, (edit draft, edit provider) => with ui.View = edit provider {
-      view.show(edit draft.app)
+    ui.run(edit state, keys.options, (edit draft, edit provider) => with ui.View = edit provider {
+      focus = view.draw(draft.app)
+      keys.handle(edit draft.app, focus)
 
       // A save that fails is tried again, for as long as the form is open.
       if draft.app.saving is not :saved and ui.every("save", save_interval) {

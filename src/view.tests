@@ -1,7 +1,7 @@
 // How the form is drawn. The tests of what its keys do are in form_tests/.
 import random
 import ./ballpark { marked_up, played_game, printed_at }
-import ./game { Game, Role, Side, Stat }
+import ./game { Game, Place, Role, Side, Stat }
 import ./readings { paper_a }
 import ./sheet { figure_cells }
 import ./form_tests/desk { Desk, down, end, up }

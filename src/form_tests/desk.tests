@@ -3,6 +3,7 @@ import extra/term_ui as ui
 import extra/tui
 import ../app { App }
 import ../game { Game, Number }
+import ../keys
 import ../sheet { Cursor }
 import ../view
 
@@ -41,11 +42,14 @@ pub fn Desk.new(game: Game = Game.new(), size: (Int, Int) = (80, 24)) -> Desk {
 }
 
 pub fn Desk.frame(edit self) -> tui.Frame {
-  @session.render((edit provider) => with ui.View = edit provider { view.show(edit @app) })
+  @session.render((edit provider) => with ui.View = edit provider {
+    focus = view.draw(@app)
+    keys.handle(edit @app, focus)
+  })
 }
 
-pub fn Desk.type_keys(edit self, keys: Str) {
-  @session.send_keys(keys, uses_alt: view.options.uses_alt)
+pub fn Desk.type_keys(edit self, input: Str) {
+  @session.send_keys(input, uses_alt: keys.options.uses_alt)
   _ = @frame()
 }
 
