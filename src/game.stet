@@ -1,6 +1,6 @@
 // A game as it was copied from the papers: who played, and the figures that could be read. Nothing
 // that was deduced is ever stored here.
-part x
+part x, proofs/game
 
 import ./phrase { Phrase }
 import ./readings { Paper, Readings, max_papers }
@@ -216,23 +216,6 @@ pub fn Game.withdraw_paper(edit self, paper: Paper) {
   }
 }
 
-// Just that paper has gone, with the corrections of the figures that it printed. Each of the others
-// has kept its title and its readings.
-pub spec fn Game.is_without_paper(self, earlier: Game, withdrawn: Paper) -> Bool {
-  withdrawn < earlier.titles.size
-    and @titles == earlier.titles[..withdrawn] + earlier.titles[withdrawn + 1..]
-    and (every place: Place {
-      every paper: Paper {
-        was = if paper < withdrawn { paper } else { paper + 1 }
-        @reading(place, paper) == if was < max_papers { earlier.reading(place, was) } else { none }
-      }
-    })
-    and every place: Place {
-      @correction(place)
-        == if earlier.reading(place, withdrawn) is none { earlier.correction(place) } else { none }
-    }
-}
-
 pub fn Game.name_paper(edit self, paper: Paper, title: Str) { @titles[paper] = title }
 
 pub fn Game.team_name(self, side: Side) -> Str {
@@ -251,14 +234,6 @@ pub fn Game.name_team(edit self, side: Side, name: Str) {
 
 pub fn Game.lineup(self, side: Side, role: Role) -> List<Player> {
   @players.filter(player => player.side == side and player.role == role)
-}
-
-pub spec fn Game.lineup_of(self, side: Side, role: Role) -> [Player] {
-  @players.filter(player => player.side == side and player.role == role)
-}
-
-pub spec fn Game.has_player(self, id: PlayerId) -> Bool {
-  any player in @players { player.id == id }
 }
 
 pub fn Game.player(self, id: PlayerId) -> Player {
@@ -310,8 +285,6 @@ pub fn Game.remove_player(edit self, id: PlayerId) -> Bool {
   for stat in player.role.stats() { @set_readings(:player(id, stat), Readings {}) }
   true
 }
-
-pub spec fn Game.has_shared_x(self) -> Bool { @has_x and @titles.size > 1 }
 
 pub fn Game.add_inning(edit self) { @innings += 1 }
 
@@ -407,22 +380,6 @@ pub fn Game.copy_readings(edit self, places: [Place], paper: Paper) {
   }
 }
 
-// Wherever the paper lacked one of these figures, it has the reading that the others agreed on, if
-// they did and it had no correction. No other figure has changed.
-pub spec fn Game.is_copied_from(self, earlier: Game, places: [Place], paper: Paper) -> Bool {
-  every place: Place {
-    had = earlier.readings(place)
-    if places.has(place)
-        and had.by_paper[paper] is none
-        and earlier.correction(place) is none
-        and had.agreed() is some(printed) {
-      @entries.get(place) == Entry { readings: had.replacing(paper, printed) }
-    } else {
-      @entries.get(place) == earlier.entries.get(place)
-    }
-  }
-}
-
 // If this paper lacks the figure then no reading changes, so a correction stays.
 pub fn Game.erase(edit self, place: Place, paper: Paper) {
   if @reading(place, paper) is none { return }
@@ -446,36 +403,6 @@ pub fn Game.correct(edit self, place: Place, value: Number) {
   @entries[place] = Entry { readings, correction }
 }
 
-// Every figure but this one is the same in both games, both as printed and as corrected.
-pub spec fn Game.differs_only_at(self, other: Game, place: Place?) -> Bool {
-  every each: Place {
-    each == place or @entries.get(each) == other.entries.get(each)
-  }
-}
-
-pub spec fn Game.has_figures_of(self, other: Game) -> Bool { @differs_only_at(other, none) }
-
-// Every paper but this one has the same readings in both games.
-pub spec fn Game.differs_only_on(self, other: Game, paper: Paper) -> Bool {
-  every place: Place {
-    every each: Paper {
-      each == paper or @reading(place, each) == other.reading(place, each)
-    }
-  }
-}
-
-// Every paper still has each reading that it had in the earlier game.
-pub spec fn Game.keeps_readings_of(self, earlier: Game) -> Bool {
-  every place: Place { @readings(place).includes(earlier.readings(place)) }
-}
-
-// Each correction was in the earlier game too.
-pub spec fn Game.has_no_new_correction(self, earlier: Game) -> Bool {
-  every place: Place {
-    @correction(place) is none or @correction(place) == earlier.correction(place)
-  }
-}
-
 // The value of a figure that could be read, after any correction. A dispute has none.
 pub fn Game.value(self, place: Place) -> Int? {
   // The checks get no number that any paper contradicts, unless it was accepted as a correction.
@@ -486,66 +413,6 @@ pub fn Game.value(self, place: Place) -> Int? {
   }
 
   Int(try (try @entries.get(place)).value())
-}
-
-// The games have the same papers, teams and innings.
-pub spec fn Game.has_heading_of(self, other: Game) -> Bool {
-  @titles == other.titles
-    and @visitors_name == other.visitors_name
-    and @home_name == other.home_name
-    and @innings == other.innings
-    and @has_x == other.has_x
-}
-
-// The games have the same innings and the same players' lines, whatever those are named.
-pub spec fn Game.has_lines_of(self, other: Game) -> Bool {
-  @innings == other.innings
-    and @has_x == other.has_x
-    and @players.size == other.players.size
-    and every at, player in @players { player == Player { ..other.players[at], name: player.name } }
-}
-
-// This side has a new last batter. The papers, teams, innings and other lines are as they were.
-pub spec fn Game.has_one_more_batter(self, earlier: Game, side: Side) -> Bool {
-  @has_heading_of(earlier)
-    and @players.last() is some(added)
-    and added.side == side
-    and added.role == :batter
-    and @players == earlier.players + [added]
-}
-
-// The games are the same, but for their figures.
-pub spec fn Game.has_form_of(self, other: Game) -> Bool {
-  @has_heading_of(other) and @players == other.players
-}
-
-// The games have the same names, and the same in every cell of the form, both as printed and as
-// corrected. Their players' ids may differ.
-pub spec fn Game.is_same_as(self, other: Game) -> Bool {
-  @has_heading_of(other) and @has_same_team(other, :visitors) and @has_same_team(other, :home)
-}
-
-pub spec fn Game.has_same_team(self, other: Game, side: Side) -> Bool {
-  (every inning in 0..@innings_batted(side) { @agrees_at(other, :inning(side, inning)) })
-    and (every stat in line_score_stats { @agrees_at(other, :line_score(side, stat)) })
-    and (every stat in batting_stats { @agrees_at(other, :total(side, stat)) })
-    and (every stat in summary_stats { @agrees_at(other, :summary(side, stat)) })
-    and @has_same_lineup(other, side, :batter)
-    and @has_same_lineup(other, side, :pitcher)
-}
-
-spec fn Game.agrees_at(self, other: Game, place: Place) -> Bool {
-  @entries.get(place) == other.entries.get(place)
-}
-
-pub spec fn Game.has_same_lineup(self, other: Game, side: Side, role: Role) -> Bool {
-  ours = @lineup_of(side, role)
-  theirs = other.lineup_of(side, role)
-  ours.size == theirs.size and every row in 0..ours.size {
-    ours[row].name == theirs[row].name and every stat in role.stats() {
-      @entries.get(:player(ours[row].id, stat)) == other.entries.get(:player(theirs[row].id, stat))
-    }
-  }
 }
 
 pub fn Game.known_values(self) -> Map<Place, Int> {

@@ -156,13 +156,13 @@ fn Row.place(self, stat: Stat) -> Place {
 
 pub fn file_contents(review: Review) -> List<u8> {
   // What's written can be read, and gives the same game.
-  claim decode(result).is_same_as(review.game)
+  claim is_same_game(decode(result), review.game)
 
   saved = saved_game(review)
   contents = (json.pretty(json.encode(saved)) + "\n").into_bytes()
   prove json.means_as_saved(contents, saved)
   prove every loaded: Game {
-    if saved.records(loaded) { loaded.is_same_as(review.game) }
+    if saved.records(loaded) { is_same_game(loaded, review.game) }
   } by {
     copies_agree(saved, loaded, review.game)
   }

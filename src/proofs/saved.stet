@@ -1,6 +1,38 @@
 // The terms and lemmas that show that a saved game reads back.
 part of saved
 
+// The games have the same names, and the same in every cell of the form, both as printed and as
+// corrected. Their players' ids may differ.
+spec fn is_same_game(game: Game, other: Game) -> Bool {
+  game.has_heading_of(other)
+    and has_same_team(game, other, :visitors)
+    and has_same_team(game, other, :home)
+}
+
+spec fn has_same_team(game: Game, other: Game, side: Side) -> Bool {
+  (every inning in 0..game.innings_batted(side) { agrees_at(game, other, :inning(side, inning)) })
+    and (every stat in line_score_stats { agrees_at(game, other, :line_score(side, stat)) })
+    and (every stat in batting_stats { agrees_at(game, other, :total(side, stat)) })
+    and (every stat in summary_stats { agrees_at(game, other, :summary(side, stat)) })
+    and has_same_lineup(game, other, side, :batter)
+    and has_same_lineup(game, other, side, :pitcher)
+}
+
+spec fn agrees_at(game: Game, other: Game, place: Place) -> Bool {
+  game.entries.get(place) == other.entries.get(place)
+}
+
+spec fn has_same_lineup(game: Game, other: Game, side: Side, role: Role) -> Bool {
+  ours = game.lineup_of(side, role)
+  theirs = other.lineup_of(side, role)
+  ours.size == theirs.size and every row in 0..ours.size {
+    ours[row].name == theirs[row].name and every stat in role.stats() {
+      game.entries.get(:player(ours[row].id, stat))
+        == other.entries.get(:player(theirs[row].id, stat))
+    }
+  }
+}
+
 // What the saved figure stands for is just what was entered at this place.
 spec fn stands_for(figure: SavedFigure?, game: Game, place: Place) -> Bool {
   game.entries.get(place) == if figure is some(saved) { saved.entry() } else { none }
@@ -149,7 +181,7 @@ spec fn row_at(place: Place) -> Row? {
 
 proof fn copies_agree(saved: SavedGame, one: Game, other: Game) {
   require saved.records(one) and saved.records(other)
-  claim one.is_same_as(other)
+  claim is_same_game(one, other)
 
   teams_agree(saved.visitors, one, other, :visitors)
 
@@ -159,7 +191,7 @@ proof fn copies_agree(saved: SavedGame, one: Game, other: Game) {
 
 proof fn teams_agree(team: SavedTeam, one: Game, other: Game, side: Side) {
   require team.records(one, side) and team.records(other, side)
-  claim one.has_same_team(other, side)
+  claim has_same_team(one, other, side)
 
   lineups_agree(team.batters, one, other, side, :batter)
   lineups_agree(team.pitchers, one, other, side, :pitcher)
@@ -168,7 +200,7 @@ proof fn teams_agree(team: SavedTeam, one: Game, other: Game, side: Side) {
 proof fn lineups_agree(lineup: [SavedPlayer], one: Game, other: Game, side: Side, role: Role) {
   require is_lineup_of(lineup, one, one.lineup_of(side, role), role)
   require is_lineup_of(lineup, other, other.lineup_of(side, role), role)
-  claim one.has_same_lineup(other, side, role)
+  claim has_same_lineup(one, other, side, role)
 }
 
 proof fn equal_team_records(team: SavedTeam, equal: SavedTeam, game: Game, side: Side) {
