@@ -1,5 +1,7 @@
 // A game together with all that the checks say about it. The screen and the saved file both take
 // their figures from here.
+part proofs/review
+
 import ./checks { Check, Values, checks_for, value_at }
 import ./evidence { all_hold, meets, solves, solves_without }
 import ./game { Game, Number, Place }
@@ -54,9 +56,9 @@ pub type Review {
   claim every suggestion in @suggestions { suggestion.keeps_to(@ranges, @checks) }
 
 pub fn Review.of(take game: Game) -> Review {
-  spec known_figures = (old game).known_values()
+  spec figures = (old game).known_values()
   claim identical(result.game, old game) and result.checks == checks_for(old game)
-  claim every suggestion in result.suggestions { suggestion.is_sound(result.checks, known_figures) }
+  claim every suggestion in result.suggestions { suggestion.is_sound(result.checks, figures) }
 
   claim every suggestion in result.suggestions {
     suggestion.breaks_nothing(result.checks, result.contradictions)
@@ -64,105 +66,65 @@ pub fn Review.of(take game: Game) -> Review {
 
   // If one misprint is all that's wrong and it shows, it's among the suggestions. Nothing is
   // deduced from it, so by the claims of `figure`, no range leaves out what really happened.
-  claim every misprint: Place {
-    every truth: Values {
-      if not result.contradictions.is_empty()
-          and is_lone_misprint(misprint, truth, result.checks, known_figures) {
-        (any suggestion in result.suggestions { suggestion.finds(misprint, truth, known_figures) })
-          and solves(truth, result.checks, result.trusted)
-      }
-    }
-  }
+  claim finds_any_lone_misprint(result.suggestions, result.checks, figures, result.contradictions)
+  claim trusts_no_lone_misprint(result.trusted, result.checks, figures, result.contradictions)
 
   // A contradiction is shown just when the game doesn't add up, and each that's shown is real.
   claim result.contradictions.is_empty()
-    == any values: Values { solves(values, result.checks, known_figures) }
+    == any values: Values { solves(values, result.checks, figures) }
   claim every found in result.contradictions {
-    found.is_real(known_figures) and found.is_among(result.checks)
+    found.is_real(figures) and found.is_among(result.checks)
   }
 
   // No check is shown as broken, or left out of a suggestion's working, without cause.
-  claim every found in result.contradictions { found.needs_every_check(known_figures) }
+  claim every found in result.contradictions { found.needs_every_check(figures) }
 
   // So in a game that adds up, nothing is suggested and every figure is used.
   claim if result.contradictions.is_empty() { result.suggestions.is_empty() }
   claim result.contradictions.is_empty() == result.suspects.is_empty()
 
   // In any other, the figures that are blamed are set aside. If the rest add up, no more are.
-  claim every place in result.suspects { known_figures.has(place) }
-  spec accused = blamed(known_figures, result.contradictions, result.suggestions)
-  claim every place in accused { result.suspects.has(place) }
+  claim every place in result.suspects { figures.has(place) }
+  spec blamed_by_result = blamed(figures, result.contradictions, result.suggestions)
+  claim every place in blamed_by_result { result.suspects.has(place) }
 
   claim every values: Values {
-    if solves_without(values, result.checks, known_figures, accused) { result.suspects == accused }
+    if solves_without(values, result.checks, figures, blamed_by_result) {
+      result.suspects == blamed_by_result
+    }
   }
 
   checks = checks_for(game)
   known = game.known_values()
   contradictions = find_contradictions(checks, known)
   blanks = game.places().filter(place => not known.has(place))
-
-  var figures = figures_in(contradictions, known)
-
-  // A lone misprint starts among these figures, and the loop never rules it out.
-  prove every misprint: Place {
-    every truth: Values {
-      if not contradictions.is_empty() and is_lone_misprint(misprint, truth, checks, known) {
-        figures.has(misprint)
-      }
-    }
-  } by {
-    is_in_contradiction(misprint, truth, checks, known, contradictions[0])
-  }
+  var candidates = figures_in(contradictions, known)
+  proof lone_misprint_is_a_candidate(candidates, checks, known, contradictions)
 
   // A suggestion has to keep to the blanks' ranges, but those depend on which figures are blamed,
-  // and so on the suggestions. This ends, since each round but the last rules out a figure.
+  // and so on the suggestions. So each round drafts them with no ranges, narrows the blanks without
+  // the figures that the drafts blame, and suggests again. Each but the last rules out a candidate.
   loop {
-    invariant every place in figures { contradictions.any(each => each.involves(place)) }
-    invariant every misprint: Place {
-      every truth: Values {
-        if not contradictions.is_empty() and is_lone_misprint(misprint, truth, checks, known) {
-          figures.has(misprint)
-        }
-      }
-    }
+    invariant every place in candidates { contradictions.any(each => each.involves(place)) }
+    invariant has_any_lone_misprint(candidates, checks, known, contradictions)
 
-    proposed = suggest(figures, Ranges(), checks, known, contradictions, game.entries)
-    set_aside = blamed(known, contradictions, proposed)
-    var suspects = copy set_aside
+    drafts = suggest(candidates, Ranges(), checks, known, contradictions, game.entries)
+    blamed_by_drafts = blamed(known, contradictions, drafts)
+    var suspects = copy blamed_by_drafts
     (trusted, narrowed) = narrow_without(edit suspects, checks, known, blanks)
 
-    tried = figures.filter(place => proposed.any(each => each.place == place))
-    suggestions = suggest(tried, narrowed.ranges, checks, known, contradictions, game.entries)
+    drafted = candidates.filter(place => drafts.any(each => each.place == place))
+    suggestions = suggest(drafted, narrowed.ranges, checks, known, contradictions, game.entries)
 
-    // A lone misprint is set aside, so all that's trusted is true, and the ranges allow its mend.
-    prove every misprint: Place {
-      every truth: Values {
-        if not contradictions.is_empty() and is_lone_misprint(misprint, truth, checks, known) {
-          solves(truth, checks, trusted)
-            and any suggestion in suggestions { suggestion.finds(misprint, truth, known) }
-        }
-      }
-    } by {
-      prove any suggestion in proposed { suggestion.finds(misprint, truth, known) }
-      prove suspects.has(misprint) and tried.has(misprint)
-      prove solves_without(truth, checks, known, suspects)
-      prove all_allow(narrowed.ranges, truth)
-    }
+    // A lone misprint is a suspect, so all that's trusted is true, and the ranges allow its mend.
+    prove finds_any_lone_misprint(drafts, checks, known, contradictions)
+    prove trusts_no_lone_misprint(trusted, checks, known, contradictions)
+    prove has_any_lone_misprint(drafted, checks, known, contradictions)
+    prove finds_any_lone_misprint(suggestions, checks, known, contradictions)
 
-    still_blamed = blamed(known, contradictions, suggestions)
-    if still_blamed == set_aside {
-      prove every values: Values {
-        if solves_without(values, checks, known, still_blamed) {
-          solves_without(values, checks, known, set_aside)
-        }
-      }
-
-      // A game that adds up has nothing more to set aside.
-      prove every values: Values {
-        if solves(values, checks, known) { solves_without(values, checks, known, set_aside) }
-      }
-
+    blamed_by_suggestions = blamed(known, contradictions, suggestions)
+    if blamed_by_suggestions == blamed_by_drafts {
+      proof solutions_carry_over(blamed_by_suggestions, blamed_by_drafts, checks, known)
       prove if suspects.is_empty() { solves(narrowed.example, checks, known) }
       return Review {
         game,
@@ -176,7 +138,8 @@ pub fn Review.of(take game: Game) -> Review {
       }
     }
 
-    figures.retain(place => not tried.has(place) or suggestions.any(each => each.place == place))
+    ruled_out = drafted.filter(place => not suggestions.any(each => each.place == place))
+    candidates.retain(place => not ruled_out.has(place))
   }
 }
 
