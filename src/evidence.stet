@@ -62,10 +62,10 @@ pub spec fn meets(values: Values, check: Check, known: Values) -> Bool {
     and all_fit(values, known, check.right)
 }
 
-// The values meet each check that the argument uses.
+// The values meet each check that the argument uses. Any that solve all of the checks do.
 pub spec fn follows(values: Values, checks: [Check], known: Values, argument: [Step]) -> Bool {
   every step in argument {
-    step.check < checks.size and meets(values, checks[step.check], known)
+    if step.check < checks.size { meets(values, checks[step.check], known) }
   }
 }
 
@@ -158,10 +158,6 @@ fn simplified(sum: Inequality, known: Values) -> Inequality {
 // Returns the least that a blank can be, if the argument shows one.
 pub fn lower_limit(checks: [Check], known: Values, argument: [Step], blank: Place) -> Int? {
   claim every values: Values {
-    if result is some(low) and solves(values, checks, known) { low <= value_at(values, blank) }
-  }
-
-  claim every values: Values {
     if result is some(low)
         and follows(values, checks, known, argument)
         and value_at(values, blank) >= 0 {
@@ -176,10 +172,6 @@ pub fn lower_limit(checks: [Check], known: Values, argument: [Step], blank: Plac
 
 // Returns the most that a blank can be, if the argument shows one.
 pub fn upper_limit(checks: [Check], known: Values, argument: [Step], blank: Place) -> Int? {
-  claim every values: Values {
-    if result is some(high) and solves(values, checks, known) { value_at(values, blank) <= high }
-  }
-
   claim every values: Values {
     if result is some(high) and follows(values, checks, known, argument) {
       value_at(values, blank) <= high

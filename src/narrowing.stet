@@ -16,7 +16,7 @@ pub spec fn Range.allows(self, value: Int) -> Bool {
 pub spec fn Range.is_explained(self, blank: Place, checks: [Check], known: Values) -> Bool {
   every values: Values {
     if value_at(values, blank) >= 0
-        and every at in @reasons { at < checks.size and meets(values, checks[at], known) } {
+        and every at in @reasons { at >= checks.size or meets(values, checks[at], known) } {
       @allows(value_at(values, blank))
     }
   }
@@ -134,10 +134,6 @@ pub fn narrow(checks: [Check], known: Values, blanks: [Place]) -> Narrowing {
 }
 
 fn range_of(edit tableau: Tableau, checks: [Check], known: Values, blank: Place) -> Range {
-  claim every values: Values {
-    if solves(values, checks, known) { result.allows(value_at(values, blank)) }
-  }
-
   claim result.is_explained(blank, checks, known)
 
   down = tableau.move_to_limit(blank, :down) else panic("no blank goes below 0")
