@@ -138,8 +138,10 @@ pub fn Review.of(take game: Game) -> Review {
       }
     }
 
-    ruled_out = drafted.filter(place => not suggestions.any(each => each.place == place))
-    candidates.retain(place => not ruled_out.has(place))
+    // A candidate is ruled out if it had a draft, and the ranges left it no suggestion.
+    candidates.retain(place => {
+      not drafted.has(place) or suggestions.any(each => each.place == place)
+    })
   }
 }
 
