@@ -156,7 +156,7 @@ its reasons are enough to force it. The readings of a disputed figure play no pa
 names no check that it could do without. A game that adds up has no suspects or suggestions. In any
 other, a figure is a suspect if it has a suggestion, or is in a contradiction that has none, and there are
 no more suspects if the rest add up. If just one figure is wrong, its true value is at most 999 and a
-contradiction shows, then it has a suggestion, and nothing that's deduced rules out what really happened.
+contradiction shows, then it has a suggestion, and no deduction or range rules out what really happened.
 
 **Corrections.** A suggestion changes one figure, and all of that figure's checks can then be met within
 the ranges on show. So can the other checks, apart from those in a contradiction that it has no part in.
@@ -190,8 +190,8 @@ its figure's checks as a suggestion must.
 `stet test --scripts` tries the rest, on chosen examples and on random games and keys.
 
 - The checks are true of baseball, in games that are played out a batter at a time, and have the right titles.
-- Nothing that you can type causes a panic. The solver needs the checks to have whole-number solutions
-  (to be totally unimodular), which a test shows for forms of 72 shapes.
+- Nothing that you can type causes a panic. The solver needs a property of the checks, called total
+  unimodularity, which a test shows for forms of 72 shapes.
 - Every blank that's forced is filled, and each range is as narrow as it can be.
 - The right figures are suggested when there are several misprints, and every reading that fits is offered.
   The list is in the right order, and each of its lines describes what Enter accepts there.
